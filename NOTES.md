@@ -1,0 +1,13 @@
+# Notes
+## Open questions
+- **Which printer?** SPEC.md names no command set. The driver talks to a port of its own design, and a real printer needs a provider for it.
+- **Which chip format?** SPEC.md gives none. The chip holds a seal word and the bag's ten-digit number. That isn't IATA's RP 1740c encoding, which an airport's sorters may expect.
+- **Do new chips arrive blank?** The driver takes it that their four words are zero, and voids a label whose chip holds anything else. That's how it knows a partly written label, even after a restart. Stock with preset contents would all be voided.
+
+## Rules that must always hold
+1. Writing my label never changes the chip in another label. Each write goes to one chip, which was singled out by its factory identity.
+2. A label is issued only when its chip holds exactly the number that's printed on it.
+3. A partly written label is crossed out, and never issued.
+4. No bag gets two issued labels, however often the driver or the desk tries again.
+5. The driver writes from the middle of the widest region where exactly one chip answers, and doesn't write at all if there's no such region.
+6. A good label isn't wasted, and a bad roll can't make one bag use up labels or time without end.
