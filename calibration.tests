@@ -1,0 +1,142 @@
+import ./printer { LabelId }
+import ./simulator { DeadZone, Label, Model, Simulator, chip_in }
+
+fn roll(count: Size) -> List<Label> { List.filled(count, Label {}) }
+
+fn calibrate_on(labels: [Label], model: Model = Model {}, seed: Int = 0) -> Calibration {
+  with Printer = Simulator.new(copy labels, model, seed) { calibrate() }
+}
+
+test "in an even field, the spot is where the chip meets the antenna" {
+  chip_offset: u16 = each(34, 38, 42)
+  spot = calibrate_on(roll(3), Model { chip_offset, dead_zone: none, max_power: 13 }).spot
+  expect spot.position == chip_offset and spot.powers == Band { low: 7, high: 13 }
+}
+
+test "a dead zone splits the map, and the middle of the wider side is chosen" {
+  calibration = calibrate_on(roll(3))
+  expect calibration.map[4] is not none and calibration.map[9] is none
+  expect calibration.region == Region { start: 11, end: 34, band: Band { low: 13, high: 19 } }
+  expect calibration.spot.position == 44 and calibration.spot.powers.middle() == 16
+  expect calibration.picture().lines()[14] == "16 .+++++++...###########@###########++++"
+}
+
+test "calibrating changes no label, and leaves the paper where it was" {
+  var printer = Simulator.new(roll(9), Model { steps_per_decibel: each(3, 12) })
+  with Printer = edit printer {
+    _ = calibrate() catch _ { return }
+  }
+
+  expect printer.labels == roll(9) and printer.current == 0 and printer.position == 0
+}
+
+test "one dead chip in the sample doesn't move the spot" {
+  var labels = roll(4)
+  labels[each(0..3)].defect = :dead
+  spot = calibrate_on(labels).spot
+  expect spot.position == 44 and spot.powers == Band { low: 13, high: 19 }
+}
+
+test "a bad sample is passed over" {
+  var labels = roll(6)
+  if each(true, false) {
+    labels[1].sensitivity = 25
+  } else {
+    for at in 0..2 { labels[at].defect = :dead }
+  }
+
+  expect calibrate_on(labels + roll(3)).spot.position == 44
+}
+
+test "missed replies don't cut the region in two" (seed: Int) {
+  region = calibrate_on(roll(9), Model { missed_replies: 3 }, seed).region
+  expect region.end - region.start >= 20
+}
+
+test "three missed replies in a row don't either" {
+  region = calibrate_on(roll(9), Model { missed_replies: 3 }, seed: 3_800_043_871).region
+  expect region.end - region.start >= 20
+}
+
+test "a roll that can't be written safely is refused, and the reason is given" {
+  dead = List.filled(9, Label { defect: :dead })
+  expect calibrate_on(dead) fails UnusableRoll.too_few_chips
+  expect calibrate_on(roll(9), Model {
+    chip_offset: each(0, 3, 73),
+  }) fails UnusableRoll.chip_at_edge
+
+  expect calibrate_on(roll(9), Model { max_power: 9 }) fails UnusableRoll.no_safe_region
+  expect calibrate_on(roll(each(0, 2))) fails PrinterFault.out_of_paper
+}
+
+test "calibration stops if the printer doesn't answer" with Printer = Simulator.new(roll(3)) {
+  match each(0..3) {
+    0 => Printer.setup.answer_next(:timed_out)
+    1 => Printer.move_to.answer_next(:malformed)
+    else => Printer.listen.answer_next(:timed_out)
+  }
+
+  expect calibrate() fails PrinterFault.no_answer
+}
+
+test "the longest label and the shortest are both measured" {
+  long = Model { pitch: 65_535, chip_offset: 32_768, steps_per_decibel: 255, dead_zone: none }
+  expect calibrate_on(roll(3), long).spot.position == 32_768
+  expect calibrate_on(roll(9), Model { pitch: 1, chip_offset: 0 }) fails UnusableRoll.too_few_chips
+}
+
+type Pitch = u16 where 25 <= it <= 150
+type Fade = u8 where 1 <= it <= 5
+type Distance = Int where 6 <= it <= 70
+type Position = Int where 0 <= it <= 99
+type Deaths = List<Bool> where it.size <= 6
+
+data Stock {
+  pitch: Pitch,
+  chip_percent: Position,
+  fade: Fade,
+  zone: Distance,
+  is_zone_behind: Bool,
+}
+
+fn Stock.model(self) -> Model {
+  from = if @is_zone_behind { @zone } else { -@zone - 4 }
+  Model {
+    pitch: @pitch,
+    chip_offset: u16(@chip_percent * @pitch / 100),
+    steps_per_decibel: @fade,
+    dead_zone: DeadZone { from, to: from + 4 },
+  }
+}
+
+// Returns false if calibration refuses the roll.
+fn check_spot(stock: Stock, deaths: [Bool]) -> Bool {
+  var labels = roll(9)
+  for at, is_dead in deaths {
+    if is_dead { labels[at].defect = :dead }
+  }
+
+  spot = calibrate_on(labels, stock.model()).spot catch UnusableRoll(_) { return false }
+
+  // The second label of a good roll has both its neighbors.
+  with Printer = Simulator.new(roll(3), stock.model()) {
+    expect Printer.cross_out(LabelId(0)) == :done
+    _ = Printer.move_to(spot.position)
+    for power in spot.powers.low..=spot.powers.high {
+      expect Printer.listen(power) is :one(reply)
+        and reply.chip == chip_in(1)
+        and reply.strength >= spot.min_strength
+    }
+  }
+
+  true
+}
+
+test "on any stock, only a label's own chip answers at the spot" (stock: Stock, deaths: Deaths) {
+  _ = check_spot(stock, deaths)
+}
+
+test "a dead label doesn't adopt the chip that's just past its end" {
+  stock = Stock { pitch: 100, chip_percent: 6, fade: 4, zone: 6, is_zone_behind: false }
+  expect check_spot(stock, [false, true, true])
+}
