@@ -1,0 +1,96 @@
+// The radio's part of making a label: singling out its chip, and writing a bag's number there.
+//
+// A command that times out is treated like a reply that was missed. Only what's read back counts.
+
+must only panic explicitly
+
+import ./calibration { Spot }
+import ./printer { ChipId, Power, Printer }
+import ./record { Address, BagNumber, Words, seal, seal_address }
+
+// Why a label can't be issued.
+pub type Flaw =
+  | no_chip     // Nothing answered.
+  | not_alone   // Its chip couldn't be told apart from a neighbor's.
+  | not_blank   // Its chip had been written before, perhaps only in part.
+  | unverified  // Its chip didn't read back as the bag's number.
+
+const max_listens = 12
+const max_reads = 5
+const max_writes = record.word_count + 6
+const max_unseals = 3
+
+// Writes a bag's number to the chip at the antenna, and returns that chip once it has read the
+// number back. The paper has to be at the spot.
+pub fn write_label(spot: Spot, bag: BagNumber) -> ChipId fails Flaw {
+  chip = single_out(spot)
+  held = read_chip(chip, spot) else fail Flaw.unverified
+  if held != record.blank { fail Flaw.not_blank }
+  if not write_words(chip, record.encode(bag), spot) { fail Flaw.unverified }
+  chip
+}
+
+// One answer isn't enough. If the label's own chip is dead, it may come from a neighbor that wakes
+// unusually easily, and only its faintness gives that away.
+fn single_out(spot: Spot) -> ChipId fails Flaw {
+  var power = spot.powers.middle(), flaw = Flaw.no_chip
+  for _ in 0..max_listens {
+    heard = Printer.listen(power)
+    if heard is :one(reply) and reply.strength >= spot.min_strength { return reply.chip }
+    if heard is :one(_) | :several { flaw = :not_alone }
+
+    // Less power can't disturb a neighbor, but more is only known to be safe within the band.
+    power = if heard is :several { max(power - 3, 0) } else { min(power + 1, spot.powers.high) }
+  }
+
+  fail flaw
+}
+
+fn read_chip(chip: ChipId, spot: Spot) -> Words? {
+  for tries in 0..max_reads {
+    if Printer.read(chip, power_for(spot, is_retry: tries > 0)) is :words(words) { return words }
+  }
+
+  none
+}
+
+fn power_for(spot: Spot, is_retry: Bool) -> Power {
+  if is_retry { spot.powers.high } else { spot.powers.middle() }
+}
+
+// Writes a blank chip a word at a time, and returns whether it then holds exactly what's wanted.
+// All the words are read after each write, since a chip may acknowledge a word that it has garbled,
+// or store one that it doesn't acknowledge.
+fn write_words(chip: ChipId, wanted: Words, spot: Spot) -> Bool {
+  var held = record.blank, is_retry = false, may_be_sealed = false
+  for _ in 0..max_writes {
+    address = next_address(held, wanted)
+    if address == seal_address { may_be_sealed = true }
+    _ = Printer.write(chip, power_for(spot, is_retry), address, wanted[address])
+    held = read_chip(chip, spot) else break
+    if held == wanted { return true }
+    if held[seal_address] == seal { break }  // It names some other bag.
+    if held[address] != wanted[address] { is_retry = true }
+  }
+
+  if may_be_sealed { unseal(chip, spot) }
+  false
+}
+
+// Returns the first word of the number that's still wrong, and the seal once none is.
+fn next_address(held: Words, wanted: Words) -> Address {
+  for address in 1..record.word_count {
+    if held[address] != wanted[address] { return address }
+  }
+
+  seal_address
+}
+
+// Tries to keep a voided label's chip from naming a bag. It can't if the chip has stopped
+// answering.
+fn unseal(chip: ChipId, spot: Spot) {
+  for _ in 0..max_unseals {
+    _ = Printer.write(chip, spot.powers.high, seal_address, 0)
+    if read_chip(chip, spot) is some(held) and held[seal_address] != seal { return }
+  }
+}
