@@ -50,9 +50,12 @@ pub port Printer {
   cross_out(label: LabelId) within 10s -> done | not_current | jammed
 }
 
-// Why the printer, and not a label, stopped the work. `no_answer` also covers a garbled answer and
-// a canceled task.
-pub type PrinterFault = out_of_paper | jammed | no_answer
+// Why the printer, and not a label, stopped the work.
+pub type PrinterFault =
+  | out_of_paper
+  | jammed
+  | label_moved  // Something else fed a label out while the driver was working on it.
+  | no_answer    // This also covers a garbled answer and a canceled task.
 
 // Moves the paper, and returns the current label.
 internal fn move_paper(position: Steps) -> LabelId {

@@ -10,10 +10,11 @@ import ./record { Address, BagNumber, Words, seal, seal_address }
 
 // Why a label can't be issued.
 pub type Flaw =
-  | no_chip     // Nothing answered.
-  | not_alone   // Its chip couldn't be told apart from a neighbor's.
-  | not_blank   // Its chip had been written before, perhaps only in part.
-  | unverified  // Its chip didn't read back as the bag's number.
+  | no_chip      // Nothing answered.
+  | not_alone    // Its chip couldn't be told apart from a neighbor's.
+  | not_blank    // Its chip had been written before, perhaps only in part.
+  | unverified   // Its chip didn't read back as the bag's number.
+  | interrupted  // A printer fault left it behind, and it may be partly written or marked.
 
 const max_listens = 12
 const max_reads = 5

@@ -1,0 +1,85 @@
+import ./calibration { calibrate }
+import ./safe_map { Band }
+import ./simulator { Face, Label, Simulator, chip_in }
+
+// What calibration finds on the simulator's usual stock.
+const spot = Spot { position: 44, powers: Band { low: 13, high: 19 }, min_strength: -31 }
+
+const good = Label {}
+const dead = Label { defect: :dead }
+
+fn faces(printer: Simulator) -> List<Face> { printer.labels.map(label => label.face) }
+
+test "a calibrated printer uses one label for each bag, and takes under half a second" {
+  var printer = Simulator.new([good, good, good])
+  var driver = with Printer = edit printer { Driver.new(calibrate().spot) }
+  expect printer.elapsed < 15s
+
+  for at, bag in [9_999_999_999, 0, 125_123_456] {
+    start = printer.elapsed
+    issued = with Printer = edit printer { driver.issue(bag) }
+    expect issued == Issued { chip: chip_in(at), voided: [] }
+    expect printer.labels[at].face == :printed(bag)
+    expect record.decode(printer.labels[at].words) == bag
+    expect printer.elapsed - start < 500ms
+  }
+}
+
+test "bad labels are crossed out, and the bag gets the next good one" {
+  torn = Label { defect: :dies_after(1) }
+  used = Label { words: record.encode(8) }
+  var printer = Simulator.new([dead, torn, used, good, good]), driver = Driver.new(spot)
+  issued = with Printer = edit printer { driver.issue(7) }
+  expect issued == Issued { chip: chip_in(3), voided: [:no_chip, :unverified, :not_blank] }
+  expect faces(printer) == [:crossed_out, :crossed_out, :crossed_out, :printed(7), :blank]
+}
+
+test "a bag is refused a second label" with Printer = Simulator.new([good, good]) {
+  var driver = Driver.new(spot)
+  _ = driver.issue(7)
+  expect driver.issue(7) fails NotIssued.already_issued
+  expect driver.status(7) == :issued and driver.status(8) is none
+  expect Printer.labels[1] == good
+}
+
+test "a run of bad labels stops at the limit, and the bag can be tried again" {
+  with Printer = Simulator.new([dead, dead, dead, good]) {
+    var driver = Driver.new(spot, max_labels: 2)
+    expect driver.issue(7) fails NotIssued.too_many_voids([:no_chip, :no_chip])
+    expect Printer.current == 2
+    expect driver.issue(7).chip == chip_in(3)
+  }
+}
+
+test "a bag that meets the end of the roll gets its label from the next" {
+  var driver = Driver.new(spot)
+  with Printer = Simulator.new([dead]) { expect driver.issue(7) fails PrinterFault.out_of_paper }
+  with Printer = Simulator.new([good]) { expect driver.issue(7).voided == [] }
+}
+
+test "a jam while printing leaves the bag in doubt, and the label is crossed out" {
+  var printer = Simulator.new([Label { jams: true }, good, good]), driver = Driver.new(spot)
+  with Printer = edit printer {
+    for _ in 0..2 { expect driver.issue(7) fails NotIssued.in_doubt }
+    expect driver.issue(8).voided == [:interrupted]
+  }
+
+  expect faces(printer) == [:crossed_out, :printed(8), :blank]
+}
+
+test "a label that jammed as it was crossed out isn't used, even if its chip then works" {
+  var printer = Simulator.new([Label { jams: true }, good]), driver = Driver.new(spot)
+  with Printer = edit printer {
+    for _ in 0..12 { Printer.listen.answer_next(:nothing) }
+    expect driver.issue(7) fails PrinterFault.jammed
+    expect driver.issue(7).voided == [:interrupted]
+  }
+
+  expect faces(printer) == [:crossed_out, :printed(7)]
+}
+
+test "a label that's fed out by hand is reported" with Printer = Simulator.new([dead, good]) {
+  var driver = Driver.new(spot)
+  Printer.cross_out.answer_next(:not_current)
+  expect driver.issue(7) fails PrinterFault.label_moved
+}
