@@ -42,8 +42,17 @@ pub fn Driver.new(spot: Spot, max_labels: LabelLimit = 5) -> Driver uses nothing
 // Returns none if the bag has no label, and may be given one.
 pub fn Driver.status(self, bag: BagNumber) -> Status? uses nothing { @bags.get(bag) }
 
+// Lets a bag have a new label. Call it once the old one is known to be destroyed or never to have
+// come out, or once the flight is long gone and the number may be used again.
+pub fn Driver.forget(edit self, bag: BagNumber) uses nothing { _ = @bags.swap_remove(bag) }
+
+// Tells a new driver about a bag from before a restart, so that it's refused a second label.
+pub fn Driver.remember(edit self, bag: BagNumber, status: Status) uses nothing {
+  @bags[bag] = status
+}
+
 // Makes the bag's one label. It's always safe to call again after a failure. A bag that's in doubt
-// stays refused until someone has looked at the printer.
+// stays refused until someone has looked at the printer and called `forget`.
 pub fn Driver.issue(edit self, bag: BagNumber) -> Issued fails NotIssued | PrinterFault
     uses Printer {
   match @status(bag) {

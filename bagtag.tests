@@ -83,3 +83,26 @@ test "a label that's fed out by hand is reported" with Printer = Simulator.new([
   Printer.cross_out.answer_next(:not_current)
   expect driver.issue(7) fails PrinterFault.label_moved
 }
+
+test "a forgotten bag can have a new label, and the others still can't" {
+  with Printer = Simulator.new([good, Label { jams: true }, good]) {
+    var driver = Driver.new(spot)
+    _ = driver.issue(6)
+    expect driver.issue(7) fails NotIssued.in_doubt
+    driver.forget(7)
+    expect driver.issue(7) == Issued { chip: chip_in(2), voided: [:interrupted] }
+    expect driver.issue(6) fails NotIssued.already_issued
+  }
+}
+
+test "after a restart, remembered bags are refused and a partly written label is voided" {
+  partly_written = Label { words: [0, 0, 0, 9] }
+  with Printer = Simulator.new([partly_written, good]) {
+    var driver = Driver.new(spot)
+    driver.remember(7, :issued)
+    driver.remember(8, :in_doubt)
+    expect driver.issue(7) fails NotIssued.already_issued
+    expect driver.issue(8) fails NotIssued.in_doubt
+    expect driver.issue(9) == Issued { chip: chip_in(1), voided: [:not_blank] }
+  }
+}
