@@ -32,7 +32,7 @@ pub unique type Driver {
   pub spot: Spot,                       // Replace this after calibrating a new roll.
   pub readonly max_labels: LabelLimit,  // The most labels that one call of `issue` may use.
   bags: Map<BagNumber, Status>,
-  unfinished: LabelId? = none,  // A label that was tried, and isn't known to have been marked.
+  unfinished: LabelId? = none,  // A label that was begun, and isn't known to have left.
 }
 
 pub fn Driver.new(spot: Spot, max_labels: LabelLimit = 5) -> Driver uses nothing {
@@ -64,7 +64,7 @@ pub fn Driver.issue(edit self, bag: BagNumber) -> Issued fails NotIssued | Print
   var voided = List<Flaw>()
   for _ in 0..@max_labels {
     label = move_paper(@spot.position)
-    chip = @try_label(label, bag) catch flaw {
+    chip = @try_label(label, bag) catch Flaw(flaw) {
       @cross_out(label)
       voided.push(flaw)
       continue
@@ -77,11 +77,13 @@ pub fn Driver.issue(edit self, bag: BagNumber) -> Issued fails NotIssued | Print
   fail NotIssued.too_many_voids(voided)
 }
 
-// A label gets one try. If it's still in the printer after that, marking it must have failed.
-fn Driver.try_label(edit self, label: LabelId, bag: BagNumber) -> ChipId fails Flaw {
+// Returns the label's chip, once that has been read back as the bag's number.
+fn Driver.try_label(edit self, label: LabelId, bag: BagNumber) -> ChipId {
   if @unfinished == label { fail Flaw.interrupted }
+  chip = radio.find_blank_chip(@spot)
   @unfinished = label
-  radio.write_label(@spot, bag)
+  radio.write_number(label, chip, @spot, bag)
+  chip
 }
 
 // Even a print that jams or times out may leave a label that someone could put on the bag.
@@ -93,6 +95,7 @@ fn Driver.print(edit self, label: LabelId, bag: BagNumber) {
 }
 
 fn Driver.cross_out(edit self, label: LabelId) {
+  @unfinished = label
   match Printer.cross_out(label) {
     :done => @unfinished = none
     :not_current => fail PrinterFault.label_moved

@@ -106,3 +106,40 @@ test "after a restart, remembered bags are refused and a partly written label is
     expect driver.issue(9) == Issued { chip: chip_in(1), voided: [:not_blank] }
   }
 }
+
+test "a bad link wastes no label before writing has begun" with Printer = Simulator.new([good]) {
+  var driver = Driver.new(spot)
+  match each(0..3) {
+    0 => Printer.move_to.answer_next(:timed_out)
+    1 => Printer.listen.answer_next(:timed_out)
+    else => Printer.read.answer_next(:malformed)
+  }
+
+  expect driver.issue(7) fails PrinterFault.no_answer
+  expect driver.issue(7).voided == []
+}
+
+test "a bad link wastes one label once writing has begun" {
+  var printer = Simulator.new([good, good, good]), driver = Driver.new(spot)
+  with Printer = edit printer {
+    Printer.write.answer_next(:timed_out)
+    expect driver.issue(7) fails PrinterFault.no_answer
+    expect driver.issue(7).voided == [:interrupted]
+  }
+
+  expect faces(printer) == [:crossed_out, :printed(7), :blank]
+}
+
+test "a jam before writing is reported" with Printer = Simulator.new([good]) {
+  var driver = Driver.new(spot)
+  Printer.move_to.answer_next(:jammed)
+  expect driver.issue(7) fails PrinterFault.jammed
+  expect driver.issue(7).voided == []
+}
+
+test "any print that isn't confirmed leaves the bag in doubt" with Printer = Simulator.new([good]) {
+  var driver = Driver.new(spot)
+  Printer.print.answer_next(each(:not_current, :timed_out, :malformed))
+  expect driver.issue(7) fails NotIssued.in_doubt
+  expect driver.status(7) == :in_doubt
+}

@@ -5,7 +5,9 @@ pub module
 
 must only panic explicitly
 
-import ./printer { ChipId, Power, Printer, PrinterFault, Reply, Setup, Steps, move_paper }
+import ./printer {
+  ChipId, Heard, Power, Printer, PrinterFault, Reply, Setup, Steps, listen, move_paper,
+}
 import ./safe_map { Band, Region }
 
 pub data Options {
@@ -103,7 +105,8 @@ fn sweep(start: Steps, setup: Setup, stride: Steps) -> List<Column> {
 fn measure(max_power: Power) -> Column {
   var silent: Band? = none, lone: Lone? = none
   for power in 0..=max_power {
-    match listen(power, tries: if lone is none { 1 } else { tries_in_silence }) {
+    heard = if lone is none { listen(power) } else { listen_patiently(power) }
+    match heard {
       :nothing if lone is none => silent = Band { low: 0, high: power }
       :one(reply) => {
         first = lone else Lone { reply, powers: Band { low: power, high: power } }
@@ -117,16 +120,10 @@ fn measure(max_power: Power) -> Column {
   Column { silent, lone }
 }
 
-type Heard = nothing | one(Reply) | several
-
-fn listen(power: Power, tries: Size) -> Heard {
-  for _ in 0..tries {
-    match Printer.listen(power) {
-      :nothing => {}
-      :one(reply) => return :one(reply)
-      :several => return :several
-      :timed_out | :canceled | :malformed | :cut_short(_) => fail PrinterFault.no_answer
-    }
+fn listen_patiently(power: Power) -> Heard {
+  for _ in 0..tries_in_silence {
+    heard = listen(power)
+    if heard is not :nothing { return heard }
   }
 
   :nothing

@@ -40,12 +40,17 @@ pub port Printer {
   // Asks every chip within reach for its factory identity.
   listen(power: Power) within 1s -> nothing | one(Reply) | several
 
-  // Only the chip with this identity may act on these two.
+  // Only the chip with this identity may answer.
   read(chip: ChipId, power: Power) within 1s -> words(Words) | no_reply
-  write(chip: ChipId, power: Power, address: Address, word: u16) within 1s -> done | no_reply
 
-  // These two mark the label, feed it out and make the next one current. Unless `label` is the
-  // current label they do nothing, so a command that's repeated or late can't mark another one.
+  // The rest change something. Unless `label` is the current label they do nothing, so a command
+  // that's repeated or late can't harm another one.
+
+  // Only the chip with this identity may take the word.
+  write(label: LabelId, chip: ChipId, power: Power, address: Address, word: u16) within 1s
+    -> done | no_reply | not_current
+
+  // These two mark the label, feed it out and make the next one current.
   print(label: LabelId, bag: BagNumber) within 10s -> done | not_current | jammed
   cross_out(label: LabelId) within 10s -> done | not_current | jammed
 }
@@ -63,6 +68,17 @@ internal fn move_paper(position: Steps) -> LabelId {
     :at(label) => label
     :out_of_paper => fail PrinterFault.out_of_paper
     :jammed => fail PrinterFault.jammed
+    :timed_out | :canceled | :malformed | :cut_short(_) => fail PrinterFault.no_answer
+  }
+}
+
+internal type Heard = nothing | one(Reply) | several
+
+internal fn listen(power: Power) -> Heard {
+  match Printer.listen(power) {
+    :nothing => :nothing
+    :one(reply) => :one(reply)
+    :several => :several
     :timed_out | :canceled | :malformed | :cut_short(_) => fail PrinterFault.no_answer
   }
 }

@@ -1,11 +1,12 @@
 // The radio's part of making a label: singling out its chip, and writing a bag's number there.
 //
-// A command that times out is treated like a reply that was missed. Only what's read back counts.
+// A chip's silence is worth another try, and in the end is the label's flaw. The printer's silence
+// is a `PrinterFault`, which stops the work at once, so that a bad link doesn't use up good labels.
 
 must only panic explicitly
 
 import ./calibration { Spot }
-import ./printer { ChipId, Power, Printer }
+import ./printer { ChipId, LabelId, Power, Printer, PrinterFault, listen }
 import ./record { Address, BagNumber, Words, seal, seal_address }
 
 // Why a label can't be issued.
@@ -21,61 +22,49 @@ const max_reads = 5
 const max_writes = record.word_count + 6
 const max_unseals = 3
 
-// Writes a bag's number to the chip at the antenna, and returns that chip once it has read the
-// number back. The paper has to be at the spot.
-pub fn write_label(spot: Spot, bag: BagNumber) -> ChipId fails Flaw {
+// Returns the current label's chip, without changing it. The paper has to be at the spot.
+pub fn find_blank_chip(spot: Spot) -> ChipId fails Flaw | PrinterFault {
   chip = single_out(spot)
   held = read_chip(chip, spot) else fail Flaw.unverified
   if held != record.blank { fail Flaw.not_blank }
-  if not write_words(chip, record.encode(bag), spot) { fail Flaw.unverified }
   chip
+}
+
+// Writes a blank chip a word at a time, and succeeds once it has read back the bag's number. All
+// the words are read after each write, since a chip may acknowledge a word that it has garbled, or
+// store one that it doesn't acknowledge.
+pub fn write_number(label: LabelId, chip: ChipId, spot: Spot, bag: BagNumber)
+    fails Flaw | PrinterFault {
+  wanted = record.encode(bag)
+  var held = record.blank, is_retry = false, may_be_sealed = false
+  for _ in 0..max_writes {
+    address = next_address(held, wanted)
+    if address == seal_address { may_be_sealed = true }
+    write_word(label, chip, power_for(spot, is_retry), address, wanted[address])
+    held = read_chip(chip, spot) else break
+    if held == wanted { return }
+    if held[seal_address] == seal { break }  // It names some other bag.
+    if held[address] != wanted[address] { is_retry = true }
+  }
+
+  if may_be_sealed { unseal(label, chip, spot) }
+  fail Flaw.unverified
 }
 
 // One answer isn't enough. If the label's own chip is dead, it may come from a neighbor that wakes
 // unusually easily, and only its faintness gives that away.
-fn single_out(spot: Spot) -> ChipId fails Flaw {
+fn single_out(spot: Spot) -> ChipId {
   var power = spot.powers.middle(), flaw = Flaw.no_chip
   for _ in 0..max_listens {
-    heard = Printer.listen(power)
+    heard = listen(power)
     if heard is :one(reply) and reply.strength >= spot.min_strength { return reply.chip }
-    if heard is :one(_) | :several { flaw = :not_alone }
+    if heard is not :nothing { flaw = :not_alone }
 
     // Less power can't disturb a neighbor, but more is only known to be safe within the band.
     power = if heard is :several { max(power - 3, 0) } else { min(power + 1, spot.powers.high) }
   }
 
   fail flaw
-}
-
-fn read_chip(chip: ChipId, spot: Spot) -> Words? {
-  for tries in 0..max_reads {
-    if Printer.read(chip, power_for(spot, is_retry: tries > 0)) is :words(words) { return words }
-  }
-
-  none
-}
-
-fn power_for(spot: Spot, is_retry: Bool) -> Power {
-  if is_retry { spot.powers.high } else { spot.powers.middle() }
-}
-
-// Writes a blank chip a word at a time, and returns whether it then holds exactly what's wanted.
-// All the words are read after each write, since a chip may acknowledge a word that it has garbled,
-// or store one that it doesn't acknowledge.
-fn write_words(chip: ChipId, wanted: Words, spot: Spot) -> Bool {
-  var held = record.blank, is_retry = false, may_be_sealed = false
-  for _ in 0..max_writes {
-    address = next_address(held, wanted)
-    if address == seal_address { may_be_sealed = true }
-    _ = Printer.write(chip, power_for(spot, is_retry), address, wanted[address])
-    held = read_chip(chip, spot) else break
-    if held == wanted { return true }
-    if held[seal_address] == seal { break }  // It names some other bag.
-    if held[address] != wanted[address] { is_retry = true }
-  }
-
-  if may_be_sealed { unseal(chip, spot) }
-  false
 }
 
 // Returns the first word of the number that's still wrong, and the seal once none is.
@@ -89,9 +78,34 @@ fn next_address(held: Words, wanted: Words) -> Address {
 
 // Tries to keep a voided label's chip from naming a bag. It can't if the chip has stopped
 // answering.
-fn unseal(chip: ChipId, spot: Spot) {
+fn unseal(label: LabelId, chip: ChipId, spot: Spot) {
   for _ in 0..max_unseals {
-    _ = Printer.write(chip, spot.powers.high, seal_address, 0)
+    write_word(label, chip, spot.powers.high, seal_address, 0)
     if read_chip(chip, spot) is some(held) and held[seal_address] != seal { return }
+  }
+}
+
+fn power_for(spot: Spot, is_retry: Bool) -> Power {
+  if is_retry { spot.powers.high } else { spot.powers.middle() }
+}
+
+fn read_chip(chip: ChipId, spot: Spot) -> Words? {
+  for tries in 0..max_reads {
+    match Printer.read(chip, power_for(spot, is_retry: tries > 0)) {
+      :words(words) => return words
+      :no_reply => {}
+      :timed_out | :canceled | :malformed | :cut_short(_) => fail PrinterFault.no_answer
+    }
+  }
+
+  none
+}
+
+fn write_word(label: LabelId, chip: ChipId, power: Power, address: Address, word: u16) {
+  match Printer.write(label, chip, power, address, word) {
+    :done | :no_reply => {}  // Only what's read back counts.
+    :not_current => fail PrinterFault.label_moved
+    // This write could still land after the last read, so the chip can never be trusted.
+    :timed_out | :canceled | :malformed | :cut_short(_) => fail PrinterFault.no_answer
   }
 }

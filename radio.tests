@@ -13,8 +13,14 @@ fn at_spot(take labels: List<Label>, model: Model = Model {}, seed: Int = 0) -> 
   printer
 }
 
+fn write_label(number: BagNumber) -> ChipId {
+  chip = find_blank_chip(spot)
+  write_number(LabelId(0), chip, spot, number)
+  chip
+}
+
 test "a good chip takes four writes, and the seal is the last" with Printer = at_spot([Label {}]) {
-  expect write_label(spot, bag) == chip_in(0)
+  expect write_label(bag) == chip_in(0)
   expect Printer.labels[0].words == [0xBA61, 0x0001, 0xA8B0, 0xC180]
   expect Printer.write.calls.map(call => call.args.address) == [1, 2, 3, 0]
   expect Printer.write.calls.all(call => call.args.power == 16)
@@ -22,18 +28,16 @@ test "a good chip takes four writes, and the seal is the last" with Printer = at
 }
 
 test "a weak chip gets more power, but no more than is safe" {
-  with Printer = at_spot([Label { sensitivity: -11 }]) {
-    expect write_label(spot, bag) == chip_in(0)
-  }
+  with Printer = at_spot([Label { sensitivity: -11 }]) { expect write_label(bag) == chip_in(0) }
 
   with Printer = at_spot([Label { sensitivity: -14 }]) {
-    expect write_label(spot, bag) fails :no_chip
+    expect write_label(bag) fails Flaw.no_chip
   }
 }
 
 test "less power separates a chip from a sensitive neighbor" {
   with Printer = at_spot([Label {}, Label { sensitivity: each(11, 15, 20) }]) {
-    expect write_label(spot, bag) == chip_in(0)
+    expect write_label(bag) == chip_in(0)
     expect Printer.labels[1].writes == 0
   }
 }
@@ -41,7 +45,7 @@ test "less power separates a chip from a sensitive neighbor" {
 test "a neighbor isn't written, even if it's the only chip that answers" {
   own = each(Label { defect: :dead }, Label { sensitivity: -9 })
   with Printer = at_spot([own, Label { sensitivity: 25 }]) {
-    expect write_label(spot, bag) fails :not_alone
+    expect write_label(bag) fails Flaw.not_alone
     expect Printer.stray_writes == 0
   }
 }
@@ -50,7 +54,7 @@ test "a chip that has been written before is left alone" {
   var words = record.blank
   words[each(0..4)] = 1
   with Printer = at_spot([Label { words }]) {
-    expect write_label(spot, bag) fails :not_blank
+    expect write_label(bag) fails Flaw.not_blank
     expect Printer.labels[0].writes == 0
   }
 }
@@ -58,14 +62,14 @@ test "a chip that has been written before is left alone" {
 test "a chip that's left partly written names no bag" {
   defect: Defect = each(:locked, :stuck_word(each(0..4)), :dies_after(u8(each(1..4))))
   with Printer = at_spot([Label { defect }]) {
-    expect write_label(spot, bag) fails :unverified
+    expect write_label(bag) fails Flaw.unverified
     expect record.decode(Printer.labels[0].words) is none
   }
 }
 
 test "a chip that dies as it's sealed isn't trusted" {
   with Printer = at_spot([Label { defect: :dies_after(4) }]) {
-    expect write_label(spot, bag) fails :unverified
+    expect write_label(bag) fails Flaw.unverified
   }
 }
 
@@ -73,13 +77,23 @@ test "a chip whose number changes as it's sealed is unsealed" with Printer = at_
   readings: List<Words> = [[0, 0, 0, 0], [0, 0, 0, 7], [seal, 0, 0, 6]]
   for words in readings { Printer.read.answer_next(:words(words)) }
 
-  expect write_label(spot, 7) fails :unverified
+  expect write_label(7) fails Flaw.unverified
   expect Printer.labels[0].words == [0, 0, 0, 7]
 }
 
 test "a write is judged by what's read back" with Printer = at_spot([Label {}]) {
   // This one never reaches the chip, whatever the answer says.
-  Printer.write.answer_next(each(:done, :no_reply, :timed_out))
-  expect write_label(spot, bag) == chip_in(0)
+  Printer.write.answer_next(each(:done, :no_reply))
+  expect write_label(bag) == chip_in(0)
   expect record.decode(Printer.labels[0].words) == bag and Printer.write.calls.size == 5
+}
+
+test "a chip isn't trusted while a write may be on its way" with Printer = at_spot([Label {}]) {
+  Printer.write.answer_next(each(:timed_out, :malformed))
+  expect write_label(bag) fails PrinterFault.no_answer
+}
+
+test "writing stops if the label has gone" with Printer = at_spot([Label {}]) {
+  Printer.write.answer_next(:not_current)
+  expect write_label(bag) fails PrinterFault.label_moved
 }

@@ -112,7 +112,15 @@ pub Simulator is Printer {
     :words(@labels[index].words)
   }
 
-  fn write(edit self, chip: ChipId, power: Power, address: Address, word: u16) -> Printer.write {
+  fn write(
+    edit self,
+    label: LabelId,
+    chip: ChipId,
+    power: Power,
+    address: Address,
+    word: u16,
+  ) -> Printer.write {
+    if not @is_current(label) { return :not_current }
     @elapsed += write_time
     if chip != chip_in(@current) { @stray_writes += 1 }
     index = @find(chip) else return :no_reply

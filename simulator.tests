@@ -24,7 +24,7 @@ test "a write to a neighbor lands, and is counted as stray" {
   var printer = printer_with(good_labels(2))
   with Printer = edit printer {
     _ = Printer.move_to(76)
-    expect Printer.write(chip_in(1), 30, 2, 7) == :done
+    expect Printer.write(LabelId(0), chip_in(1), 30, 2, 7) == :done
     expect Printer.read(chip_in(1), 30) == :words([0, 0, 7, 0])
   }
 
@@ -43,7 +43,7 @@ test "each defect spoils a write in its own way" {
   for (defect, expected) in cases {
     with Printer = printer_with([Label { defect }]) {
       _ = Printer.move_to(38)
-      for address in 1..=2 { _ = Printer.write(chip_in(0), 10, address, 7) }
+      for address in 1..=2 { _ = Printer.write(LabelId(0), chip_in(0), 10, address, 7) }
       expect Printer.read(chip_in(0), 10) == expected
     }
   }
@@ -54,6 +54,7 @@ test "only the current label is marked, until the roll runs out" {
   with Printer = edit printer {
     expect Printer.print(LabelId(0), 42) == :done
     expect Printer.cross_out(LabelId(0)) == :not_current
+    expect Printer.write(LabelId(0), chip_in(0), 30, 2, 7) == :not_current
     expect Printer.cross_out(LabelId(1)) == :jammed
     expect Printer.cross_out(LabelId(1)) == :done
     expect Printer.move_to(0) == :out_of_paper

@@ -1,0 +1,113 @@
+// Runs the whole driver on bad rolls and over a bad link, and judges it only by what the simulator
+// finds on the paper and in the chips.
+
+import ../bagtag { Driver, NotIssued }
+import ../calibration { Spot, calibrate }
+import ../printer { Printer }
+import ../simulator { Defect, Label, Model, Simulator }
+
+// This is written out again, so that a slip in the package's own decoder can't hide itself.
+fn holds(label: Label, bag: Int) -> Bool {
+  [seal, high, middle, low] = label.words
+  seal == 0xBA61 and (Int(high) << 32 | Int(middle) << 16 | Int(low)) == bag
+}
+
+// `issued` has the bags for which the driver reported success.
+fn expect_rules_hold(labels: [Label], current: Size, issued: [Int]) {
+  var printed = List<Int>()
+  for at, label in labels {
+    if label.face is :printed(bag) {
+      expect holds(label, bag)
+      expect not printed.has(bag)
+      printed.push(bag)
+    }
+
+    // Each label that has left the printer is marked, and those still to come are untouched.
+    expect (label.face != :blank) == (at < current)
+    if at > current { expect label.writes == 0 }
+  }
+
+  expect issued.all(bag => printed.has(bag)) and Set.of(issued).size == issued.size
+}
+
+fn calibrated_spot() -> Spot {
+  with Printer = Simulator.new(List.filled(3, Label {})) { calibrate().spot }
+}
+
+type Sensitivity = i8 where -20 <= it <= 40
+type Shift = i8 where -12 <= it <= 12
+type Noise = Int where 0 <= it <= 40
+
+data Draw { defect: Defect?, sensitivity: Sensitivity, shift: Shift, jams: Bool }
+
+fn Draw.label(self) -> Label {
+  Label { defect: @defect, sensitivity: @sensitivity, shift: @shift, jams: @jams }
+}
+
+// With few bags, the same one is often asked for again.
+type Bag = Int where 0 <= it <= 7
+
+fn number_of(bag: Bag) -> Int { bag * 1_428_571_428 }
+
+test "the rules hold on any roll" (
+  roll: List<Draw?>,
+  bags: List<Bag>,
+  missed_replies: Noise,
+  torn_writes: Noise,
+  seed: Int,
+) {
+  labels = roll.map(draw => draw.map(odd => odd.label()) else Label {})
+  var driver = Driver.new(calibrated_spot(), max_labels: 3), issued = List<Int>()
+  with Printer = Simulator.new(labels, Model { missed_replies, torn_writes }, seed) {
+    for bag in bags {
+      before = Printer.current
+      _ = driver.issue(number_of(bag)) catch _ {
+        expect Printer.current - before <= 3
+        continue
+      }
+
+      issued.push(number_of(bag))
+      expect Printer.current - before <= 3
+    }
+
+    expect Printer.stray_writes == 0
+    expect_rules_hold(Printer.labels, Printer.current, issued)
+  }
+}
+
+type Slight = i8 where -3 <= it <= 3
+type GoodRoll = List<(Slight, Slight)> where 3 <= it.size <= 40
+
+test "no good label is wasted, even when the radio is noisy" (roll: GoodRoll, seed: Int) {
+  labels = roll.map(((sensitivity, shift)) => Label { sensitivity, shift })
+  with Printer = Simulator.new(labels, Model { missed_replies: 1, torn_writes: 1 }, seed) {
+    var driver = Driver.new(calibrate().spot)
+    for bag in 0..labels.size { expect driver.issue(7_125_123_456 + bag).voided == [] }
+  }
+}
+
+test "the rules hold when commands and answers are lost or late" {
+  labels = [Label {}, Label { defect: :stuck_word(2) }] + List.filled(10, Label {})
+  var driver = Driver.new(calibrated_spot()), issued = List<Int>()
+  with Printer = Simulator.new(labels) {
+    simulate(() => {
+      for bag in [1, 1, 2, 2, 3] {
+        _ = driver.issue(number_of(bag)) catch _ { continue }
+        issued.push(number_of(bag))
+      }
+    })
+
+    // Once the link is back, each bag that isn't in doubt gets its label.
+    for bag in 1..=4 {
+      if driver.status(number_of(bag)) is none {
+        _ = driver.issue(number_of(bag))
+        issued.push(number_of(bag))
+      }
+
+      expect issued.has(number_of(bag)) or driver.status(number_of(bag)) == :in_doubt
+    }
+
+    expect Printer.stray_writes == 0
+    expect_rules_hold(Printer.labels, Printer.current, issued)
+  }
+}
