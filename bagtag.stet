@@ -44,10 +44,20 @@ pub fn Driver.status(self, bag: BagNumber) -> Status? uses nothing { @bags.get(b
 
 // Lets a bag have a new label. Call it once the old one is known to be destroyed or never to have
 // come out, or once the flight is long gone and the number may be used again.
-pub fn Driver.forget(edit self, bag: BagNumber) uses nothing { _ = @bags.swap_remove(bag) }
+pub fn Driver.forget(edit self, bag: BagNumber) uses nothing {
+  claim every other: BagNumber {
+    @status(other) == if other == bag { none } else { (old self).status(other) }
+  }
+
+  _ = @bags.swap_remove(bag)
+}
 
 // Tells a new driver about a bag from before a restart, so that it's refused a second label.
 pub fn Driver.remember(edit self, bag: BagNumber, status: Status) uses nothing {
+  claim every other: BagNumber {
+    @status(other) == if other == bag { status } else { (old self).status(other) }
+  }
+
   @bags[bag] = status
 }
 
@@ -55,6 +65,54 @@ pub fn Driver.remember(edit self, bag: BagNumber, status: Status) uses nothing {
 // stays refused until someone has looked at the printer and called `forget`.
 pub fn Driver.issue(edit self, bag: BagNumber) -> Issued fails NotIssued | PrinterFault
     uses Printer {
+  // Each write goes to the chip that has just answered alone, at the spot and from close by, and
+  // that was blank until then.
+  claim before Printer.write(_, chip) { is_singled_out(chip, old @spot) }
+  claim before Printer.write(_, chip) { Printer.read(chip) returned :words(record.blank) }
+  claim before Printer.write(label) { last Printer.move_to returned :at(label) }
+
+  // The chip's last reading is the number that's printed, and nothing has been written since.
+  claim before Printer.print(label, number) {
+    number == bag and last Printer.move_to returned :at(label)
+  }
+
+  claim before Printer.print(_, number) {
+    last Printer.read(chip) returned :words(words)
+      and record.decode(words) == number
+      and is_singled_out(chip, old @spot)
+  }
+
+  claim before Printer.print {
+    after Printer.write returned _ { Printer.read called }
+  }
+
+  // A label that has been written is crossed out before another is begun.
+  claim before Printer.move_to {
+    after Printer.write(label) returned _ { Printer.cross_out(label) returned :done }
+  }
+
+  // If the call ends first, the label is remembered, and the next call crosses it out.
+  claim after Printer.write(label) returned _ {
+    Printer.cross_out(label) returned :done
+      or Printer.print(label) returned :done
+      or @unfinished == label
+  }
+
+  claim before Printer.print(label) { label != old @unfinished or Printer.cross_out returned :done }
+
+  // Only a bag with no label is printed, only once, and it's then on record.
+  claim Printer.print.calls.size <= 1
+  claim if (old self).status(bag) is not none { Printer.print never called }
+  claim if Printer.print called { @status(bag) is not none }
+  claim succeeds == (Printer.print returned :done)
+  claim every other: BagNumber {
+    if other != bag or Printer.print never called { @status(other) == (old self).status(other) }
+  }
+
+  // However bad the roll is, a call uses only so many labels and radio commands.
+  claim Printer.cross_out.calls.size + Printer.print.calls.size <= old @max_labels
+  claim radio.commands_sent() <= 95 * Int(old @max_labels)
+
   match @status(bag) {
     some(:issued) => fail NotIssued.already_issued
     some(:in_doubt) => fail NotIssued.in_doubt
@@ -62,7 +120,9 @@ pub fn Driver.issue(edit self, bag: BagNumber) -> Issued fails NotIssued | Print
   }
 
   var voided = List<Flaw>()
-  for _ in 0..@max_labels {
+  for used in 0..@max_labels {
+    invariant radio.commands_sent() <= 95 * Int(used)
+
     label = move_paper(@spot.position)
     chip = @try_label(label, bag) catch Flaw(flaw) {
       @cross_out(label)
@@ -75,6 +135,18 @@ pub fn Driver.issue(edit self, bag: BagNumber) -> Issued fails NotIssued | Print
   }
 
   fail NotIssued.too_many_voids(voided)
+}
+
+// Since the paper last moved, which was to the spot, this chip has answered alone and loudly
+// enough.
+spec fn is_singled_out(chip: ChipId, spot: Spot) -> Bool {
+  last Printer.move_to(position) returned _
+    and position == spot.position
+    and last Printer.listen returned :one(reply)
+    and reply.chip == chip
+    and reply.strength >= spot.min_strength
+    and after Printer.move_to returned _ { Printer.listen called }
+    and after Printer.cross_out returned _ { Printer.move_to called }
 }
 
 // Returns the label's chip, once that has been read back as the bag's number.

@@ -65,6 +65,15 @@ data Lone { reply: Reply, powers: Band }
 // Fails with `UnusableRoll` or `PrinterFault`.
 pub fn calibrate(options: Options = Options {}) -> Calibration fails PrinterFault | UnusableRoll
     uses Printer {
+  claim never uses Printer except [Printer.setup, Printer.move_to, Printer.listen]
+
+  // The spot is the middle of the widest safe region on the map that was measured.
+  claim if succeeds {
+    safe_map.widest_region(result.map, options.power_margin) == result.region
+      and result.spot.position == result.region.middle_column() * result.stride
+      and result.spot.powers == result.region.band
+  }
+
   :ok(setup) = Printer.setup() else fail PrinterFault.no_answer
   stride = Int(setup.pitch).ceil_div(options.positions)
 
@@ -91,10 +100,11 @@ pub fn calibrate(options: Options = Options {}) -> Calibration fails PrinterFaul
 // Measures the length of one label.
 fn sweep(start: Steps, setup: Setup, stride: Steps) -> List<Column> {
   require start <= 0xFFFF_0000 and stride >= 1
+  claim if succeeds { result.size == Int(setup.pitch).ceil_div(stride) }
 
   var columns = List<Column>()
-  for offset in 0..Int(setup.pitch) by stride {
-    _ = move_paper(start + offset)
+  for at in 0..Int(setup.pitch).ceil_div(stride) {
+    _ = move_paper(start + at * stride)
     columns.push(measure(setup.max_power))
   }
 
@@ -136,8 +146,12 @@ fn choose_spot(
   stride: Steps,
   options: Options,
 ) -> Calibration {
+  proved require stride >= 1
+  proved require every columns in sweeps { columns.size == Int(setup.pitch).ceil_div(stride) }
+
   owners = find_owners(sweeps, options.strength_tolerance)
-  var map: List<Band?> = List.filled(sweeps[0].size, Band { low: 0, high: setup.max_power })
+  var map: List<Band?> =
+    List.filled(Int(setup.pitch).ceil_div(stride), Band { low: 0, high: setup.max_power })
   for label, columns in sweeps {
     for at, column in columns {
       map[at] = overlap(map[at], column.safe_powers(owners[label]))
@@ -180,6 +194,7 @@ data Peak { reply: Reply, column: Size }
 // antenna, so it's about as loud as the sample's loudest, and at about the same place in its label.
 fn find_owners(sweeps: [List<Column>], tolerance: Int) -> List<ChipId?> {
   require 0 <= tolerance <= 255
+  claim if succeeds { result.size == sweeps.size }
 
   peaks = sweeps.map(columns => peak_of(columns))
   found = peaks.filter_map(peak => peak)

@@ -22,6 +22,10 @@ const max_reads = 5
 const max_writes = record.word_count + 6
 const max_unseals = 3
 
+pub spec fn commands_sent() -> Int {
+  Printer.listen.calls.size + Printer.read.calls.size + Printer.write.calls.size
+}
+
 // Returns the current label's chip, without changing it. The paper has to be at the spot.
 pub fn find_blank_chip(spot: Spot) -> ChipId fails Flaw | PrinterFault {
   chip = single_out(spot)
@@ -35,9 +39,20 @@ pub fn find_blank_chip(spot: Spot) -> ChipId fails Flaw | PrinterFault {
 // store one that it doesn't acknowledge.
 pub fn write_number(label: LabelId, chip: ChipId, spot: Spot, bag: BagNumber)
     fails Flaw | PrinterFault {
+  // The seal is only written over a number that has been read back whole.
+  claim before Printer.write(_, _, _, address, word) {
+    if address == seal_address and word == seal {
+      bag == 0
+        or last Printer.read returned :words(words)
+          and record.decode([seal, words[1], words[2], words[3]]) == bag
+    }
+  }
+
   wanted = record.encode(bag)
   var held = record.blank, is_retry = false, may_be_sealed = false
-  for _ in 0..max_writes {
+  for writes in 0..max_writes {
+    invariant commands_sent() <= writes * (1 + max_reads)
+
     address = next_address(held, wanted)
     if address == seal_address { may_be_sealed = true }
     write_word(label, chip, power_for(spot, is_retry), address, wanted[address])
@@ -55,7 +70,9 @@ pub fn write_number(label: LabelId, chip: ChipId, spot: Spot, bag: BagNumber)
 // unusually easily, and only its faintness gives that away.
 fn single_out(spot: Spot) -> ChipId {
   var power = spot.powers.middle(), flaw = Flaw.no_chip
-  for _ in 0..max_listens {
+  for listens in 0..max_listens {
+    invariant commands_sent() <= listens
+
     heard = listen(power)
     if heard is :one(reply) and reply.strength >= spot.min_strength { return reply.chip }
     if heard is not :nothing { flaw = :not_alone }
@@ -79,7 +96,9 @@ fn next_address(held: Words, wanted: Words) -> Address {
 // Tries to keep a voided label's chip from naming a bag. It can't if the chip has stopped
 // answering.
 fn unseal(label: LabelId, chip: ChipId, spot: Spot) {
-  for _ in 0..max_unseals {
+  for writes in 0..max_unseals {
+    invariant commands_sent() <= writes * (1 + max_reads)
+
     write_word(label, chip, spot.powers.high, seal_address, 0)
     if read_chip(chip, spot) is some(held) and held[seal_address] != seal { return }
   }
@@ -91,6 +110,8 @@ fn power_for(spot: Spot, is_retry: Bool) -> Power {
 
 fn read_chip(chip: ChipId, spot: Spot) -> Words? {
   for tries in 0..max_reads {
+    invariant commands_sent() <= tries
+
     match Printer.read(chip, power_for(spot, is_retry: tries > 0)) {
       :words(words) => return words
       :no_reply => {}
