@@ -121,6 +121,7 @@ pub fn Driver.issue(edit self, bag: BagNumber) -> Issued fails NotIssued | Print
 
   var voided = List<Flaw>()
   for used in 0..@max_labels {
+    invariant Printer.cross_out.calls.size == used and Printer.print never called
     invariant radio.commands_sent() <= 95 * Int(used)
 
     label = move_paper(@spot.position)
