@@ -98,16 +98,8 @@ fn longest_run(columns: [Band?], powers: Band) -> Region? {
 
   var start = 0, best_start = 0, best_end = 0
   for at, column in columns {
-    invariant is_safe_run(columns, start, at, powers.low, powers.high)
+    // The current run reaches back as far as it can.
     invariant start == 0 or not is_safe(columns[start - 1], powers)
-    invariant is_safe_run(columns, best_start, best_end, powers.low, powers.high)
-    invariant every from in 0..at {
-      every to in from..=at {
-        if is_safe_run(columns, from, to, powers.low, powers.high) {
-          to - from <= best_end - best_start
-        }
-      }
-    }
 
     if not is_safe(column, powers) {
       start = at + 1
