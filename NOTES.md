@@ -11,3 +11,12 @@
 4. No bag gets two issued labels, however often the driver or the desk tries again.
 5. The driver writes from the middle of the widest region where exactly one chip answers, and doesn't write at all if there's no such region.
 6. A good label isn't wasted, and a bad roll can't make one bag use up labels or time without end.
+
+## Other rules
+- A bag's number is ten digits, and any ten will do. Leading zeros are printed.
+- Of two safe regions that are as wide, calibration takes the one that needs less power, and then the earlier one.
+- One dead chip among the three sample labels is allowed. If a sample gives no spot, the next three labels are tried, up to nine labels in all, and the last sample's reason is reported.
+- Stock whose chips lie right at the labels' ends is refused, since nothing says which label owns one.
+- A weak chip gets more power, but never more than the top of the safe region. If a neighbor answers too, the power is lowered until only one chip does.
+- A printer that doesn't answer stops the call. That wastes one label if writing had begun, and otherwise none.
+- Before it crosses out a label that it may have sealed, the driver tries to clear the seal. It can't if the chip has died, and doesn't after a printer fault or an unconfirmed print, so a crossed-out label's chip may still name its bag. Throw those labels away.
