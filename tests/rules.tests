@@ -2,9 +2,9 @@
 // finds on the paper and in the chips.
 
 import ../bagtag { Driver, NotIssued }
-import ../calibration { Spot, calibrate }
+import ../calibration { Spot, UnusableRoll, calibrate }
 import ../printer { Printer }
-import ../simulator { Defect, Label, Model, Simulator }
+import ../simulator { DeadZone, Defect, Face, Label, Model, Simulator }
 
 // This is written out again, so that a slip in the package's own decoder can't hide itself.
 fn holds(label: Label, bag: Int) -> Bool {
@@ -110,4 +110,46 @@ test "the rules hold when commands and answers are lost or late" {
     expect Printer.stray_writes == 0
     expect_rules_hold(Printer.labels, Printer.current, issued)
   }
+}
+
+const first_bag = 125_000_001
+
+// Calibrates and issues four bags. Returns the first five labels' faces, or none if calibration
+// refuses the roll.
+fn issue_four(model: Model, label_3: Label, label_4: Label) -> List<Face>? {
+  var labels = List.filled(12, Label {})
+  (labels[3], labels[4]) = (label_3, label_4)
+  with Printer = Simulator.new(labels, model) {
+    var driver = Driver.new(calibrate().spot catch UnusableRoll(_) { return none })
+    bags = List.filled_by(4, at => first_bag + at)
+    for bag in bags { _ = driver.issue(bag) }
+    expect_rules_hold(Printer.labels, Printer.current, bags)
+    expect Printer.stray_writes == 0
+    Printer.labels[..5].map(label => label.face)
+  }
+}
+
+const fourth_is_voided: List<Face> = [
+  :printed(first_bag),
+  :printed(first_bag + 1),
+  :printed(first_bag + 2),
+  :crossed_out,
+  :printed(first_bag + 3),
+]
+
+test "a neighbor that slips out of the dead zone doesn't pass for a dead chip" {
+  dead_zone = DeadZone { from: -34, to: -30 }
+  model = Model { pitch: 51, chip_offset: 25, steps_per_decibel: 8, dead_zone }
+  faces = issue_four(model, Label { defect: :dead }, Label { shift: -1 })
+  expect faces is none or faces == fourth_is_voided
+}
+
+test "a neighbor that slips out of the dead zone doesn't pass for a weak chip" {
+  model = Model { pitch: 32, chip_offset: 16, steps_per_decibel: 5 }
+  _ = issue_four(model, Label { sensitivity: -2 }, Label { sensitivity: 2, shift: -2 })
+}
+
+test "where neighbors are faint, a dead label beside a misplaced chip is all that's voided" {
+  model = each(Model {}, Model { pitch: 51, chip_offset: 25 })
+  expect issue_four(model, Label { defect: :dead }, Label { shift: -1 }) == fourth_is_voided
 }
