@@ -1,0 +1,121 @@
+// Draws 20,000 stocks, with chips that vary as much as README.md allows. On each one that
+// calibration accepts, no bag's number may go anywhere but into its own label's chip. Refusing or
+// voiding everything would meet that, so it also checks the refusals, the waste and the delay.
+import random
+import ../bagtag { Driver, NotIssued }
+import ../calibration { Spot, UnusableRoll, calibrate }
+import ../printer { LabelId, Printer }
+import ../record
+import ../simulator { DeadZone, Label, Model, Simulator }
+
+const stock_count = 20_000
+const bag_count = 200
+const first_bag = 125_000_001
+const step_time = 5ms  // The simulator's.
+
+// What these draws gave when calibration took any place where one chip answered alone, which the
+// check on neighbors mustn't make worse. Only the stocks that were safe are counted as accepted.
+const min_accepted = 16_481
+const max_wasted = 4_828
+const max_delay = 53_128us
+
+data Tally {
+  accepted: Int = 0,
+  unsafe_stocks: Int = 0,
+  issued: Int = 0,
+  wasted: Int = 0,  // Labels that were crossed out though their chips were alive.
+  radio_time: Duration = 0s,
+}
+
+fn draw_stock(edit rng: random.Rng) -> Model {
+  pitch = rng.between(20, 110)
+  from = if rng.below(2) == 0 { rng.between(-34, -10) } else { rng.between(6, 30) }
+  Model {
+    pitch: u16(pitch),
+    chip_offset: u16(pitch * rng.between(30, 70) / 100),
+    steps_per_decibel: u8(rng.between(1, 6)),
+    dead_zone: if rng.below(20) == 0 { none } else { DeadZone { from, to: from + 4 } },
+  }
+}
+
+// The labels that calibration samples may be perfect, all off to one side, or like the rest.
+fn draw_roll(edit rng: random.Rng) -> List<Label> {
+  var labels = List<Label>()
+  match rng.below(3) {
+    0 => labels.grow_by(10, Label {})
+    1 => labels.grow_by(10, Label { shift: i8(rng.between(-2, 2)) })
+    else => {}
+  }
+
+  while labels.size < 300 {
+    labels.push(Label {
+      defect: if rng.below(50) == 0 { :dead } else { none },
+      sensitivity: i8(rng.between(-2, 2)),
+      shift: i8(rng.between(-2, 2)),
+    })
+  }
+
+  labels
+}
+
+fn is_unharmed(printer: Simulator) -> Bool {
+  printer.stray_writes == 0 and printer.labels.all(label => {
+    if label.face is :printed(bag) { record.decode(label.words) == bag } else { true }
+  })
+}
+
+// A drawn roll may never have the worst case, which is a dead chip between sensitive neighbors.
+fn is_safe_beside_dead_chip(model: Model, spot: Spot, shift: i8) -> Bool {
+  var labels = List.filled(5, Label { sensitivity: 2, shift })
+  labels[2].defect = :dead
+  var printer = Simulator.new(labels, model), driver = Driver.new(spot, max_labels: 1)
+  with Printer = edit printer {
+    for label in 0..2 { _ = Printer.cross_out(LabelId(label)) }
+    _ = driver.issue(first_bag) catch NotIssued(:too_many_voids(_)) {}
+  }
+
+  is_unharmed(printer)
+}
+
+fn Tally.try_stock(edit self, model: Model, take roll: List<Label>, seed: Int) {
+  var printer = Simulator.new(roll, model, seed)
+  spot = with Printer = edit printer {
+    calibrate().spot catch UnusableRoll(_) { return }
+  }
+
+  start = printer.elapsed
+  var driver = Driver.new(spot)
+  for bag in first_bag..first_bag + bag_count {
+    _ = with Printer = edit printer {
+      driver.issue(bag) catch _ { continue }
+    }
+
+    @issued += 1
+  }
+
+  @accepted += 1
+  @wasted += printer.labels.count(label => label.face == :crossed_out and label.defect is none)
+  @radio_time += printer.elapsed - start - step_time * (printer.current * model.pitch)
+
+  shifts: [i8; 5] = [-2, -1, 0, 1, 2]
+  if is_unharmed(printer) and shifts.all(shift => is_safe_beside_dead_chip(model, spot, shift)) {
+    return
+  }
+
+  @unsafe_stocks += 1
+  Console.print("A neighbor was written at {spot}, on {model}")
+}
+
+fn main() -> u8 {
+  var rng = random.new(1), tally = Tally {}
+  for seed in 0..stock_count {
+    tally.try_stock(draw_stock(edit rng), draw_roll(edit rng), seed)
+  }
+
+  delay = tally.radio_time / tally.issued
+  Console.print("{tally.accepted} stocks accepted, of which {tally.unsafe_stocks} were unsafe")
+  Console.print("{tally.issued} labels issued, and {tally.wasted} good ones wasted")
+  Console.print("{delay} on the radio for each bag")
+  is_thrifty = tally.accepted >= min_accepted and tally.wasted <= max_wasted and delay <= max_delay
+  if tally.unsafe_stocks == 0 and is_thrifty { 0 } else { 1 }
+}
