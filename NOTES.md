@@ -6,15 +6,17 @@
 
 ## Rules that must always hold
 1. Writing my label never changes the chip in another label. Each write goes to one chip, which was singled out by its factory identity.
-2. A label is issued only when its chip holds exactly the number that's printed on it.
+2. A label is issued only when its own chip holds exactly the number that's printed on it.
 3. A partly written label is crossed out, and never issued.
 4. No bag gets two issued labels, however often the driver or the desk tries again.
-5. The driver writes from the middle of the widest region where exactly one chip answers, and doesn't write at all if there's no such region.
-6. A good label isn't wasted, and a bad roll can't make one bag use up labels or time without end.
+5. The driver writes from the middle of the widest region where exactly one chip answers, and doesn't write at all if there's no such region. A place where a neighbor could pass for the label's own chip is no part of one.
+6. Stock that has a safe place to write isn't refused, a good label isn't wasted, and a bad roll can't make one bag use up labels or time without end.
 
 ## Other rules
 - A bag's number is ten digits, and any ten will do. Leading zeros are printed.
 - Of two safe regions that are as wide, calibration takes the one that needs less power, and then the earlier one.
+- If a neighbor could pass at the widest region's middle, that one position comes off the map, and the widest region that's left is tried.
+- A reply may be 6 dB fainter than the sample's faintest chip. Where a neighbor could be that loud, as little as 2 dB is allowed.
 - One dead chip among the three sample labels is allowed. If a sample gives no spot, the next three labels are tried, up to nine labels in all, and the last sample's reason is reported.
 - Stock whose chips lie right at the labels' ends is refused, since nothing says which label owns one.
 - A weak chip gets more power, but never more than the top of the safe region. If a neighbor answers too, the power is lowered until only one chip does.

@@ -6,7 +6,7 @@ pub module
 must only panic explicitly
 
 import ./printer {
-  ChipId, Heard, Power, Printer, PrinterFault, Reply, Setup, Steps, listen, move_paper,
+  ChipId, Heard, Power, Printer, PrinterFault, Reply, Setup, Steps, Strength, listen, move_paper,
 }
 import ./safe_map { Band, Region }
 
@@ -23,13 +23,16 @@ pub data Options {
   // A sample is three labels. If one gives no answer, the next three are tried, up to this many
   // times in all. The printer has to be able to wind that much paper back.
   max_samples: u8 = 3,
+
+  // How many steps a chip may be from its proper place in its label, either way.
+  max_shift: u8 = 2,
 } where positions >= 1 and max_samples >= 1
 
 // Where and how to write every label on a roll.
 pub data Spot {
   position: Steps,
   powers: Band,       // All of these are safe at that position, and the middle one is tried first.
-  min_strength: Int,  // A fainter reply comes from too far away to be the label's own chip.
+  min_strength: Int,  // No neighbor's reply is this loud, so only the label's own chip passes.
 }
 
 pub data Calibration {
@@ -57,9 +60,16 @@ const sample_size = 3
 // a thousand cells, so a chip that has been answering gets many tries before it counts as silent.
 const tries_in_silence = 8
 
+// How many decibels a reply's measured strength may be out by, either way.
+const meter_error = 1
+
+// A reply makes the trip twice. So where a chip takes 1 dB more to wake, it sounds this much
+// fainter.
+const fade_per_decibel = 2
+
 // What was heard at one position, from the lowest power up. `silent` has the powers at which
 // nothing answered, and `lone` is the first chip to wake, unless several woke at once.
-data Column { silent: Band?, lone: Lone? }
+data Column { position: Steps, silent: Band?, lone: Lone?, has_missed_reply: Bool }
 data Lone { reply: Reply, powers: Band }
 
 // Fails with `UnusableRoll` or `PrinterFault`.
@@ -104,18 +114,23 @@ fn sweep(start: Steps, setup: Setup, stride: Steps) -> List<Column> {
 
   var columns = List<Column>()
   for at in 0..Int(setup.pitch).ceil_div(stride) {
-    _ = move_paper(start + at * stride)
-    columns.push(measure(setup.max_power))
+    columns.push(measure(start + at * stride, setup.max_power))
   }
 
   columns
 }
 
 // Raises the power until a second chip wakes.
-fn measure(max_power: Power) -> Column {
-  var silent: Band? = none, lone: Lone? = none
+fn measure(position: Steps, max_power: Power) -> Column {
+  _ = move_paper(position)
+  var silent: Band? = none, lone: Lone? = none, has_missed_reply = false
   for power in 0..=max_power {
-    heard = if lone is none { listen(power) } else { listen_patiently(power) }
+    var heard = listen(power)
+    if heard is :nothing and lone is not none {
+      has_missed_reply = true
+      heard = listen_again(power)
+    }
+
     match heard {
       :nothing if lone is none => silent = Band { low: 0, high: power }
       :one(reply) => {
@@ -127,11 +142,11 @@ fn measure(max_power: Power) -> Column {
     }
   }
 
-  Column { silent, lone }
+  Column { position, silent, lone, has_missed_reply }
 }
 
-fn listen_patiently(power: Power) -> Heard {
-  for _ in 0..tries_in_silence {
+fn listen_again(power: Power) -> Heard {
+  for _ in 1..tries_in_silence {
     heard = listen(power)
     if heard is not :nothing { return heard }
   }
@@ -158,23 +173,88 @@ fn choose_spot(
     }
   }
 
-  region = safe_map.widest_region(map, options.power_margin) else fail UnusableRoll.no_safe_region
-  middle = region.middle_column()
-  var strengths = List<Int>()
-  for label, columns in sweeps {
-    if owners[label] is not none and columns[middle].lone is some(lone) {
-      strengths.push(lone.reply.strength)
+  // A position where a neighbor could pass for the label's own chip comes off the map, and the
+  // widest region that's left is tried.
+  loop {
+    decreases map.count(band => band is not none)
+
+    region = safe_map.widest_region(map, options.power_margin) else fail UnusableRoll.no_safe_region
+    middle = region.middle_column()
+    if min_strength_at(middle, sweeps, owners, setup.pitch, stride, options) is some(min_strength) {
+      spot = Spot { position: middle * stride, powers: region.band, min_strength }
+      return Calibration { spot, setup, stride, map, region }
     }
+
+    map[middle] = none
+  }
+}
+
+// Returns a strength that a label's own chip reaches in this safe column, and no neighbor can.
+// Returns none if they're too close to tell apart.
+//
+// It isn't enough that the sample's neighbors were quiet here. A dead zone may have hidden them,
+// which a chip that's slightly out of place would miss.
+fn min_strength_at(
+  at: Size,
+  sweeps: [List<Column>],
+  owners: [ChipId?],
+  pitch: u16,
+  stride: Steps,
+  options: Options,
+) -> Int? {
+  proved require owners.size == sweeps.size and every columns in sweeps { at < columns.size }
+
+  // The sample's chip and a later label's may be out of place in opposite directions.
+  reach = 2 * Int(options.max_shift)
+  sample = sweeps.flat_map(columns => columns)
+  var own = List<Strength>(), as_next = List<i16>(), as_previous = List<i16>()
+  for label, owner in owners {
+    chip = owner else continue
+    Column { position, lone, .. } = sweeps[label][at]
+    if lone is some(heard) { own.push(heard.reply.strength) }
+
+    // With the paper a pitch either way, this chip is a neighbor of the label that's being written.
+    (from, to) = (position - reach, position + reach)
+    if loudest(chip, from - pitch, to - pitch, sample) is some(most) { as_next.push(most) }
+    if loudest(chip, from + pitch, to + pitch, sample) is some(most) { as_previous.push(most) }
   }
 
-  faintest = strengths.min() else panic("each label's own chip answers in a safe cell")
-  spot = Spot {
-    position: middle * stride,
-    powers: region.band,
-    min_strength: faintest - options.strength_tolerance,
-  }
+  // Strength doesn't depend on how easily a chip wakes, so any chip's limit holds for them all.
+  var neighbor = Int(max(try as_next.min(), try as_previous.min()))
 
-  Calibration { spot, setup, stride, map, region }
+  // A chip may wake a decibel sooner than it seemed to, between columns or if a reply was missed.
+  if stride > 1 or sample.any(column => column.has_missed_reply) { neighbor += fade_per_decibel }
+
+  faintest = Int(own.min() else panic("each label's own chip answers in a safe cell"))
+  if neighbor >= faintest - 2 * meter_error { return none }
+  max(faintest - options.strength_tolerance, neighbor + 1)
+}
+
+// Returns a strength that this chip's reply can't exceed between two positions, or none if the
+// sample doesn't show that. A neighbor is drowned out by the label's own chip, so this is worked
+// out from how much power it sleeps through.
+fn loudest(chip: ChipId, from: Int, to: Int, sample: [Column]) -> i16? {
+  first = try sample.find_last_where(column => column.position <= from)
+  last = try sample.find_where(column => column.position >= to)
+  var asleep: Power = 63
+  for at in first..=last { asleep = min(asleep, try sample[at].most_power_asleep(chip)) }
+
+  baseline = try sample.filter_map(column => column.baseline(chip)).min()
+
+  // The meter may have read the baseline low, and may read a neighbor high.
+  i16(baseline - fade_per_decibel * (asleep + 1) + 2 * meter_error)
+}
+
+// Returns the most power that's known to leave this chip asleep.
+fn Column.most_power_asleep(self, chip: ChipId) -> Power? {
+  if @lone is some(lone) and lone.reply.chip != chip { lone.powers.high } else { @silent?.high }
+}
+
+// If this chip woke first, returns how loud it would be from where the weakest power just wakes it.
+fn Column.baseline(self, chip: ChipId) -> Int? {
+  lone = try @lone
+  if lone.reply.chip != chip { return none }
+  Int(lone.reply.strength) + fade_per_decibel * lone.powers.low
 }
 
 fn overlap(a: Band?, b: Band?) -> Band? { (try a).overlap(try b) }

@@ -140,3 +140,47 @@ test "a dead label doesn't adopt the chip that's just past its end" {
   stock = Stock { pitch: 100, chip_percent: 6, fade: 4, zone: 6, is_zone_behind: false }
   expect check_spot(stock, [false, true, true])
 }
+
+// Listens to each neighbor of a dead label by itself, at each shift that's allowed.
+fn expect_neighbors_are_too_faint(spot: Spot, model: Model) {
+  var labels = List.filled(3, Label { sensitivity: 30, shift: i8(each(-2..=2)) })
+  labels[1].defect = :dead
+  labels[each(0, 2)].defect = :dead
+  with Printer = Simulator.new(labels, model) {
+    expect Printer.cross_out(LabelId(0)) == :done
+    _ = Printer.move_to(spot.position)
+    for _ in 0..20 {
+      if Printer.listen(model.max_power) is :one(reply) {
+        expect reply.strength < spot.min_strength
+      }
+    }
+  }
+}
+
+fn tight_stock(pitch: u16, chip_offset: u16, steps_per_decibel: u8, from: Int) -> Model {
+  Model { pitch, chip_offset, steps_per_decibel, dead_zone: DeadZone { from, to: from + 4 } }
+}
+
+test "if a neighbor could pass in the widest region, a narrower one is used" {
+  model = tight_stock(36, 18, 5, 19)
+  spot = calibrate_on(roll(10), model).spot
+  expect spot.position == 18
+  expect_neighbors_are_too_faint(spot, model)
+}
+
+test "if a neighbor could come within the tolerance, a louder reply is asked for" {
+  model = tight_stock(39, 19, 6, 26)
+  spot = calibrate_on(roll(10), model).spot
+  expect spot.position == 9 and spot.min_strength == -26
+  expect_neighbors_are_too_faint(spot, model)
+}
+
+test "a neighbor that's loudest between two columns is allowed for" {
+  expect calibrate_on(roll(10), tight_stock(76, 39, 11, 49)) fails UnusableRoll.no_safe_region
+}
+
+test "a neighbor whose reply was missed isn't taken to be fainter" {
+  model = tight_stock(28, 15, 4, -18)
+  noisy = Model { ..model, missed_replies: 3 }
+  expect_neighbors_are_too_faint(calibrate_on(roll(10), noisy, seed: 30).spot, model)
+}
