@@ -184,3 +184,12 @@ test "a neighbor whose reply was missed isn't taken to be fainter" {
   noisy = Model { ..model, missed_replies: 3 }
   expect_neighbors_are_too_faint(calibrate_on(roll(10), noisy, seed: 30).spot, model)
 }
+
+test "a dead label doesn't adopt a neighbor that the dead zone hides at the label's end" {
+  var labels = roll(5)
+  for at in [1, 2, 4] { labels[at].defect = :dead }
+  with Printer = Simulator.new(labels, tight_stock(44, 26, 6, 17)) {
+    expect Printer.cross_out(LabelId(0)) == :done
+    expect calibrate(Options { max_samples: 1 }) fails UnusableRoll.too_few_chips
+  }
+}
