@@ -3,7 +3,7 @@
 // voiding everything would meet that, so it also checks the refusals, the waste and the delay.
 import random
 import ../bagtag { Driver, NotIssued }
-import ../calibration { Spot, UnusableRoll, calibrate }
+import ../calibration { Options, Spot, UnusableRoll, calibrate }
 import ../printer { LabelId, Printer }
 import ../record
 import ../simulator { DeadZone, Label, Model, Simulator }
@@ -22,6 +22,7 @@ const max_delay = 53_128us
 data Tally {
   accepted: Int = 0,
   unsafe_stocks: Int = 0,
+  adoptions: Int = 0,
   issued: Int = 0,
   wasted: Int = 0,  // Labels that were crossed out though their chips were alive.
   radio_time: Duration = 0s,
@@ -77,7 +78,25 @@ fn is_safe_beside_dead_chip(model: Model, spot: Spot, shift: i8) -> Bool {
   is_unharmed(printer)
 }
 
+// A sample with one live chip can't show where both neighbors are quiet. If it gives a spot, a dead
+// label has taken a neighbor's chip for its own. The sample is the middle three of these labels.
+fn adopts_a_neighbor(model: Model, alive: [Bool; 5], seed: Int) -> Bool {
+  labels = alive.map(is_alive => Label { defect: if is_alive { none } else { :dead } })
+  with Printer = Simulator.new(labels, model, seed) {
+    _ = Printer.cross_out(LabelId(0))
+    _ = calibrate(Options { max_samples: 1 }) catch UnusableRoll(_) { return false }
+  }
+
+  true
+}
+
 fn Tally.try_stock(edit self, model: Model, take roll: List<Label>, seed: Int) {
+  if adopts_a_neighbor(model, [true, false, false, true, false], seed)
+      or adopts_a_neighbor(model, [false, true, false, false, true], seed) {
+    @adoptions += 1
+    Console.print("A dead label adopted a neighbor, on {model}")
+  }
+
   var printer = Simulator.new(roll, model, seed)
   spot = with Printer = edit printer {
     calibrate().spot catch UnusableRoll(_) { return }
@@ -114,8 +133,9 @@ fn main() -> u8 {
 
   delay = tally.radio_time / tally.issued
   Console.print("{tally.accepted} stocks accepted, of which {tally.unsafe_stocks} were unsafe")
+  Console.print("{tally.adoptions} stocks on which a dead label adopted a neighbor")
   Console.print("{tally.issued} labels issued, and {tally.wasted} good ones wasted")
   Console.print("{delay} on the radio for each bag")
   is_thrifty = tally.accepted >= min_accepted and tally.wasted <= max_wasted and delay <= max_delay
-  if tally.unsafe_stocks == 0 and is_thrifty { 0 } else { 1 }
+  if tally.unsafe_stocks == 0 and tally.adoptions == 0 and is_thrifty { 0 } else { 1 }
 }
