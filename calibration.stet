@@ -282,8 +282,7 @@ fn find_owners(sweeps: [List<Column>], tolerance: Int) -> List<ChipId?> {
   var owners = List<ChipId?>()
   for label, columns in sweeps {
     if peaks[label] is some(peak)
-        and peak.reply.strength >= top.reply.strength - tolerance
-        and 2 * (peak.column - top.column).abs() < columns.size {
+        and is_loud_near(columns, top.column, peak.reply.chip, top.reply.strength - tolerance) {
       if is_loud_at_an_end(columns, peak.reply.strength - tolerance) {
         fail UnusableRoll.chip_at_edge
       }
@@ -307,6 +306,18 @@ fn peak_of(columns: [Column]) -> Peak? {
   }
 
   peak
+}
+
+// Looks within an eighth of a label, which allows for chips that are out of place. A neighbor may
+// be loud elsewhere along the label, but there it's most of a label away.
+fn is_loud_near(columns: [Column], middle: Size, chip: ChipId, strength: Int) -> Bool {
+  for at, column in columns {
+    if (at - middle).abs() > columns.size.ceil_div(8) { continue }
+    reply = column.lone?.reply else continue
+    if reply.chip == chip and reply.strength >= strength { return true }
+  }
+
+  false
 }
 
 fn is_loud_at_an_end(columns: [Column], strength: Int) -> Bool {
