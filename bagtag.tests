@@ -1,6 +1,6 @@
 import ./calibration { calibrate }
 import ./safe_map { Band }
-import ./simulator { Face, Label, Simulator, chip_in }
+import ./simulator { Face, Label, Model, Simulator, chip_in }
 
 // What calibration finds on the simulator's usual stock.
 const spot = Spot { position: 44, powers: Band { low: 13, high: 19 }, min_strength: -31 }
@@ -142,4 +142,26 @@ test "any print that isn't confirmed leaves the bag in doubt" with Printer = Sim
   Printer.print.answer_next(each(:not_current, :timed_out, :malformed))
   expect driver.issue(7) fails NotIssued.in_doubt
   expect driver.status(7) == :in_doubt
+}
+
+const short_stock = Model { pitch: 38, chip_offset: 19 }
+const first_bag = 125_000_001
+
+test "a roll of shorter labels is left alone until it has been calibrated" {
+  var driver = with Printer = Simulator.new(List.filled(12, good)) { Driver.new(calibrate().spot) }
+  with Printer = Simulator.new(List.filled(12, good), short_stock) {
+    for bag in first_bag..first_bag + 3 {
+      expect driver.issue(bag) fails _
+      expect driver.status(bag) is none
+    }
+
+    expect Printer.labels == List.filled(12, good) and Printer.stray_writes == 0
+
+    driver.spot = calibrate().spot
+    for at in 0..3 {
+      expect driver.issue(first_bag + at) == Issued { chip: chip_in(at), voided: [] }
+      expect Printer.labels[at].face == :printed(first_bag + at)
+      expect record.decode(Printer.labels[at].words) == first_bag + at
+    }
+  }
 }
