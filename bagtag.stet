@@ -65,6 +65,11 @@ pub fn Driver.remember(edit self, bag: BagNumber, status: Status) uses nothing {
 // stays refused until someone has looked at the printer and called `forget`.
 pub fn Driver.issue(edit self, bag: BagNumber) -> Issued fails NotIssued | PrinterFault
     uses Printer {
+  // No label is touched unless the printer has said that it's the length that was calibrated.
+  claim before Printer.write { has_calibrated_length(old @spot) }
+  claim before Printer.print { has_calibrated_length(old @spot) }
+  claim before Printer.cross_out { has_calibrated_length(old @spot) }
+
   // Each write goes to the chip that has just answered alone, at the spot and from close by, and
   // that was blank until then.
   claim before Printer.write(_, chip) { is_singled_out(chip, old @spot) }
@@ -136,6 +141,10 @@ pub fn Driver.issue(edit self, bag: BagNumber) -> Issued fails NotIssued | Print
   }
 
   fail NotIssued.too_many_voids(voided)
+}
+
+spec fn has_calibrated_length(spot: Spot) -> Bool {
+  last Printer.setup returned :ok(setup) and setup.pitch == spot.pitch
 }
 
 // Since the paper last moved, which was to the spot, this chip has answered alone and loudly

@@ -3,7 +3,7 @@ import ./safe_map { Band }
 import ./simulator { Face, Label, Model, Simulator, chip_in }
 
 // What calibration finds on the simulator's usual stock.
-const spot = Spot { position: 44, powers: Band { low: 13, high: 19 }, min_strength: -31 }
+const spot = Spot { pitch: 76, position: 44, powers: Band { low: 13, high: 19 }, min_strength: -31 }
 
 const good = Label {}
 const dead = Label { defect: :dead }

@@ -28,8 +28,9 @@ pub data Options {
   max_shift: u8 = 2,
 } where positions >= 1 and max_samples >= 1
 
-// Where and how to write every label on a roll.
+// Where and how to write every label of one stock.
 pub data Spot {
+  pitch: u16,  // The length of the labels that were calibrated.
   position: Steps,
   powers: Band,       // All of these are safe at that position, and the middle one is tried first.
   min_strength: Int,  // No neighbor's reply is this loud, so only the label's own chip passes.
@@ -82,6 +83,10 @@ pub fn calibrate(options: Options = Options {}) -> Calibration fails PrinterFaul
     safe_map.widest_region(result.map, options.power_margin) == result.region
       and result.spot.position == result.region.middle_column() * result.stride
       and result.spot.powers == result.region.band
+  }
+
+  claim if succeeds {
+    last Printer.setup returned :ok(asked) and result.spot.pitch == asked.pitch
   }
 
   :ok(setup) = Printer.setup() else fail PrinterFault.no_answer
@@ -181,7 +186,13 @@ fn choose_spot(
     region = safe_map.widest_region(map, options.power_margin) else fail UnusableRoll.no_safe_region
     middle = region.middle_column()
     if min_strength_at(middle, sweeps, owners, setup.pitch, stride, options) is some(min_strength) {
-      spot = Spot { position: middle * stride, powers: region.band, min_strength }
+      spot = Spot {
+        pitch: setup.pitch,
+        position: middle * stride,
+        powers: region.band,
+        min_strength,
+      }
+
       return Calibration { spot, setup, stride, map, region }
     }
 

@@ -2,7 +2,7 @@ import ./safe_map { Band }
 import ./simulator { Defect, Label, Model, Simulator, chip_in }
 
 // What calibration finds on the simulator's usual stock.
-const spot = Spot { position: 44, powers: Band { low: 13, high: 19 }, min_strength: -31 }
+const spot = Spot { pitch: 76, position: 44, powers: Band { low: 13, high: 19 }, min_strength: -31 }
 
 // None of its words is zero, so each has to be written.
 const bag = 7_125_123_456
