@@ -11,6 +11,7 @@
 4. No bag gets two issued labels, however often the driver or the desk tries again.
 5. The driver writes from the middle of the widest region where exactly one chip answers, and doesn't write at all if there's no such region. A place where a neighbor could pass for the label's own chip is no part of one.
 6. Stock that has a safe place to write isn't refused, a good label isn't wasted, and a bad roll can't make one bag use up labels or time without end.
+7. No label is written, printed or crossed out unless the printer reports the label length that was calibrated.
 
 ## Other rules
 - A bag's number is ten digits, and any ten will do. Leading zeros are printed.

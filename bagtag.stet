@@ -9,7 +9,7 @@ pub module
 must only panic explicitly
 
 import ./calibration { Spot }
-import ./printer { ChipId, LabelId, Printer, PrinterFault, move_paper }
+import ./printer { ChipId, LabelId, Printer, PrinterFault, ask_setup, move_paper }
 import ./radio
 import ./record { BagNumber }
 
@@ -22,6 +22,7 @@ pub type NotIssued =
   | already_issued
   | in_doubt  // The printer was told to print the bag's label, and never confirmed it.
   | too_many_voids(List<Flaw>)  // The driver's `max_labels` were all crossed out.
+  | needs_calibration  // The printer's labels aren't the length that was calibrated.
 
 pub type Status = issued | in_doubt
 
@@ -29,7 +30,7 @@ pub type LabelLimit = u16 where it >= 1
 
 // It can't be copied, since two copies could each issue a label for the same bag.
 pub unique type Driver {
-  pub spot: Spot,                       // Replace this after calibrating a new roll.
+  pub spot: Spot,                       // Replace this after calibrating new stock.
   pub readonly max_labels: LabelLimit,  // The most labels that one call of `issue` may use.
   bags: Map<BagNumber, Status>,
   unfinished: LabelId? = none,  // A label that was begun, and isn't known to have left.
@@ -69,6 +70,12 @@ pub fn Driver.issue(edit self, bag: BagNumber) -> Issued fails NotIssued | Print
   claim before Printer.write { has_calibrated_length(old @spot) }
   claim before Printer.print { has_calibrated_length(old @spot) }
   claim before Printer.cross_out { has_calibrated_length(old @spot) }
+
+  // Only a change of length asks for calibration, and a bag that's on record is refused as that.
+  claim (fails NotIssued.needs_calibration)
+    == (last Printer.setup returned :ok(setup) and setup.pitch != (old @spot).pitch)
+  claim (fails NotIssued.already_issued) == ((old self).status(bag) == :issued)
+  claim if (old self).status(bag) == :in_doubt { fails NotIssued.in_doubt }
 
   // Each write goes to the chip that has just answered alone, at the spot and from close by, and
   // that was blank until then.
@@ -123,6 +130,8 @@ pub fn Driver.issue(edit self, bag: BagNumber) -> Issued fails NotIssued | Print
     some(:in_doubt) => fail NotIssued.in_doubt
     none => {}
   }
+
+  if ask_setup().pitch != @spot.pitch { fail NotIssued.needs_calibration }
 
   var voided = List<Flaw>()
   for used in 0..@max_labels {

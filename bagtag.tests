@@ -109,9 +109,10 @@ test "after a restart, remembered bags are refused and a partly written label is
 
 test "a bad link wastes no label before writing has begun" with Printer = Simulator.new([good]) {
   var driver = Driver.new(spot)
-  match each(0..3) {
-    0 => Printer.move_to.answer_next(:timed_out)
-    1 => Printer.listen.answer_next(:timed_out)
+  match each(0..4) {
+    0 => Printer.setup.answer_next(:timed_out)
+    1 => Printer.move_to.answer_next(:timed_out)
+    2 => Printer.listen.answer_next(:timed_out)
     else => Printer.read.answer_next(:malformed)
   }
 
@@ -151,7 +152,7 @@ test "a roll of shorter labels is left alone until it has been calibrated" {
   var driver = with Printer = Simulator.new(List.filled(12, good)) { Driver.new(calibrate().spot) }
   with Printer = Simulator.new(List.filled(12, good), short_stock) {
     for bag in first_bag..first_bag + 3 {
-      expect driver.issue(bag) fails _
+      expect driver.issue(bag) fails NotIssued.needs_calibration
       expect driver.status(bag) is none
     }
 
@@ -163,5 +164,23 @@ test "a roll of shorter labels is left alone until it has been calibrated" {
       expect Printer.labels[at].face == :printed(first_bag + at)
       expect record.decode(Printer.labels[at].words) == first_bag + at
     }
+  }
+}
+
+test "a new roll needs calibrating only if its length differs, and only for a new bag" {
+  var printer = Simulator.new(List.filled(12, good))
+  var driver = with Printer = edit printer { Driver.new(calibrate().spot) }
+  with Printer = edit printer { _ = driver.issue(first_bag) }
+  with Printer = Simulator.new(List.filled(12, good)) {
+    expect driver.issue(first_bag + 1) == Issued { chip: chip_in(0), voided: [] }
+  }
+
+  driver.remember(7, :in_doubt)
+  model = each(short_stock, Model { pitch: 75 }, Model { pitch: 77 })
+  with Printer = Simulator.new(List.filled(12, good), model) {
+    expect driver.issue(first_bag) fails NotIssued.already_issued
+    expect driver.issue(7) fails NotIssued.in_doubt
+    expect driver.issue(first_bag + 2) fails NotIssued.needs_calibration
+    expect Printer.labels == List.filled(12, good)
   }
 }

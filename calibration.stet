@@ -6,7 +6,8 @@ pub module
 must only panic explicitly
 
 import ./printer {
-  ChipId, Heard, Power, Printer, PrinterFault, Reply, Setup, Steps, Strength, listen, move_paper,
+  ChipId, Heard, Power, Printer, PrinterFault, Reply, Setup, Steps, Strength, ask_setup, listen,
+  move_paper,
 }
 import ./safe_map { Band, Region }
 
@@ -89,7 +90,7 @@ pub fn calibrate(options: Options = Options {}) -> Calibration fails PrinterFaul
     last Printer.setup returned :ok(asked) and result.spot.pitch == asked.pitch
   }
 
-  :ok(setup) = Printer.setup() else fail PrinterFault.no_answer
+  setup = ask_setup()
   stride = Int(setup.pitch).ceil_div(options.positions)
 
   var problem = UnusableRoll.too_few_chips

@@ -32,6 +32,7 @@ pub data Reply { chip: ChipId, strength: Strength }
 
 // The current label is the next one to be printed or crossed out.
 pub port Printer {
+  // Describes the roll that's loaded now. The driver asks before each bag.
   setup() readonly within 1s -> Setup
 
   // Moves the paper either way, until the antenna is this far past the start of the current label.
@@ -62,6 +63,11 @@ pub type PrinterFault =
   | jammed
   | label_moved  // Something else fed a label out while the driver was working on it.
   | no_answer    // This also covers a garbled answer and a canceled task.
+
+internal fn ask_setup() -> Setup {
+  :ok(setup) = Printer.setup() else fail PrinterFault.no_answer
+  setup
+}
 
 // Moves the paper, and returns the current label.
 internal fn move_paper(position: Steps) -> LabelId {

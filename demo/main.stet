@@ -30,6 +30,7 @@ fn check_in(edit driver: Driver, bag: BagNumber) -> Text {
       NotIssued(:already_issued) => "refused, since it already has a label"
       NotIssued(:in_doubt) => "look at the printer, which may or may not have printed it"
       NotIssued(:too_many_voids(flaws)) => "no label, after voiding {flaws}"
+      NotIssued(:needs_calibration) => "no label, since this roll has to be calibrated first"
       PrinterFault(fault) => "no label, since the printer stopped: {fault}"
     }
   }
