@@ -1,8 +1,6 @@
 # Notes
 ## Open questions
-- **Which printer?** SPEC.md names no command set. The driver talks to a port of its own design, and a real printer needs a provider for it.
-- **Which chip format?** SPEC.md gives none. The chip holds a seal word and the bag's ten-digit number. That isn't IATA's RP 1740c encoding, which an airport's sorters may expect.
-- **Do new chips arrive blank?** The driver takes it that their four words are zero, and voids a label whose chip holds anything else. That's how it knows a partly written label, even after a restart. Stock with preset contents would all be voided.
+- **How little room still counts as a safe place?** Calibration wants 3 dB of power to spare each way, and a chip that's clearly fainter at its label's ends. A few tight stocks that lack one of these could be written safely, and are refused. So are those that are safe only while the dead zone covers a neighbor exactly, since a sample can't show whether its own chips are in place.
 
 ## Rules that must always hold
 1. Writing my label never changes the chip in another label. Each write goes to one chip, which was singled out by its factory identity.

@@ -26,38 +26,51 @@ The demo draws the calibration map, checks in some bags, and shows the labels th
     tmp/desk 0125000001 0125000002
 
 ## How it works
-**Once for each roll,** `calibrate()` steps along three labels, raising the radio's power at each position, and maps where only a label's own chip answers. It takes the middle of the widest region that has 3 dB of power to spare each way, and winds the paper back. It fails with `UnusableRoll` if there's no such region. `calibration.Options` has its settings.
+**Once for each stock,** `calibrate()` steps along three labels, raising the radio's power at each position, and maps where only a label's own chip answers. It takes the middle of the widest region that has 3 dB of power to spare each way, passing over any place where a neighbor could be as loud as the label's own chip, and winds the paper back. It fails with `UnusableRoll` if there's no such region. `calibration.Options` has its settings.
 
-**For each bag,** `driver.issue(bag)` moves the label to that spot, and listens until exactly one chip answers, loudly enough to be the label's own. It writes four words to that chip by its factory identity, reading back after each. The last is a seal, without which `record.decode` finds no bag in a chip. A label that fails is crossed out, and the next is tried, up to `max_labels` (5).
+**For each bag,** `driver.issue(bag)` checks that the labels are still the length that was calibrated, moves the label to that spot, and listens until exactly one chip answers, loudly enough to be the label's own. It writes four words to that chip by its factory identity, reading back after each. The last is a seal, without which `record.decode` finds no bag in a chip. A label that fails is crossed out, and the next is tried, up to `max_labels` (5).
 
 | If `issue` fails with | Then |
 |-|-|
 | `PrinterFault` | Nothing was printed for the bag. See to the printer, and call again. |
+| `NotIssued.needs_calibration` | The labels are another length, and none was touched. Calibrate, set `driver.spot`, and call again. |
 | `NotIssued.too_many_voids` | The roll may be bad or have changed. Calibrate, set `driver.spot`, and call again. |
 | `NotIssued.in_doubt` | The print wasn't confirmed. Look at the printer. If no label came out, or once it's destroyed, call `driver.forget(bag)` and then `issue`. |
 | `NotIssued.already_issued` | The bag has its label. To replace it, destroy it and call `forget`. |
 
+A new roll of the same stock needs no calibration. **A change of stock that keeps the label length isn't noticed, and needs calibrating.** Until that's done, a number may go into a neighbor's chip.
+
 Use one driver for each printer. It knows only its own bags, and keeps them in memory until `forget`. To be safe across a restart, save each bag as in doubt before you call `issue`, save `driver.status(bag)` afterward, and give what you saved to the new driver with `remember`.
 
 For a real printer, provide the port `Printer` in printer.stet, whose comments say what each operation has to do.
+
+## Limits
+The driver tells a label's own chip from a neighbor's only by how loud it is. Within these limits, calibration either refuses the roll or finds a spot where no neighbor is loud enough, even if the labels that it sampled were perfect. **Beyond them the driver can't tell,** and may issue a label whose number went into a neighbor's chip.
+- **Chips** are up to 2 steps out of place, up to 2 dB more or less sensitive, or dead. For stock whose chips stray further, raise `max_shift` in `calibration.Options`.
+- **Labels** are 20 to 110 steps long, with the chip 30% to 70% of the way along.
+- **The field** fades by a decibel every 1 to 6 steps. It has at most one dead zone, which is up to 5 steps wide and at least 6 steps from the antenna.
+- **The radio** measures strength to within 1 dB. Calibration allows for missed replies, but not for a neighbor's being missed twice running.
+
+The printer's commands and the chip's layout are this package's own. The chip holds a seal word and the bag's number, which isn't IATA's RP 1740c encoding. Stock has to arrive blank, with all four words zero, since a label whose chip holds anything else is voided as partly written.
 
 ## Speed
 In the simulator, with three-inch labels at 200 mm/s, calibration takes 14 s. A bag takes about 0.45 s, of which 0.38 s is moving paper. In a shift of 100,000 bags, with one bad label in fifty and a noisy radio, no good label was wasted. Simulating that whole shift takes about 25 ms.
 
 ## What's proved
 These hold whatever the printer answers.
+- No label is written, printed or crossed out unless the printer has reported, in that call, the length that was calibrated. A bag is refused as needing calibration exactly when it reports another, unless the bag is already issued or in doubt, which is then the reason given.
 - Each write names the one chip that has just answered alone at the calibrated spot, loudly enough, and that was read as blank.
 - A label is printed only if that chip's last reading was exactly the number to be printed, with no write since. The seal is written only after the number has been read back.
 - Within a call, a label that was written is crossed out before another is begun. If a fault comes first, the driver remembers the label, and the next call can't print on it as it stands.
 - A call prints at most once, and succeeds exactly when the printer confirms that. A driver never prints for a bag again until it's told to forget it.
 - A call uses at most `max_labels` labels, and sends at most 95 radio commands for each of those it's allowed.
-- Calibration never writes or marks a label. Its spot is the middle of a safe rectangle on its map, and no safe rectangle with the power margin is wider.
+- Calibration never writes or marks a label. Its spot is the middle of a safe rectangle on its map, and no safe rectangle with the power margin is wider. Which places belong on that map is only tested.
 - A number that's encoded decodes as itself, and a chip with no seal decodes as no bag.
 
 ## What's only tested
 Tests run the driver on generated rolls and stock, and with lost and late commands, and then look at the simulator's paper and chips.
-- That the map is right, and that a chip which answers alone and loudly is in the current label. This rests on physics: a chip that's a label away has to sound fainter than the label's own, by more than `strength_tolerance` (6 dB).
-- That good labels do get issued, with little waste and delay.
+- That the map is right, and that a chip which answers alone and loudly is in the current label. This rests on the simulator's physics. test/any_stock.stet checks it on 20,000 stocks drawn from within the limits above.
+- That stock with a safe place is accepted, and good labels do get issued, with little waste and delay.
 - That a remembered label is crossed out, and that one left partly written by an earlier driver is too.
 
 The driver trusts the printer to keep to its port, and a chip to keep what it was last read as holding. It has never driven real hardware. It panics only if one of two checks on its own map fails, though the simulator also has run-time checks on its indexes and sums.
