@@ -193,3 +193,11 @@ test "a dead label doesn't adopt a neighbor that the dead zone hides at the labe
     expect calibrate(Options { max_samples: 1 }) fails UnusableRoll.too_few_chips
   }
 }
+
+test "if chips may be further out of place, a louder reply is asked for" {
+  with Printer = Simulator.new(roll(10), tight_stock(39, 19, 6, 26)) {
+    // The previous chip is 29 steps away. From 8 steps closer, it could be measured at -25.
+    spot = calibrate(Options { max_shift: 4 }).spot
+    expect spot.position == 9 and spot.min_strength == -24
+  }
+}
