@@ -83,6 +83,11 @@ pub fn Driver.issue(edit self, bag: BagNumber) -> Issued fails NotIssued | Print
   claim before Printer.write(_, chip) { Printer.read(chip) returned :words(record.blank) }
   claim before Printer.write(label) { last Printer.move_to returned :at(label) }
 
+  // No command has more power than the top of the safe region, and the paper is at the spot.
+  claim before Printer.listen(power) { is_within_safe_region(power, old @spot) }
+  claim before Printer.read(_, power) { is_within_safe_region(power, old @spot) }
+  claim before Printer.write(_, _, power) { is_within_safe_region(power, old @spot) }
+
   // The chip's last reading is the number that's printed, and nothing has been written since.
   claim before Printer.print(label, number) {
     number == bag and last Printer.move_to returned :at(label)
@@ -154,6 +159,12 @@ pub fn Driver.issue(edit self, bag: BagNumber) -> Issued fails NotIssued | Print
 
 spec fn has_calibrated_length(spot: Spot) -> Bool {
   last Printer.setup returned :ok(setup) and setup.pitch == spot.pitch
+}
+
+spec fn is_within_safe_region(power: Int, spot: Spot) -> Bool {
+  power <= spot.powers.high
+    and last Printer.move_to(position) returned :at(_)
+    and position == spot.position
 }
 
 // Since the paper last moved, which was to the spot, this chip has answered alone and loudly

@@ -78,6 +78,9 @@ data Lone { reply: Reply, powers: Band }
 pub fn calibrate(options: Options = Options {}) -> Calibration fails PrinterFault | UnusableRoll
     uses Printer {
   claim never uses Printer except [Printer.setup, Printer.move_to, Printer.listen]
+  claim before Printer.listen(power) {
+    last Printer.setup returned :ok(asked) and power <= asked.max_power
+  }
 
   // The spot is the middle of the widest safe region on the map that was measured.
   claim if succeeds {

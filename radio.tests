@@ -35,6 +35,29 @@ test "a weak chip gets more power, but no more than is safe" {
   }
 }
 
+test "listening starts in the middle of the safe powers, and stops rising at the top" {
+  with Printer = at_spot([Label { defect: :dead }]) {
+    expect write_label(bag) fails Flaw.no_chip
+    expect Printer.listen.calls.map(call => call.args.power) == [16, 17, 18] + List.filled(9, 19)
+  }
+}
+
+test "a read is retried at the top of the safe powers" with Printer = at_spot([Label {}]) {
+  for _ in 0..5 { Printer.read.answer_next(:no_reply) }
+  expect write_label(bag) fails Flaw.unverified
+  expect Printer.read.calls.map(call => call.args.power) == [16, 19, 19, 19, 19]
+  expect Printer.write never called
+}
+
+test "a write is retried, and a seal cleared, at the top of the safe powers" {
+  with Printer = at_spot([Label { defect: :stuck_word(0) }]) {
+    expect write_label(bag) fails Flaw.unverified
+    expect Printer.write.calls.map(call => call.args.power)
+      == List.filled(4, 16) + List.filled(7, 19)
+    expect last Printer.write(_, _, _, address, word) returned _ and (address, word) == (0, 0)
+  }
+}
+
 test "less power separates a chip from a sensitive neighbor" {
   with Printer = at_spot([Label {}, Label { sensitivity: each(11, 15, 20) }]) {
     expect write_label(bag) == chip_in(0)
