@@ -88,6 +88,25 @@ pub fn Driver.issue(edit self, bag: BagNumber) -> Issued fails NotIssued | Print
   claim before Printer.read(_, power) { is_within_safe_region(power, old @spot) }
   claim before Printer.write(_, _, power) { is_within_safe_region(power, old @spot) }
 
+  // Any write to the seal's word but the one that clears it comes after the chip has been read as
+  // the whole number. For bag 0, that's the reading which found it blank.
+  claim before Printer.write(_, chip, _, address, word) {
+    if address == record.seal_address and word != 0 {
+      last Printer.read(chip) returned :words(words)
+        and record.decode([word, words[1], words[2], words[3]]) == bag
+        and after Printer.write returned _ { Printer.read called }
+    }
+  }
+
+  // Before a label is crossed out, the driver tries to clear any seal that it wrote in this call.
+  claim before Printer.cross_out {
+    after Printer.write(label, chip, _, address, word) returned _ {
+      if address == record.seal_address and word != 0 {
+        Printer.write(label, chip, address: record.seal_address, word: 0) called
+      }
+    }
+  }
+
   // The chip's last reading is the number that's printed, and nothing has been written since.
   claim before Printer.print(label, number) {
     number == bag and last Printer.move_to returned :at(label)

@@ -39,19 +39,15 @@ pub fn find_blank_chip(spot: Spot) -> ChipId fails Flaw | PrinterFault {
 // store one that it doesn't acknowledge.
 pub fn write_number(label: LabelId, chip: ChipId, spot: Spot, bag: BagNumber)
     fails Flaw | PrinterFault {
-  // The seal is only written over a number that has been read back whole.
-  claim before Printer.write(_, _, _, address, word) {
-    if address == seal_address and word == seal {
-      bag == 0
-        or last Printer.read returned :words(words)
-          and record.decode([seal, words[1], words[2], words[3]]) == bag
-    }
-  }
-
   wanted = record.encode(bag)
   var held = record.blank, is_retry = false, may_be_sealed = false
   for writes in 0..max_writes {
     invariant commands_sent() <= writes * (1 + max_reads)
+    invariant if writes == 0 {
+      held == record.blank
+    } else {
+      last Printer.read(chip) returned :words(held)
+    }
 
     address = next_address(held, wanted)
     if address == seal_address { may_be_sealed = true }
@@ -86,6 +82,9 @@ fn single_out(spot: Spot) -> ChipId {
 
 // Returns the first word of the number that's still wrong, and the seal once none is.
 fn next_address(held: Words, wanted: Words) -> Address {
+  claim (result == seal_address)
+    == (held[1] == wanted[1] and held[2] == wanted[2] and held[3] == wanted[3])
+
   for address in 1..record.word_count {
     if held[address] != wanted[address] { return address }
   }

@@ -27,6 +27,23 @@ test "a good chip takes four writes, and the seal is the last" with Printer = at
   expect Printer.listen.calls.size == 1 and Printer.read.calls.size == 5
 }
 
+test "bag 0 needs only the seal, once its chip has been read as blank" {
+  with Printer = at_spot([Label {}]) {
+    expect write_label(0) == chip_in(0)
+    expect Printer.labels[0].words == [0xBA61, 0, 0, 0]
+    expect Printer.write.calls.size == 1 and Printer.read.calls.size == 2
+  }
+}
+
+test "bag 0 isn't sealed again over a word that has been garbled"
+    with Printer = at_spot([Label {}]) {
+  readings: List<Words> = [[0, 0, 0, 0], [0, 0, 5, 0], [0, 0, 0, 0]]
+  for words in readings { Printer.read.answer_next(:words(words)) }
+
+  expect write_label(0) == chip_in(0)
+  expect Printer.write.calls.map(call => call.args.address) == [0, 2, 0]
+}
+
 test "a weak chip gets more power, but no more than is safe" {
   with Printer = at_spot([Label { sensitivity: -11 }]) { expect write_label(bag) == chip_in(0) }
 
