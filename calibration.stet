@@ -93,9 +93,27 @@ pub fn calibrate(options: Options = Options {}) -> Calibration fails PrinterFaul
     last Printer.setup returned :ok(asked) and result.spot.pitch == asked.pitch
   }
 
-  setup = ask_setup()
-  stride = Int(setup.pitch).ceil_div(options.positions)
+  // The paper is wound back, whether the roll is accepted, is refused or runs out.
+  claim if succeeds or fails UnusableRoll(_) {
+    last Printer.move_to(position) returned :at(_) and position == 0
+  }
 
+  claim if fails PrinterFault.out_of_paper {
+    last Printer.move_to(position) returned _ and position == 0
+  }
+
+  calibration = try_samples(ask_setup(), options) catch e {
+    if e is UnusableRoll(_) | PrinterFault(:out_of_paper) { _ = move_paper(0) }
+    fail e
+  }
+
+  _ = move_paper(0)
+  calibration
+}
+
+// Returns the calibration from the first sample that gives one.
+fn try_samples(setup: Setup, options: Options) -> Calibration {
+  stride = Int(setup.pitch).ceil_div(options.positions)
   var problem = UnusableRoll.too_few_chips
   for sample in 0..Int(options.max_samples) {
     var sweeps = List<List<Column>>()
@@ -103,16 +121,12 @@ pub fn calibrate(options: Options = Options {}) -> Calibration fails PrinterFaul
       sweeps.push(sweep(label * setup.pitch, setup, stride))
     }
 
-    calibration = choose_spot(sweeps, setup, stride, options) catch e {
+    return choose_spot(sweeps, setup, stride, options) catch e {
       problem = e
       continue
     }
-
-    _ = move_paper(0)
-    return calibration
   }
 
-  _ = move_paper(0)
   fail problem
 }
 

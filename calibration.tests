@@ -22,12 +22,32 @@ test "a dead zone splits the map, and the middle of the wider side is chosen" {
 }
 
 test "calibrating changes no label, and leaves the paper where it was" {
-  var printer = Simulator.new(roll(9), Model { steps_per_decibel: each(3, 12) })
-  with Printer = edit printer {
-    _ = calibrate() catch _ { return }
+  with Printer = Simulator.new(roll(9)) {
+    _ = calibrate()
+    expect Printer.labels == roll(9) and Printer.current == 0 and Printer.position == 0
   }
+}
 
-  expect printer.labels == roll(9) and printer.current == 0 and printer.position == 0
+test "a roll that's refused is wound back unchanged" {
+  (label, model, reason) = each(
+    (Label {}, Model { steps_per_decibel: 12 }, UnusableRoll.no_safe_region),
+    (Label {}, Model { chip_offset: 0 }, UnusableRoll.chip_at_edge),
+    (Label { defect: :dead }, Model {}, UnusableRoll.too_few_chips),
+  )
+
+  labels = List.filled(9, label)
+  with Printer = Simulator.new(labels, model) {
+    expect calibrate() fails UnusableRoll(given) and given == reason
+    expect Printer.labels == labels and Printer.current == 0 and Printer.position == 0
+  }
+}
+
+test "a roll that runs out is wound back" {
+  // Two labels are too few for a sample, and the five dead ones run out in the second.
+  with Printer = Simulator.new(each(roll(2), List.filled(5, Label { defect: :dead }))) {
+    expect calibrate() fails PrinterFault.out_of_paper
+    expect Printer.position == 0
+  }
 }
 
 test "one dead chip in the sample doesn't move the spot" {
