@@ -22,6 +22,9 @@ pub data Model {
   dead_zone: DeadZone? = DeadZone { from: -22, to: -18 },
   missed_replies: Percent = 0,
   torn_writes: Percent = 0,  // These leave a random word, and may still be acknowledged.
+
+  // How often listening misses a chip that has only just enough power, though never twice running.
+  marginal_misses: Percent = 0,
 } where pitch >= 1 and steps_per_decibel >= 1
 
 // The distances at which the antenna's field cancels itself. They're negative for a chip that
@@ -49,6 +52,7 @@ pub data Label {
 pub shared type Simulator {
   model: Model,
   rng: random.Rng,
+  just_missed: Set<Size> = Set(),  // The labels whose latest reply was one of `marginal_misses`.
   pub readonly labels: List<Label>,
   pub readonly current: Size = 0,
   pub readonly position: Steps = 0,
@@ -98,6 +102,7 @@ pub Simulator is Printer {
     (first, end) = @labels_in_reach()
     for index in first..end {
       if not @is_awake(index, power) or @happens(@model.missed_replies) { continue }
+      if @is_marginal_miss(index, power) { continue }
       if heard is not none { return :several }
       heard = Reply { chip: chip_in(index), strength: @strength(index) }
     }
@@ -161,6 +166,13 @@ fn Simulator.mark(edit self, face: Face) -> Bool {
 }
 
 fn Simulator.happens(edit self, chance: Percent) -> Bool { chance > 0 and @rng.below(100) < chance }
+
+fn Simulator.is_marginal_miss(edit self, index: Size, power: Power) -> Bool {
+  if @model.marginal_misses == 0 or @just_missed.swap_remove(index) { return false }
+  if @is_awake(index, power - 1) or not @happens(@model.marginal_misses) { return false }
+  _ = @just_missed.add(index)
+  true
+}
 
 fn Simulator.find(self, chip: ChipId) -> Size? {
   index = try Size.of(chip.serial)

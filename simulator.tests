@@ -11,6 +11,20 @@ test "more power reaches the label's own chip, and then its neighbor's" {
   }
 }
 
+test "a chip with only just enough power can be missed, but not twice running" {
+  with Printer = Simulator.new(good_labels(2), Model { marginal_misses: 100 }) {
+    _ = Printer.move_to(38)
+    for _ in 0..2 {
+      expect Printer.listen(4) == :nothing
+      expect Printer.listen(4) is :one(_)
+      expect Printer.listen(5) is :one(_)
+    }
+
+    expect Printer.listen(29) is :one(_)
+    expect Printer.listen(29) == :several
+  }
+}
+
 test "a chip in the dead zone is silent" {
   with Printer = printer_with(good_labels(1)) {
     _ = Printer.move_to(18)
