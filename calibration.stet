@@ -71,8 +71,13 @@ const fade_per_decibel = 2
 
 // What was heard at one position, from the lowest power up. `silent` has the powers at which
 // nothing answered, and `lone` is the first chip to wake, unless several woke at once.
-data Column { position: Steps, silent: Band?, lone: Lone?, has_missed_reply: Bool }
+data Column { position: Steps, silent: Band?, lone: Lone? }
 data Lone { reply: Reply, powers: Band }
+
+spec fn Column.is_within(self, max_power: Int) -> Bool {
+  (if @silent is some(band) { band.high <= max_power })
+    and if @lone is some(lone) { lone.powers.high <= max_power }
+}
 
 // Fails with `UnusableRoll` or `PrinterFault`.
 pub fn calibrate(options: Options = Options {}) -> Calibration fails PrinterFault | UnusableRoll
@@ -118,10 +123,14 @@ fn try_samples(setup: Setup, options: Options) -> Calibration {
   for sample in 0..Int(options.max_samples) {
     var sweeps = List<List<Column>>()
     for label in sample * sample_size..(sample + 1) * sample_size {
+      invariant every columns in sweeps {
+        every column in columns { column.is_within(setup.max_power) }
+      }
+
       sweeps.push(sweep(label * setup.pitch, setup, stride))
     }
 
-    return choose_spot(sweeps, setup, stride, options) catch e {
+    return choose_checked_spot(sweeps, setup, stride, options) catch UnusableRoll(e) {
       problem = e
       continue
     }
@@ -134,6 +143,9 @@ fn try_samples(setup: Setup, options: Options) -> Calibration {
 fn sweep(start: Steps, setup: Setup, stride: Steps) -> List<Column> {
   require start <= 0xFFFF_0000 and stride >= 1
   claim if succeeds { result.size == Int(setup.pitch).ceil_div(stride) }
+  claim if succeeds {
+    every column in result { column.is_within(setup.max_power) }
+  }
 
   var columns = List<Column>()
   for at in 0..Int(setup.pitch).ceil_div(stride) {
@@ -145,14 +157,13 @@ fn sweep(start: Steps, setup: Setup, stride: Steps) -> List<Column> {
 
 // Raises the power until a second chip wakes.
 fn measure(position: Steps, max_power: Power) -> Column {
+  claim if succeeds { result.is_within(max_power) }
+
   _ = move_paper(position)
-  var silent: Band? = none, lone: Lone? = none, has_missed_reply = false
+  var silent: Band? = none, lone: Lone? = none
   for power in 0..=max_power {
     var heard = listen(power)
-    if heard is :nothing and lone is not none {
-      has_missed_reply = true
-      heard = listen_again(power)
-    }
+    if heard is :nothing and lone is not none { heard = listen_again(power) }
 
     match heard {
       :nothing if lone is none => silent = Band { low: 0, high: power }
@@ -165,7 +176,7 @@ fn measure(position: Steps, max_power: Power) -> Column {
     }
   }
 
-  Column { position, silent, lone, has_missed_reply }
+  Column { position, silent, lone }
 }
 
 fn listen_again(power: Power) -> Heard {
@@ -177,12 +188,71 @@ fn listen_again(power: Power) -> Heard {
   :nothing
 }
 
+// One missed reply makes a chip seem to need a decibel more than it does, and may leave no other
+// sign. Looking for one takes time, so that's only done if allowing for it would change the spot.
+fn choose_checked_spot(
+  sweeps: [List<Column>],
+  setup: Setup,
+  stride: Steps,
+  options: Options,
+) -> Calibration {
+  proved require stride >= 1
+  proved require every columns in sweeps { columns.size == Int(setup.pitch).ceil_div(stride) }
+
+  as_heard = choose_spot(sweeps, setup, stride, options, allows_for_miss: false)
+  cautious: Calibration? = choose_spot(
+    sweeps,
+    setup,
+    stride,
+    options,
+    allows_for_miss: true,
+  ) catch _ {
+    none
+  }
+
+  if cautious?.spot != as_heard.spot and finds_missed_reply(sweeps) {
+    return cautious else fail UnusableRoll.no_safe_region
+  }
+
+  as_heard
+}
+
+// Tries again the highest powers that seemed to leave a chip asleep. It starts from the sample's
+// far end, since the paper has to be wound back anyway.
+fn finds_missed_reply(sweeps: [List<Column>]) -> Bool {
+  for _, columns in reverse sweeps {
+    for _, column in reverse columns {
+      _ = move_paper(column.position)
+      if column.silent is some(band) and hears_other_than(none, band.high) { return true }
+      if column.lone is some(lone) and hears_other_than(lone.reply.chip, lone.powers.high) {
+        return true
+      }
+    }
+  }
+
+  false
+}
+
+// Listens twice, since either reply may be missed too.
+fn hears_other_than(chip: ChipId?, power: Power) -> Bool {
+  for _ in 0..2 {
+    match listen(power) {
+      :nothing => {}
+      :one(reply) => if reply.chip != chip { return true }
+      :several => return true
+    }
+  }
+
+  false
+}
+
 // A cell is safe if it's safe on every label of the sample.
 fn choose_spot(
   sweeps: [List<Column>],
   setup: Setup,
   stride: Steps,
   options: Options,
+  allows_for_miss: Bool,
 ) -> Calibration {
   proved require stride >= 1
   proved require every columns in sweeps { columns.size == Int(setup.pitch).ceil_div(stride) }
@@ -196,6 +266,11 @@ fn choose_spot(
     }
   }
 
+  // A chip may wake a decibel sooner between two columns, and another if its reply was missed.
+  var allowance: Power = 0
+  if stride > 1 { allowance += 1 }
+  if allows_for_miss { allowance += 1 }
+
   // A position where a neighbor could pass for the label's own chip comes off the map, and the
   // widest region that's left is tried.
   loop {
@@ -203,7 +278,8 @@ fn choose_spot(
 
     region = safe_map.widest_region(map, options.power_margin) else fail UnusableRoll.no_safe_region
     middle = region.middle_column()
-    if min_strength_at(middle, sweeps, owners, setup.pitch, stride, options) is some(min_strength) {
+    if min_strength_at(middle, sweeps, owners, setup.pitch, allowance, options)
+        is some(min_strength) {
       spot = Spot {
         pitch: setup.pitch,
         position: middle * stride,
@@ -228,7 +304,7 @@ fn min_strength_at(
   sweeps: [List<Column>],
   owners: [ChipId?],
   pitch: u16,
-  stride: Steps,
+  allowance: Power,  // How many decibels sooner a neighbor may wake than it seemed to.
   options: Options,
 ) -> Int? {
   proved require owners.size == sweeps.size and every columns in sweeps { at < columns.size }
@@ -249,10 +325,7 @@ fn min_strength_at(
   }
 
   // Strength doesn't depend on how easily a chip wakes, so any chip's limit holds for them all.
-  var neighbor = Int(max(try as_next.min(), try as_previous.min()))
-
-  // A chip may wake a decibel sooner than it seemed to, between columns or if a reply was missed.
-  if stride > 1 or sample.any(column => column.has_missed_reply) { neighbor += fade_per_decibel }
+  neighbor = max(try as_next.min(), try as_previous.min()) + fade_per_decibel * allowance
 
   faintest = Int(own.min() else panic("each label's own chip answers in a safe cell"))
   if neighbor >= faintest - 2 * meter_error { return none }

@@ -221,3 +221,37 @@ test "if chips may be further out of place, a louder reply is asked for" {
     expect spot.position == 9 and spot.min_strength == -24
   }
 }
+
+test "where a missed reply wouldn't change the spot, no time is spent looking for one" {
+  with Printer = Simulator.new(roll(3)) {
+    _ = calibrate()
+    expect Printer.move_to.calls.size == 3 * 38 + 1
+  }
+}
+
+test "where it would, one missed reply anywhere in the sample is found" {
+  model = tight_stock(39, 19, 6, 26)
+  with Printer = Simulator.new(roll(3), model) {
+    setup = ask_setup()
+    var sweeps = List.filled_by(3, label => sweep(label * 39, setup, 1))
+    expect not finds_missed_reply(sweeps)
+
+    // These make it look as if the first chip to wake, or the second, had been missed.
+    edit column = sweeps[each(0..3)][each(10, 19)]
+    if each(true, false) {
+      column.silent = Band { low: 0, high: (column.silent?.high else 0) + 1 }
+    } else {
+      lone = column.lone else panic("the label's own chip wakes first here")
+      column.lone = Lone { ..lone, powers: Band { ..lone.powers, high: lone.powers.high + 1 } }
+    }
+
+    expect finds_missed_reply(sweeps)
+  }
+}
+
+test "a chip is heard even if the first try misses it" with Printer = Simulator.new(roll(3)) {
+  _ = Printer.move_to(38)
+  Printer.listen.answer_next(:nothing)
+  expect hears_other_than(each(none, chip_in(1)), 4)
+  expect not hears_other_than(chip_in(0), 4)
+}

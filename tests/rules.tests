@@ -3,7 +3,7 @@
 
 import ../bagtag { Driver, NotIssued }
 import ../calibration { Spot, UnusableRoll, calibrate }
-import ../printer { Printer }
+import ../printer { LabelId, Printer }
 import ../simulator { DeadZone, Defect, Face, Label, Model, Simulator }
 
 // This is written out again, so that a slip in the package's own decoder can't hide itself.
@@ -152,4 +152,40 @@ test "a neighbor that slips out of the dead zone doesn't pass for a weak chip" {
 test "where neighbors are faint, a dead label beside a misplaced chip is all that's voided" {
   model = each(Model {}, Model { pitch: 51, chip_offset: 25 })
   expect issue_four(model, Label { defect: :dead }, Label { shift: -1 }) == fourth_is_voided
+}
+
+// Calibrates on the sample, and loads a roll whose second chip is dead. The first chip is out of
+// place by `shift`, which takes it out of the dead zone.
+fn expect_dead_label_is_voided(model: Model, take sample: List<Label>, seed: Int, shift: i8) {
+  spot = with Printer = Simulator.new(sample + List.filled(7, Label {}), model, seed) {
+    calibrate().spot
+  }
+
+  labels = [Label { sensitivity: 2, shift }, Label { defect: :dead }, Label {}]
+  with Printer = Simulator.new(labels, model, seed: each(0..4)) {
+    var driver = Driver.new(spot)
+    expect Printer.cross_out(LabelId(0)) == :done
+    _ = driver.issue(first_bag)
+    expect Printer.stray_writes == 0
+    expect Printer.labels[1].face == :crossed_out and holds(Printer.labels[2], first_bag)
+  }
+}
+
+test "a neighbor that calibration missed just once doesn't pass for a dead chip" {
+  dead_zone = DeadZone { from: 30, to: 33 }
+  model = Model { pitch: 46, chip_offset: 21, steps_per_decibel: 6, dead_zone, marginal_misses: 20 }
+  expect_dead_label_is_voided(model, List.filled(3, Label {}), seed: 515, shift: 2)
+}
+
+test "nor does one that was missed, and is also loudest between two columns" {
+  dead_zone = DeadZone { from: 36, to: 40 }
+  model = Model { pitch: 65, chip_offset: 33, steps_per_decibel: 6, dead_zone, marginal_misses: 50 }
+  sample = [
+    Label { sensitivity: -2, shift: 2 },
+    Label { sensitivity: 2 },
+    Label { sensitivity: -2, shift: -1 },
+    Label { sensitivity: -2, shift: -1 },
+  ]
+
+  expect_dead_label_is_voided(model, sample, seed: 69, shift: -1)
 }
