@@ -1,6 +1,7 @@
-// Draws 20,000 stocks, with chips that vary as much as README.md allows. On each one that
+// Draws 40,000 stocks, with chips that vary as much as README.md allows. On each one that
 // calibration accepts, no bag's number may go anywhere but into its own label's chip. Refusing or
 // voiding everything would meet that, so it also checks the refusals, the waste and the delay.
+import cores
 import random
 import ../bagtag { Driver, NotIssued }
 import ../calibration { Options, Spot, UnusableRoll, calibrate }
@@ -8,27 +9,37 @@ import ../printer { LabelId, Printer }
 import ../record
 import ../simulator { DeadZone, Label, Model, Simulator }
 
-const stock_count = 20_000
 const bag_count = 200
 const first_bag = 125_000_001
 const step_time = 5ms  // The simulator's.
 
-// What these draws gave when calibration took any place where one chip answered alone, which the
-// check on neighbors mustn't make worse. Only the stocks that were safe are counted as accepted.
-const min_accepted = 16_481
-const max_wasted = 4_828
-const max_delay = 53_128us
+// The limits for `quiet` are what its draws gave when calibration took any place where one chip
+// answered alone, counting only the stocks that were safe. The others are a little worse than
+// today's figures, and are there to show a change.
+table Kind | stock_count: Int | min_accepted: Int | max_wasted: Int | max_delay: Duration {
+  quiet    | 20_000           | 16_481            | 4_828           | 53_128us
+  noisy    | 15_000           | 12_280            | 4_300           | 53_600us
+  tight    | 5_000            | 3_620             | 400             | 53_600us
+}
 
 data Tally {
   accepted: Int = 0,
-  unsafe_stocks: Int = 0,
-  adoptions: Int = 0,
+  problems: List<Text> = [],
   issued: Int = 0,
   wasted: Int = 0,  // Labels that were crossed out though their chips were alive.
   radio_time: Duration = 0s,
 }
 
-fn draw_stock(edit rng: random.Rng) -> Model {
+fn Kind.draw_stock(self, edit rng: random.Rng) -> Model {
+  match self {
+    :quiet => draw_quiet_stock(edit rng)
+    :noisy => draw_noisy_stock(edit rng)
+    :tight => draw_tight_stock(edit rng)
+  }
+}
+
+// The radio misses nothing, and the dead zone is 5 steps wide and close by.
+fn draw_quiet_stock(edit rng: random.Rng) -> Model {
   pitch = rng.between(20, 110)
   from = if rng.below(2) == 0 { rng.between(-34, -10) } else { rng.between(6, 30) }
   Model {
@@ -36,6 +47,44 @@ fn draw_stock(edit rng: random.Rng) -> Model {
     chip_offset: u16(pitch * rng.between(30, 70) / 100),
     steps_per_decibel: u8(rng.between(1, 6)),
     dead_zone: if rng.below(20) == 0 { none } else { DeadZone { from, to: from + 4 } },
+  }
+}
+
+// Anything within README.md's limits. No chip can be heard from more than 173 steps away.
+fn draw_noisy_stock(edit rng: random.Rng) -> Model {
+  pitch = rng.between(20, 110)
+  near = rng.between(6, if rng.below(4) == 0 { 180 } else { pitch })
+  Model {
+    pitch: u16(pitch),
+    chip_offset: u16(pitch * rng.between(30, 70) / 100),
+    steps_per_decibel: u8(rng.between(1, 6)),
+    dead_zone: if rng.below(20) == 0 { none } else { draw_zone(edit rng, near) },
+    missed_replies: rng.between(0, 5),
+    marginal_misses: if rng.below(2) == 0 { 0 } else { rng.between(0, 100) },
+  }
+}
+
+// Where a neighbor comes nearest to passing: labels are short for the field's reach, the dead zone
+// can hide a neighbor, and the only replies that are missed are those that leave no sign.
+fn draw_tight_stock(edit rng: random.Rng) -> Model {
+  steps_per_decibel = rng.between(2, 6)
+  pitch = max(steps_per_decibel * rng.between(70, 120) / 10, 20)
+  Model {
+    pitch: u16(pitch),
+    chip_offset: u16(pitch * rng.between(40, 60) / 100),
+    steps_per_decibel: u8(steps_per_decibel),
+    dead_zone: draw_zone(edit rng, near: pitch * rng.between(50, 75) / 100),
+    marginal_misses: rng.between(10, 70),
+  }
+}
+
+// It's 1 to 5 steps wide, on either side of the antenna.
+fn draw_zone(edit rng: random.Rng, near: Int) -> DeadZone {
+  far = near + rng.between(0, 4)
+  if rng.below(2) == 0 {
+    DeadZone { from: near, to: far }
+  } else {
+    DeadZone { from: -far, to: -near }
   }
 }
 
@@ -93,8 +142,7 @@ fn adopts_a_neighbor(model: Model, alive: [Bool; 5], seed: Int) -> Bool {
 fn Tally.try_stock(edit self, model: Model, take roll: List<Label>, seed: Int) {
   if adopts_a_neighbor(model, [true, false, false, true, false], seed)
       or adopts_a_neighbor(model, [false, true, false, false, true], seed) {
-    @adoptions += 1
-    Console.print("A dead label adopted a neighbor, on {model}")
+    @problems.push("A dead label adopted a neighbor, on {model}")
   }
 
   var printer = Simulator.new(roll, model, seed)
@@ -121,21 +169,32 @@ fn Tally.try_stock(edit self, model: Model, take roll: List<Label>, seed: Int) {
     return
   }
 
-  @unsafe_stocks += 1
-  Console.print("A neighbor was written at {spot}, on {model}")
+  @problems.push("A neighbor was written at {spot}, on {model}")
+}
+
+fn try_stocks(kind: Kind) -> Tally {
+  var rng = random.new(Int(kind) + 1), tally = Tally {}
+  for seed in 0..kind.stock_count {
+    tally.try_stock(kind.draw_stock(edit rng), draw_roll(edit rng), seed)
+  }
+
+  tally
 }
 
 fn main() -> u8 {
-  var rng = random.new(1), tally = Tally {}
-  for seed in 0..stock_count {
-    tally.try_stock(draw_stock(edit rng), draw_roll(edit rng), seed)
+  var passes = true
+  for at, tally in cores.map(Kind.all, kind => try_stocks(kind)) {
+    kind = Kind.all[at]
+    delay = tally.radio_time / tally.issued
+    for problem in tally.problems { Console.print(problem) }
+    Console.print("{tally.accepted} {kind} stocks accepted, with {tally.problems.size} problems")
+    Console.print("{tally.issued} labels issued, and {tally.wasted} good ones wasted")
+    Console.print("{delay} on the radio for each bag")
+    is_thrifty = tally.accepted >= kind.min_accepted
+      and tally.wasted <= kind.max_wasted
+      and delay <= kind.max_delay
+    if not (tally.problems.is_empty() and is_thrifty) { passes = false }
   }
 
-  delay = tally.radio_time / tally.issued
-  Console.print("{tally.accepted} stocks accepted, of which {tally.unsafe_stocks} were unsafe")
-  Console.print("{tally.adoptions} stocks on which a dead label adopted a neighbor")
-  Console.print("{tally.issued} labels issued, and {tally.wasted} good ones wasted")
-  Console.print("{delay} on the radio for each bag")
-  is_thrifty = tally.accepted >= min_accepted and tally.wasted <= max_wasted and delay <= max_delay
-  if tally.unsafe_stocks == 0 and tally.adoptions == 0 and is_thrifty { 0 } else { 1 }
+  if passes { 0 } else { 1 }
 }
