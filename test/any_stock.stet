@@ -24,6 +24,7 @@ table Kind | stock_count: Int | min_accepted: Int | max_wasted: Int | max_delay:
 
 data Tally {
   accepted: Int = 0,
+  roomy: Int = 0,
   problems: List<Text> = [],
   issued: Int = 0,
   wasted: Int = 0,  // Labels that were crossed out though their chips were alive.
@@ -139,6 +140,17 @@ fn adopts_a_neighbor(model: Model, alive: [Bool; 5], seed: Int) -> Bool {
   true
 }
 
+// Says, from the model alone, that this stock plainly has a safe place to write. With the antenna
+// over a chip, however the chips vary, its neighbors sleep through 6 dB more power than it needs.
+// The field has also faded by 5 dB at each end of its label.
+fn has_ample_room(model: Model) -> Bool {
+  steps_per_decibel = Int(model.steps_per_decibel)
+  to_nearer_end = min(Int(model.chip_offset), Int(model.pitch) - model.chip_offset - 2) - 2
+  own_needs = model.wake_power + 2 + 3 / steps_per_decibel
+  neighbor_needs = model.wake_power - 2 + (model.pitch - 3) / steps_per_decibel
+  own_needs + 6 < neighbor_needs and to_nearer_end / steps_per_decibel >= 5
+}
+
 fn Tally.try_stock(edit self, model: Model, take roll: List<Label>, seed: Int) {
   if adopts_a_neighbor(model, [true, false, false, true, false], seed)
       or adopts_a_neighbor(model, [false, true, false, false, true], seed) {
@@ -147,7 +159,13 @@ fn Tally.try_stock(edit self, model: Model, take roll: List<Label>, seed: Int) {
 
   var printer = Simulator.new(roll, model, seed)
   spot = with Printer = edit printer {
-    calibrate().spot catch UnusableRoll(_) { return }
+    calibrate().spot catch UnusableRoll(reason) {
+      if has_ample_room(model) {
+        @problems.push("Roomy stock was refused as {reason}: {model}")
+      }
+
+      return
+    }
   }
 
   start = printer.elapsed
@@ -161,6 +179,7 @@ fn Tally.try_stock(edit self, model: Model, take roll: List<Label>, seed: Int) {
   }
 
   @accepted += 1
+  if has_ample_room(model) { @roomy += 1 }
   @wasted += printer.labels.count(label => label.face == :crossed_out and label.defect is none)
   @radio_time += printer.elapsed - start - step_time * (printer.current * model.pitch)
 
@@ -187,10 +206,13 @@ fn main() -> u8 {
     kind = Kind.all[at]
     delay = tally.radio_time / tally.issued
     for problem in tally.problems { Console.print(problem) }
-    Console.print("{tally.accepted} {kind} stocks accepted, with {tally.problems.size} problems")
+    Console.print(
+      "{tally.accepted} {kind} stocks accepted, {tally.roomy} of them roomy, with {tally.problems.size} problems"
+    )
     Console.print("{tally.issued} labels issued, and {tally.wasted} good ones wasted")
     Console.print("{delay} on the radio for each bag")
     is_thrifty = tally.accepted >= kind.min_accepted
+      and tally.roomy > 0
       and tally.wasted <= kind.max_wasted
       and delay <= kind.max_delay
     if not (tally.problems.is_empty() and is_thrifty) { passes = false }
