@@ -1,9 +1,11 @@
 // Runs the whole driver on bad rolls and over a bad link, and judges it only by what the simulator
 // finds on the paper and in the chips.
 
+import random
 import ../bagtag { Driver, NotIssued }
 import ../calibration { Spot, UnusableRoll, calibrate }
-import ../printer { LabelId, Printer }
+import ../printer { ChipId, LabelId, Power, Printer, Steps }
+import ../record { Address, BagNumber }
 import ../simulator { DeadZone, Defect, Face, Label, Model, Simulator }
 
 // This is written out again, so that a slip in the package's own decoder can't hide itself.
@@ -107,6 +109,178 @@ test "the rules hold when commands and answers are lost or late" {
       expect issued.has(number_of(bag)) or driver.status(number_of(bag)) == :in_doubt
     }
 
+    expect Printer.stray_writes == 0
+    expect_rules_hold(Printer.labels, Printer.current, issued)
+  }
+}
+
+// These types have README.md's limits, within which the rules have to hold on any stock.
+type Pitch = u16 where 20 <= it <= 110
+type ChipPercent = Int where 30 <= it <= 70
+type Fade = u8 where 1 <= it <= 6
+type ZoneDistance = Int where 6 <= it <= 110
+type ZoneWidth = Int where 0 <= it <= 5
+type Variation = i8 where -2 <= it <= 2
+type RareNoise = Int where 0 <= it <= 5
+
+data Stock {
+  pitch: Pitch,
+  chip_percent: ChipPercent,
+  fade: Fade,
+  zone_distance: ZoneDistance,
+  zone_width: ZoneWidth,
+  is_zone_behind: Bool,
+  missed_replies: RareNoise,
+  marginal_misses: Noise,
+  torn_writes: Noise,
+}
+
+fn Stock.model(self) -> Model {
+  from = if @is_zone_behind { @zone_distance } else { 1 - @zone_distance - @zone_width }
+  Model {
+    pitch: @pitch,
+    chip_offset: u16(@pitch * @chip_percent / 100),
+    steps_per_decibel: @fade,
+    dead_zone: if @zone_width == 0 { none } else { DeadZone { from, to: from + @zone_width - 1 } },
+    missed_replies: @missed_replies,
+    marginal_misses: @marginal_misses,
+    torn_writes: @torn_writes,
+  }
+}
+
+data StockLabel { defect: Defect?, sensitivity: Variation, shift: Variation, jams: Bool }
+type StockRoll = List<StockLabel> where it.size <= 12
+
+// Good labels follow the drawn ones, so that there's always a good sample and enough for each bag.
+fn load(stock: Stock, roll: StockRoll, seed: Int) -> Simulator {
+  drawn = roll.map((StockLabel { defect, sensitivity, shift, jams }) => Label {
+    defect,
+    sensitivity,
+    shift,
+    jams,
+  })
+
+  Simulator.new(drawn + List.filled(40, Label {}), stock.model(), seed)
+}
+
+// Asks for each bag in turn, and adds those that were issued to the list.
+fn check_in(edit driver: Driver, bags: [Bag], edit issued: List<Int>) {
+  for bag in bags {
+    _ = driver.issue(number_of(bag)) catch _ { continue }
+    issued.push(number_of(bag))
+  }
+}
+
+type FewBags = List<Bag> where it.size <= 12
+
+test "the rules hold on any stock, with defects, jams and torn writes" (
+  stock: Stock,
+  roll: StockRoll,
+  bags: FewBags,
+  seed: Int,
+) {
+  with Printer = load(stock, roll, seed) {
+    spot = calibrate().spot catch UnusableRoll(_) { return }
+    var driver = Driver.new(spot, max_labels: 3), issued = List<Int>()
+    check_in(edit driver, bags, edit issued)
+    expect Printer.stray_writes == 0
+    expect_rules_hold(Printer.labels, Printer.current, issued)
+  }
+}
+
+type Mishap =
+  | command_lost
+  | answer_lost
+  | late     // The command is held up, and arrives during some later one.
+  | meddled  // The paper jams as it moves, or someone crosses out the label and pulls it out.
+
+type Command =
+  | write(LabelId, ChipId, Power, Address, u16)
+  | print(LabelId, BagNumber)
+  | cross_out(LabelId)
+
+// Passes commands on to the printer, and spoils some of them. `simulate` has time for only a few
+// faults on each drawn stock, where this has several in every run.
+type BadLink { rng: random.Rng, percent: Int, held: List<Command> = [] }
+
+fn BadLink.next_mishap(edit self) -> Mishap? {
+  if @rng.below(4) == 0 and @held.pop() is some(command) {
+    match command {
+      :write(label, chip, power, address, word) =>
+        _ = Printer.write(label, chip, power, address, word)
+      :print(label, bag) => _ = Printer.print(label, bag)
+      :cross_out(label) => _ = Printer.cross_out(label)
+    }
+  }
+
+  if @rng.below(100) < @percent { @rng.choice(Mishap.all) } else { none }
+}
+
+// Returns whether the command reaches the printer now, and whether its answer comes back.
+fn BadLink.send(edit self, label: LabelId, command: Command) -> (Bool, Bool) {
+  mishap = @next_mishap() else return (true, true)
+  if mishap == :late { @held.push(command) }
+  if mishap == :meddled { _ = Printer.cross_out(label) }
+  (mishap is :answer_lost | :meddled, mishap == :meddled)
+}
+
+BadLink is Printer {
+  forward setup
+
+  fn move_to(edit self, position: Steps) -> Printer.move_to {
+    mishap = @next_mishap() else return Printer.move_to(position)
+    if mishap == :answer_lost { _ = Printer.move_to(position) }
+    if mishap == :meddled { :jammed } else { :malformed }
+  }
+
+  fn listen(edit self, power: Power) -> Printer.listen {
+    if @next_mishap() is none { Printer.listen(power) } else { :malformed }
+  }
+
+  fn read(edit self, chip: ChipId, power: Power) -> Printer.read {
+    if @next_mishap() is none { Printer.read(chip, power) } else { :malformed }
+  }
+
+  fn write(
+    edit self,
+    label: LabelId,
+    chip: ChipId,
+    power: Power,
+    address: Address,
+    word: u16,
+  ) -> Printer.write {
+    (arrives, is_answered) = @send(label, :write(label, chip, power, address, word))
+    if not arrives { return :malformed }
+    answer = Printer.write(label, chip, power, address, word)
+    if is_answered { answer } else { :malformed }
+  }
+
+  fn print(edit self, label: LabelId, bag: BagNumber) -> Printer.print {
+    (arrives, is_answered) = @send(label, :print(label, bag))
+    if not arrives { return :malformed }
+    answer = Printer.print(label, bag)
+    if is_answered { answer } else { :malformed }
+  }
+
+  fn cross_out(edit self, label: LabelId) -> Printer.cross_out {
+    (arrives, is_answered) = @send(label, :cross_out(label))
+    if not arrives { return :malformed }
+    answer = Printer.cross_out(label)
+    if is_answered { answer } else { :malformed }
+  }
+}
+
+test "the rules hold on any stock over a bad link" (stock: Stock, roll: StockRoll, seed: Int) {
+  with Printer = load(stock, roll, seed) {
+    spot = calibrate().spot catch UnusableRoll(_) { return }
+    var driver = Driver.new(spot, max_labels: 3), issued = List<Int>()
+    bags = List.filled_by(24, at => Bag(at / 3))
+    with Printer = BadLink { rng: random.new(seed), percent: each(3, 10) } {
+      check_in(edit driver, bags, edit issued)
+    }
+
+    // Once the link is back, asking again never gives a bag a second label.
+    check_in(edit driver, bags, edit issued)
     expect Printer.stray_writes == 0
     expect_rules_hold(Printer.labels, Printer.current, issued)
   }
