@@ -79,6 +79,36 @@ spec fn Column.is_within(self, max_power: Int) -> Bool {
     and if @lone is some(lone) { lone.powers.high <= max_power }
 }
 
+// The printer gave this answer at each of the column's powers, and none that contradicts it.
+spec fn Column.was_heard(self) -> Bool {
+  (if @silent is some(band) { was_silent(band) })
+    and (if @lone is some(lone) { lone.was_heard() })
+    and every Printer.listen(power) returned answer {
+      answer is :nothing
+        or not has_power(@silent, power) and not has_power(@lone?.powers, power)
+        or answer is :one(reply)
+          and reply.chip == @lone?.reply.chip
+          and not has_power(@silent, power)
+    }
+}
+
+spec fn was_silent(band: Band) -> Bool {
+  every power in band.low..=band.high { Printer.listen(power) returned :nothing }
+}
+
+spec fn Lone.was_heard(self) -> Bool {
+  any Printer.listen(tried) returned :one(reply) { tried == @powers.low and reply == @reply }
+    and every power in @powers.low..=@powers.high {
+      any Printer.listen(tried) returned :one(reply) {
+        tried == power and reply.chip == @reply.chip
+      }
+    }
+}
+
+spec fn has_power(powers: Band?, power: Int) -> Bool {
+  powers is some(band) and band.low <= power <= band.high
+}
+
 // Fails with `UnusableRoll` or `PrinterFault`.
 pub fn calibrate(options: Options = Options {}) -> Calibration fails PrinterFault | UnusableRoll
     uses Printer {
@@ -96,6 +126,12 @@ pub fn calibrate(options: Options = Options {}) -> Calibration fails PrinterFaul
 
   claim if succeeds {
     last Printer.setup returned :ok(asked) and result.spot.pitch == asked.pitch
+  }
+
+  // The result is chosen from three labels in a row, each of which was measured along its length.
+  claim if succeeds { choose_spot returned result }
+  claim before choose_spot(sweeps, setup, stride) {
+    last sweep_sample(_, setup, stride) returned sweeps
   }
 
   // The paper is wound back, whether the roll is accepted, is refused or runs out.
@@ -120,14 +156,10 @@ pub fn calibrate(options: Options = Options {}) -> Calibration fails PrinterFaul
 fn try_samples(setup: Setup, options: Options) -> Calibration {
   stride = Int(setup.pitch).ceil_div(options.positions)
   var problem = UnusableRoll.too_few_chips
-  for sample in 0..Int(options.max_samples) {
-    var sweeps = List<List<Column>>()
-    for label in sample * sample_size..(sample + 1) * sample_size {
-      invariant every columns in sweeps {
-        every column in columns { column.is_within(setup.max_power) }
-      }
-
-      sweeps.push(sweep(label * setup.pitch, setup, stride))
+  for sample in 0..options.max_samples {
+    sweeps = sweep_sample(sample, setup, stride)
+    prove every columns in sweeps {
+      every column in columns { column.is_within(setup.max_power) }
     }
 
     return choose_checked_spot(sweeps, setup, stride, options) catch UnusableRoll(e) {
@@ -139,13 +171,44 @@ fn try_samples(setup: Setup, options: Options) -> Calibration {
   fail problem
 }
 
+// Measures each label of one sample. The first sample is number 0.
+fn sweep_sample(sample: u8, setup: Setup, stride: Steps) -> List<List<Column>> {
+  require stride >= 1
+  claim if succeeds {
+    result.size == 3 and every label, columns in result {
+      is_sweep(columns, (3 * sample + label) * setup.pitch, setup, stride)
+    }
+  }
+
+  first = Int(sample) * sample_size
+  var sweeps = List<List<Column>>()
+  for label in first..first + sample_size {
+    invariant sweeps.size == label - first
+    invariant every at, columns in sweeps {
+      is_sweep(columns, (first + at) * setup.pitch, setup, stride)
+    }
+
+    sweeps.push(sweep(label * setup.pitch, setup, stride))
+  }
+
+  sweeps
+}
+
+// These columns were measured a stride apart, along the whole of the label that begins at `start`.
+spec fn is_sweep(columns: [Column], start: Int, setup: Setup, stride: Int) -> Bool {
+  stride >= 1
+    and columns.size == Int(setup.pitch).ceil_div(stride)
+    and every at, column in columns {
+      column.position == start + at * stride
+        and measure returned column
+        and column.is_within(setup.max_power)
+    }
+}
+
 // Measures the length of one label.
 fn sweep(start: Steps, setup: Setup, stride: Steps) -> List<Column> {
   require start <= 0xFFFF_0000 and stride >= 1
-  claim if succeeds { result.size == Int(setup.pitch).ceil_div(stride) }
-  claim if succeeds {
-    every column in result { column.is_within(setup.max_power) }
-  }
+  claim if succeeds { is_sweep(result, start, setup, stride) }
 
   var columns = List<Column>()
   for at in 0..Int(setup.pitch).ceil_div(stride) {
@@ -159,9 +222,22 @@ fn sweep(start: Steps, setup: Setup, stride: Steps) -> List<Column> {
 fn measure(position: Steps, max_power: Power) -> Column {
   claim if succeeds { result.is_within(max_power) }
 
+  // The column has only what the printer answered, with the paper at its position.
+  claim before Printer.listen { last Printer.move_to(position) returned :at(_) }
+  claim if succeeds { result.position == position and result.was_heard() }
+
   _ = move_paper(position)
   var silent: Band? = none, lone: Lone? = none
   for power in 0..=max_power {
+    invariant Column { position, silent, lone }.was_heard()
+    invariant every Printer.listen(tried) returned _ { tried < power }
+    invariant if silent is some(band) { band.high < power }
+    invariant if lone is some(first) {
+      first.powers.high == power - 1
+    } else {
+      power == 0 or silent?.high == power - 1
+    }
+
     var heard = listen(power)
     if heard is :nothing and lone is not none { heard = listen_again(power) }
 
@@ -246,7 +322,7 @@ fn hears_other_than(chip: ChipId?, power: Power) -> Bool {
   false
 }
 
-// A cell is safe if it's safe on every label of the sample.
+// Draws the sample's map, and takes the middle of its widest region that no neighbor can pass in.
 fn choose_spot(
   sweeps: [List<Column>],
   setup: Setup,
@@ -257,14 +333,38 @@ fn choose_spot(
   proved require stride >= 1
   proved require every columns in sweeps { columns.size == Int(setup.pitch).ceil_div(stride) }
 
-  owners = find_owners(sweeps, options.strength_tolerance)
-  var map: List<Band?> =
-    List.filled(Int(setup.pitch).ceil_div(stride), Band { low: 0, high: setup.max_power })
-  for label, columns in sweeps {
-    for at, column in columns {
-      map[at] = overlap(map[at], column.safe_powers(owners[label]))
+  claim if succeeds {
+    safe_map.widest_region(result.map, options.power_margin) == result.region
+      and result.spot.position == result.region.middle_column() * stride
+      and result.spot.powers == result.region.band
+      and result.spot.pitch == setup.pitch
+      and result.stride == stride
+  }
+
+  // The map has every cell that's safe and no other, except for whole columns where a neighbor
+  // could pass.
+  claim if succeeds {
+    find_owners(sweeps, options.strength_tolerance) returns owners
+      and every at, powers in result.map {
+        (every power in 0..=63 {
+          has_power(powers, power) == is_safe_cell(at, power, sweeps, owners)
+        }) or powers is none and min_strength_at(at) returned none
+      }
+  }
+
+  // The sample has no safe region only if a neighbor could pass in each column that has the margin.
+  claim if fails UnusableRoll.no_safe_region {
+    last find_owners returned owners and every at in 0..Int(setup.pitch).ceil_div(stride) {
+      if shared_powers(at, sweeps, owners) is some(band)
+          and band.high - band.low >= 2 * options.power_margin {
+        min_strength_at(at) returned none
+      }
     }
   }
+
+  owners = find_owners(sweeps, options.strength_tolerance)
+  var map =
+    List.filled_by(Int(setup.pitch).ceil_div(stride), at => shared_powers(at, sweeps, owners))
 
   // A chip may wake a decibel sooner between two columns, and another if its reply was missed.
   var allowance: Power = 0
@@ -275,6 +375,10 @@ fn choose_spot(
   // widest region that's left is tried.
   loop {
     decreases map.count(band => band is not none)
+    invariant every at, powers in map {
+      powers == shared_powers(at, sweeps, owners)
+        or powers is none and min_strength_at(at) returned none
+    }
 
     region = safe_map.widest_region(map, options.power_margin) else fail UnusableRoll.no_safe_region
     middle = region.middle_column()
@@ -291,6 +395,38 @@ fn choose_spot(
     }
 
     map[middle] = none
+  }
+}
+
+// Returns the powers that are safe in this column on every label of the sample.
+fn shared_powers(at: Size, sweeps: [List<Column>], owners: [ChipId?]) -> Band? {
+  proved require owners.size == sweeps.size and every columns in sweeps { at < columns.size }
+  claim every power in 0..=63 {
+    has_power(result, power) == is_safe_cell(at, power, sweeps, owners)
+  }
+
+  var powers: Band? = Band { low: 0, high: 63 }
+  for label, columns in sweeps {
+    invariant every power in 0..=63 {
+      has_power(powers, power) == is_safe_cell(at, power, sweeps[..label], owners[..label])
+    }
+
+    powers = overlap(powers, columns[at].safe_powers(owners[label]))
+  }
+
+  powers
+}
+
+// On each label of the sample, its own chip answered alone here, or it has none and nothing did.
+spec fn is_safe_cell(at: Int, power: Int, sweeps: [List<Column>], owners: [ChipId?]) -> Bool {
+  every label, columns in sweeps {
+    label < owners.size
+      and 0 <= at < columns.size
+      and if owners[label] is some(chip) {
+        columns[at].lone is some(lone) and lone.reply.chip == chip and has_power(lone.powers, power)
+      } else {
+        has_power(columns[at].silent, power)
+      }
   }
 }
 
@@ -378,6 +514,16 @@ fn find_owners(sweeps: [List<Column>], tolerance: Int) -> List<ChipId?> {
   require 0 <= tolerance <= 255
   claim if succeeds { result.size == sweeps.size }
 
+  // At least two labels have a chip of their own, which was the loudest to answer along that label.
+  claim if succeeds { result.count(owner => owner is not none) >= 2 }
+  claim if succeeds {
+    every label, owner in result {
+      if owner is some(chip) {
+        peak_of(sweeps[label]) is some(peak) and peak.reply.chip == chip
+      }
+    }
+  }
+
   peaks = sweeps.map(columns => peak_of(columns))
   found = peaks.filter_map(peak => peak)
   top = found.max_by(peak => peak.reply.strength) else fail UnusableRoll.too_few_chips
@@ -400,6 +546,16 @@ fn find_owners(sweeps: [List<Column>], tolerance: Int) -> List<ChipId?> {
 }
 
 fn peak_of(columns: [Column]) -> Peak? {
+  claim if result is some(peak) {
+    peak.column < columns.size and columns[peak.column].lone?.reply == peak.reply
+  }
+
+  claim every column in columns {
+    if column.lone is some(lone) {
+      result is some(peak) and lone.reply.strength <= peak.reply.strength
+    }
+  }
+
   var peak: Peak? = none
   for at, column in columns {
     reply = column.lone?.reply else continue

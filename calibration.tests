@@ -255,3 +255,16 @@ test "a chip is heard even if the first try misses it" with Printer = Simulator.
   expect hears_other_than(each(none, chip_in(1)), 4)
   expect not hears_other_than(chip_in(0), 4)
 }
+
+test "a chip's band ends only once it has been silent eight times running" {
+  silences = each(7, 8)
+  with Printer = Simulator.new(roll(3)) {
+    for _ in 0..4 { Printer.listen.answer_next(:nothing) }
+    Printer.listen.answer_next(:one(Reply { chip: chip_in(0), strength: -20 }))
+    for _ in 0..silences { Printer.listen.answer_next(:nothing) }
+
+    column = measure(38, 30)
+    expect column.silent == Band { low: 0, high: 3 }
+    expect column.lone?.powers == Band { low: 4, high: if silences == 8 { 4 } else { 28 } }
+  }
+}

@@ -47,6 +47,12 @@ pub fn widest_region(columns: [Band?], margin: Power) -> Region? uses nothing {
     has_no_run_over(columns, low, low + 2 * margin, width(result))
   }
 
+  claim if result is none {
+    every column in columns {
+      if column is some(band) { band.high - band.low < 2 * margin }
+    }
+  }
+
   var widest: Region? = none
   for low in 0..64 - 2 * margin {
     invariant widest is none
@@ -60,6 +66,12 @@ pub fn widest_region(columns: [Band?], margin: Power) -> Region? uses nothing {
     found = longest_run(columns, Band { low, high: low + 2 * margin }) else continue
     if widest is some(best) and best.end - best.start >= found.end - found.start { continue }
     widest = found
+  }
+
+  prove every at, column in columns {
+    if column is some(band) and band.high - band.low >= 2 * margin {
+      is_safe_run(columns, at, at + 1, band.low, band.low + 2 * margin) and widest is not none
+    }
   }
 
   heighten(columns, try widest)
