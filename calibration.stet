@@ -129,7 +129,8 @@ pub fn calibrate(options: Options = Options {}) -> Calibration fails PrinterFaul
   }
 
   // The result is chosen from three labels in a row, each of which was measured along its length.
-  claim if succeeds { choose_spot returned result }
+  claim if succeeds { last choose_checked_spot returned result }
+  claim before choose_spot(_, _, _, given) { given == options }
   claim before choose_spot(sweeps, setup, stride) {
     last sweep_sample(_, setup, stride) returned sweeps
   }
@@ -275,6 +276,14 @@ fn choose_checked_spot(
   proved require stride >= 1
   proved require every columns in sweeps { columns.size == Int(setup.pitch).ceil_div(stride) }
 
+  // The spot allows for a missed reply, unless the sample was checked for one.
+  claim if succeeds { choose_spot returned result }
+  claim if succeeds {
+    finds_missed_reply(sweeps) returned false
+      or choose_spot(sweeps, setup, stride, options, true) returns cautious
+        and cautious.spot == result.spot
+  }
+
   as_heard = choose_spot(sweeps, setup, stride, options, allows_for_miss: false)
   cautious: Calibration? = choose_spot(
     sweeps,
@@ -350,6 +359,19 @@ fn choose_spot(
           has_power(powers, power) == is_safe_cell(at, power, sweeps, owners)
         }) or powers is none and min_strength_at(at) returned none
       }
+  }
+
+  // The least strength is the one for the spot's own column, with both allowances.
+  claim if succeeds {
+    find_owners(sweeps, options.strength_tolerance) returns owners
+      and min_strength_at(
+        result.region.middle_column(),
+        sweeps,
+        owners,
+        setup.pitch,
+        (if stride > 1 { 1 } else { 0 }) + (if allows_for_miss { 1 } else { 0 }),
+        options,
+      ) == result.spot.min_strength
   }
 
   // The sample has no safe region only if a neighbor could pass in each column that has the margin.
@@ -445,37 +467,164 @@ fn min_strength_at(
 ) -> Int? {
   proved require owners.size == sweeps.size and every columns in sweeps { at < columns.size }
 
-  // The sample's chip and a later label's may be out of place in opposite directions.
-  reach = 2 * Int(options.max_shift)
-  sample = sweeps.flat_map(columns => columns)
-  var own = List<Strength>(), as_next = List<i16>(), as_previous = List<i16>()
-  for label, owner in owners {
-    chip = owner else continue
-    Column { position, lone, .. } = sweeps[label][at]
-    if lone is some(heard) { own.push(heard.reply.strength) }
-
-    // With the paper a pitch either way, this chip is a neighbor of the label that's being written.
-    (from, to) = (position - reach, position + reach)
-    if loudest(chip, from - pitch, to - pitch, sample) is some(most) { as_next.push(most) }
-    if loudest(chip, from + pitch, to + pitch, sample) is some(most) { as_previous.push(most) }
+  // Neither neighbor can reach it, and each of the sample's own chips did.
+  claim if result is some(least) {
+    every offset in [i32(pitch), -i32(pitch)] {
+      loudest_neighbor(at, sweeps, owners, offset, options.max_shift) is some(most)
+        and most + 2 * allowance < least
+    }
   }
 
-  // Strength doesn't depend on how easily a chip wakes, so any chip's limit holds for them all.
-  neighbor = max(try as_next.min(), try as_previous.min()) + fade_per_decibel * allowance
+  claim if result is some(least) {
+    every strength in own_strengths(at, sweeps, owners) {
+      least <= strength - min(options.strength_tolerance, 2)
+    }
+  }
 
+  // It's never so low that a reply from much further away would pass.
+  claim if result is some(least) {
+    any strength in own_strengths(at, sweeps, owners) {
+      least >= strength - options.strength_tolerance
+    }
+  }
+
+  // With the paper a pitch either way, a label's chip is the neighbor of the one being written.
+  next = try loudest_neighbor(at, sweeps, owners, -i32(pitch), options.max_shift)
+  previous = try loudest_neighbor(at, sweeps, owners, pitch, options.max_shift)
+  neighbor = max(next, previous) + fade_per_decibel * allowance
+
+  own = own_strengths(at, sweeps, owners)
   faintest = Int(own.min() else panic("each label's own chip answers in a safe cell"))
   if neighbor >= faintest - 2 * meter_error { return none }
   max(faintest - options.strength_tolerance, neighbor + 1)
+}
+
+// Returns the strength of each label's own chip in this safe column.
+fn own_strengths(at: Size, sweeps: [List<Column>], owners: [ChipId?]) -> List<Strength> {
+  proved require owners.size == sweeps.size and every columns in sweeps { at < columns.size }
+  claim every label, owner in owners {
+    if owner is not none and sweeps[label][at].lone is some(lone) {
+      result.has(lone.reply.strength)
+    }
+  }
+
+  claim every strength in result {
+    any label, owner in owners {
+      owner is not none and sweeps[label][at].lone?.reply.strength == strength
+    }
+  }
+
+  var strengths = List<Strength>()
+  for label, owner in owners {
+    if owner is not none and sweeps[label][at].lone is some(lone) {
+      strengths.push(lone.reply.strength)
+    }
+  }
+
+  strengths
+}
+
+// Returns a strength that a label's chip can't exceed when the paper is `offset` steps on from this
+// column, or none if the sample doesn't show that. Strength doesn't depend on how easily a chip
+// wakes, so any chip's limit holds for them all.
+fn loudest_neighbor(
+  at: Size,
+  sweeps: [List<Column>],
+  owners: [ChipId?],
+  offset: i32,
+  max_shift: u8,
+) -> i16? {
+  proved require owners.size == sweeps.size and every columns in sweeps { at < columns.size }
+  claim if result is some(most) {
+    is_neighbor_limit(most, at, sweeps, owners, offset, max_shift)
+  }
+
+  // The sample's chip and a later label's may be out of place in opposite directions.
+  reach = 2 * Int(max_shift)
+  sample = sweeps.flat_map(columns => columns)
+  var limit: i16? = none
+  for label, owner in owners {
+    invariant if limit is some(most) {
+      is_neighbor_limit(most, at, sweeps, owners, offset, max_shift)
+    }
+
+    chip = owner else continue
+    middle = sweeps[label][at].position + offset
+    most = loudest(chip, middle - reach, middle + reach, sample) else continue
+    limit = min(limit else most, most)
+  }
+
+  limit
+}
+
+// Some label's own chip is no louder than `most` when the paper is `offset` steps on from this
+// column, give or take twice `max_shift`.
+spec fn is_neighbor_limit(
+  most: Int,
+  at: Int,
+  sweeps: [List<Column>],
+  owners: [ChipId?],
+  offset: Int,
+  max_shift: Int,
+) -> Bool {
+  any label, owner in owners {
+    owner is some(chip)
+      and label < sweeps.size
+      and 0 <= at < sweeps[label].size
+      and is_limit_between(
+        most,
+        chip,
+        sweeps[label][at].position + offset - 2 * max_shift,
+        sweeps[label][at].position + offset + 2 * max_shift,
+        sweeps.flat_map(columns => columns),
+      )
+  }
+}
+
+// This is the port's rule for `Strength`, written out again. The chip was heard at one place, and
+// sleeps through some power between these positions. For each decibel more that it takes to wake
+// there, it's 2 dB fainter, and each of the two measurements may be 1 dB out.
+spec fn is_limit_between(most: Int, chip: ChipId, from: Int, to: Int, sample: [Column]) -> Bool {
+  any power in 0..=63 {
+    sleeps_between(chip, power, from, to, sample) and any column in sample {
+      column.lone is some(lone)
+        and lone.reply.chip == chip
+        and (lone.reply.strength + 1) - 2 * (power + 1 - lone.powers.low) + 1 <= most
+    }
+  }
+}
+
+// A run of columns spans these positions, and the chip slept through this power in each of them.
+spec fn sleeps_between(chip: ChipId, power: Int, from: Int, to: Int, sample: [Column]) -> Bool {
+  any first in 0..sample.size {
+    sample[first].position <= from and any last in 0..sample.size {
+      sample[last].position >= to
+        and every at in first..=last { sleeps_in(chip, power, sample[at]) }
+    }
+  }
+}
+
+spec fn sleeps_in(chip: ChipId, power: Int, column: Column) -> Bool {
+  column.silent is some(band) and power <= band.high
+    or column.lone is some(lone) and lone.reply.chip != chip and power <= lone.powers.high
 }
 
 // Returns a strength that this chip's reply can't exceed between two positions, or none if the
 // sample doesn't show that. A neighbor is drowned out by the label's own chip, so this is worked
 // out from how much power it sleeps through.
 fn loudest(chip: ChipId, from: Int, to: Int, sample: [Column]) -> i16? {
+  claim if result is some(most) { is_limit_between(most, chip, from, to, sample) }
+
   first = try sample.find_last_where(column => column.position <= from)
   last = try sample.find_where(column => column.position >= to)
   var asleep: Power = 63
-  for at in first..=last { asleep = min(asleep, try sample[at].most_power_asleep(chip)) }
+  for at in first..last + 1 {
+    invariant every done in first..at { sleeps_in(chip, asleep, sample[done]) }
+
+    asleep = min(asleep, try sample[at].most_power_asleep(chip))
+  }
+
+  prove sleeps_between(chip, asleep, from, to, sample)
 
   baseline = try sample.filter_map(column => column.baseline(chip)).min()
 
