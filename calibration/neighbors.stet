@@ -1,0 +1,202 @@
+// Works out how loud a reply has to be for no neighbor to pass as the label's own chip.
+
+part of calibration
+
+// How many decibels a reply's measured strength may be out by, either way.
+const meter_error = 1
+
+// A reply makes the trip twice. So where a chip takes 1 dB more to wake, it sounds this much
+// fainter.
+const fade_per_decibel = 2
+
+// Returns a strength that a label's own chip reaches in this safe column, and no neighbor can.
+// Returns none if they're too close to tell apart.
+//
+// It isn't enough that the sample's neighbors were quiet here. A dead zone may have hidden them,
+// which a chip that's slightly out of place would miss.
+fn min_strength_at(
+  at: Size,
+  sweeps: [List<Column>],
+  owners: [ChipId?],
+  pitch: u16,
+  allowance: Power,  // How many decibels sooner a neighbor may wake than it seemed to.
+  options: Options,
+) -> Int? {
+  proved require owners.size == sweeps.size and every columns in sweeps { at < columns.size }
+
+  // Neither neighbor can reach it, and each of the sample's own chips did.
+  claim if result is some(least) {
+    every offset in [i32(pitch), -i32(pitch)] {
+      loudest_neighbor(at, sweeps, owners, offset, options.max_shift) is some(most)
+        and most + 2 * allowance < least
+    }
+  }
+
+  claim if result is some(least) {
+    every strength in own_strengths(at, sweeps, owners) {
+      least <= strength - min(options.strength_tolerance, 2)
+    }
+  }
+
+  // It's never so low that a reply from much further away would pass.
+  claim if result is some(least) {
+    any strength in own_strengths(at, sweeps, owners) {
+      least >= strength - options.strength_tolerance
+    }
+  }
+
+  // With the paper a pitch either way, a label's chip is the neighbor of the one being written.
+  next = try loudest_neighbor(at, sweeps, owners, -i32(pitch), options.max_shift)
+  previous = try loudest_neighbor(at, sweeps, owners, pitch, options.max_shift)
+  neighbor = max(next, previous) + fade_per_decibel * allowance
+
+  own = own_strengths(at, sweeps, owners)
+  faintest = Int(own.min() else panic("each label's own chip answers in a safe cell"))
+  if neighbor >= faintest - 2 * meter_error { return none }
+  max(faintest - options.strength_tolerance, neighbor + 1)
+}
+
+// Returns the strength of each label's own chip in this safe column.
+fn own_strengths(at: Size, sweeps: [List<Column>], owners: [ChipId?]) -> List<Strength> {
+  proved require owners.size == sweeps.size and every columns in sweeps { at < columns.size }
+  claim every label, owner in owners {
+    if owner is not none and sweeps[label][at].lone is some(lone) {
+      result.has(lone.reply.strength)
+    }
+  }
+
+  claim every strength in result {
+    any label, owner in owners {
+      owner is not none and sweeps[label][at].lone?.reply.strength == strength
+    }
+  }
+
+  var strengths = List<Strength>()
+  for label, owner in owners {
+    if owner is not none and sweeps[label][at].lone is some(lone) {
+      strengths.push(lone.reply.strength)
+    }
+  }
+
+  strengths
+}
+
+// Returns a strength that a label's chip can't exceed when the paper is `offset` steps on from this
+// column, or none if the sample doesn't show that. Strength doesn't depend on how easily a chip
+// wakes, so any chip's limit holds for them all.
+fn loudest_neighbor(
+  at: Size,
+  sweeps: [List<Column>],
+  owners: [ChipId?],
+  offset: i32,
+  max_shift: u8,
+) -> i16? {
+  proved require owners.size == sweeps.size and every columns in sweeps { at < columns.size }
+  claim if result is some(most) {
+    is_neighbor_limit(most, at, sweeps, owners, offset, max_shift)
+  }
+
+  // The sample's chip and a later label's may be out of place in opposite directions.
+  reach = 2 * Int(max_shift)
+  sample = sweeps.flat_map(columns => columns)
+  var limit: i16? = none
+  for label, owner in owners {
+    invariant if limit is some(most) {
+      is_neighbor_limit(most, at, sweeps, owners, offset, max_shift)
+    }
+
+    chip = owner else continue
+    middle = sweeps[label][at].position + offset
+    most = loudest(chip, middle - reach, middle + reach, sample) else continue
+    limit = min(limit else most, most)
+  }
+
+  limit
+}
+
+// Some label's own chip is no louder than `most` when the paper is `offset` steps on from this
+// column, give or take twice `max_shift`.
+spec fn is_neighbor_limit(
+  most: Int,
+  at: Int,
+  sweeps: [List<Column>],
+  owners: [ChipId?],
+  offset: Int,
+  max_shift: Int,
+) -> Bool {
+  any label, owner in owners {
+    owner is some(chip)
+      and label < sweeps.size
+      and 0 <= at < sweeps[label].size
+      and is_limit_between(
+        most,
+        chip,
+        sweeps[label][at].position + offset - 2 * max_shift,
+        sweeps[label][at].position + offset + 2 * max_shift,
+        sweeps.flat_map(columns => columns),
+      )
+  }
+}
+
+// This is the port's rule for `Strength`, written out again. The chip was heard at one place, and
+// sleeps through some power between these positions. For each decibel more that it takes to wake
+// there, it's 2 dB fainter, and each of the two measurements may be 1 dB out.
+spec fn is_limit_between(most: Int, chip: ChipId, from: Int, to: Int, sample: [Column]) -> Bool {
+  any power in 0..=63 {
+    sleeps_between(chip, power, from, to, sample) and any column in sample {
+      column.lone is some(lone)
+        and lone.reply.chip == chip
+        and (lone.reply.strength + 1) - 2 * (power + 1 - lone.powers.low) + 1 <= most
+    }
+  }
+}
+
+// A run of columns spans these positions, and the chip slept through this power in each of them.
+spec fn sleeps_between(chip: ChipId, power: Int, from: Int, to: Int, sample: [Column]) -> Bool {
+  any first in 0..sample.size {
+    sample[first].position <= from and any last in 0..sample.size {
+      sample[last].position >= to
+        and every at in first..=last { sleeps_in(chip, power, sample[at]) }
+    }
+  }
+}
+
+spec fn sleeps_in(chip: ChipId, power: Int, column: Column) -> Bool {
+  column.silent is some(band) and power <= band.high
+    or column.lone is some(lone) and lone.reply.chip != chip and power <= lone.powers.high
+}
+
+// Returns a strength that this chip's reply can't exceed between two positions, or none if the
+// sample doesn't show that. A neighbor is drowned out by the label's own chip, so this is worked
+// out from how much power it sleeps through.
+fn loudest(chip: ChipId, from: Int, to: Int, sample: [Column]) -> i16? {
+  claim if result is some(most) { is_limit_between(most, chip, from, to, sample) }
+
+  first = try sample.find_last_where(column => column.position <= from)
+  last = try sample.find_where(column => column.position >= to)
+  var asleep: Power = 63
+  for at in first..last + 1 {
+    invariant every done in first..at { sleeps_in(chip, asleep, sample[done]) }
+
+    asleep = min(asleep, try sample[at].most_power_asleep(chip))
+  }
+
+  prove sleeps_between(chip, asleep, from, to, sample)
+
+  baseline = try sample.filter_map(column => column.baseline(chip)).min()
+
+  // The meter may have read the baseline low, and may read a neighbor high.
+  i16(baseline - fade_per_decibel * (asleep + 1) + 2 * meter_error)
+}
+
+// Returns the most power that's known to leave this chip asleep.
+fn Column.most_power_asleep(self, chip: ChipId) -> Power? {
+  if @lone is some(lone) and lone.reply.chip != chip { lone.powers.high } else { @silent?.high }
+}
+
+// If this chip woke first, returns how loud it would be from where the weakest power just wakes it.
+fn Column.baseline(self, chip: ChipId) -> Int? {
+  lone = try @lone
+  if lone.reply.chip != chip { return none }
+  Int(lone.reply.strength) + fade_per_decibel * lone.powers.low
+}

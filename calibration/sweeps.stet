@@ -1,0 +1,169 @@
+// Measures a sample of labels. This is the part of calibration that uses the radio.
+
+part of calibration
+
+// A reply is sometimes missed, and one hole in the map would cut a region in two. A sample has over
+// a thousand cells, so a chip that has been answering gets many tries before it counts as silent.
+const tries_in_silence = 8
+
+// What was heard at one position, from the lowest power up. `silent` has the powers at which
+// nothing answered, and `lone` is the first chip to wake, unless several woke at once.
+data Column { position: Steps, silent: Band?, lone: Lone? }
+data Lone { reply: Reply, powers: Band }
+
+spec fn Column.is_within(self, max_power: Int) -> Bool {
+  (if @silent is some(band) { band.high <= max_power })
+    and if @lone is some(lone) { lone.powers.high <= max_power }
+}
+
+// The printer gave this answer at each of the column's powers, and none that contradicts it.
+spec fn Column.was_heard(self) -> Bool {
+  (if @silent is some(band) { was_silent(band) })
+    and (if @lone is some(lone) { lone.was_heard() })
+    and every Printer.listen(power) returned answer {
+      answer is :nothing
+        or not has_power(@silent, power) and not has_power(@lone?.powers, power)
+        or answer is :one(reply)
+          and reply.chip == @lone?.reply.chip
+          and not has_power(@silent, power)
+    }
+}
+
+spec fn was_silent(band: Band) -> Bool {
+  every power in band.low..=band.high { Printer.listen(power) returned :nothing }
+}
+
+spec fn Lone.was_heard(self) -> Bool {
+  any Printer.listen(tried) returned :one(reply) { tried == @powers.low and reply == @reply }
+    and every power in @powers.low..=@powers.high {
+      any Printer.listen(tried) returned :one(reply) {
+        tried == power and reply.chip == @reply.chip
+      }
+    }
+}
+
+spec fn has_power(powers: Band?, power: Int) -> Bool {
+  powers is some(band) and band.low <= power <= band.high
+}
+
+// Measures each label of one sample. The first sample is number 0.
+fn sweep_sample(sample: u8, setup: Setup, stride: Steps) -> List<List<Column>> {
+  require stride >= 1
+  claim if succeeds {
+    result.size == 3 and every label, columns in result {
+      is_sweep(columns, (3 * sample + label) * setup.pitch, setup, stride)
+    }
+  }
+
+  first = Int(sample) * sample_size
+  var sweeps = List<List<Column>>()
+  for label in first..first + sample_size {
+    invariant sweeps.size == label - first
+    invariant every at, columns in sweeps {
+      is_sweep(columns, (first + at) * setup.pitch, setup, stride)
+    }
+
+    sweeps.push(sweep(label * setup.pitch, setup, stride))
+  }
+
+  sweeps
+}
+
+// These columns were measured a stride apart, along the whole of the label that begins at `start`.
+spec fn is_sweep(columns: [Column], start: Int, setup: Setup, stride: Int) -> Bool {
+  stride >= 1
+    and columns.size == Int(setup.pitch).ceil_div(stride)
+    and every at, column in columns {
+      column.position == start + at * stride
+        and measure returned column
+        and column.is_within(setup.max_power)
+    }
+}
+
+// Measures the length of one label.
+fn sweep(start: Steps, setup: Setup, stride: Steps) -> List<Column> {
+  require start <= 0xFFFF_0000 and stride >= 1
+  claim if succeeds { is_sweep(result, start, setup, stride) }
+
+  var columns = List<Column>()
+  for at in 0..Int(setup.pitch).ceil_div(stride) {
+    columns.push(measure(start + at * stride, setup.max_power))
+  }
+
+  columns
+}
+
+// Raises the power until a second chip wakes.
+fn measure(position: Steps, max_power: Power) -> Column {
+  claim if succeeds { result.is_within(max_power) }
+
+  // The column has only what the printer answered, with the paper at its position.
+  claim before Printer.listen { last Printer.move_to(position) returned :at(_) }
+  claim if succeeds { result.position == position and result.was_heard() }
+
+  _ = move_paper(position)
+  var silent: Band? = none, lone: Lone? = none
+  for power in 0..=max_power {
+    invariant Column { position, silent, lone }.was_heard()
+    invariant every Printer.listen(tried) returned _ { tried < power }
+    invariant if silent is some(band) { band.high < power }
+    invariant if lone is some(first) {
+      first.powers.high == power - 1
+    } else {
+      power == 0 or silent?.high == power - 1
+    }
+
+    var heard = listen(power)
+    if heard is :nothing and lone is not none { heard = listen_again(power) }
+
+    match heard {
+      :nothing if lone is none => silent = Band { low: 0, high: power }
+      :one(reply) => {
+        first = lone else Lone { reply, powers: Band { low: power, high: power } }
+        if reply.chip != first.reply.chip { break }
+        lone = Lone { ..first, powers: Band { low: first.powers.low, high: power } }
+      }
+      :nothing | :several => break
+    }
+  }
+
+  Column { position, silent, lone }
+}
+
+fn listen_again(power: Power) -> Heard {
+  for _ in 1..tries_in_silence {
+    heard = listen(power)
+    if heard is not :nothing { return heard }
+  }
+
+  :nothing
+}
+
+// Tries again the highest powers that seemed to leave a chip asleep. It starts from the sample's
+// far end, since the paper has to be wound back anyway.
+fn finds_missed_reply(sweeps: [List<Column>]) -> Bool {
+  for _, columns in reverse sweeps {
+    for _, column in reverse columns {
+      _ = move_paper(column.position)
+      if column.silent is some(band) and hears_other_than(none, band.high) { return true }
+      if column.lone is some(lone) and hears_other_than(lone.reply.chip, lone.powers.high) {
+        return true
+      }
+    }
+  }
+
+  false
+}
+
+// Listens twice, since either reply may be missed too.
+fn hears_other_than(chip: ChipId?, power: Power) -> Bool {
+  for _ in 0..2 {
+    match listen(power) {
+      :nothing => {}
+      :one(reply) => if reply.chip != chip { return true }
+      :several => return true
+    }
+  }
+
+  false
+}
