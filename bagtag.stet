@@ -37,6 +37,8 @@ pub unique type Driver {
 }
 
 pub fn Driver.new(spot: Spot, max_labels: LabelLimit = 5) -> Driver uses nothing {
+  claim every bag: BagNumber { result.status(bag) is none }
+
   Driver { spot, max_labels, bags: Map() }
 }
 
@@ -50,6 +52,8 @@ pub fn Driver.forget(edit self, bag: BagNumber) uses nothing {
     @status(other) == if other == bag { none } else { (old self).status(other) }
   }
 
+  claim @unfinished == old @unfinished
+
   _ = @bags.swap_remove(bag)
 }
 
@@ -58,6 +62,8 @@ pub fn Driver.remember(edit self, bag: BagNumber, status: Status) uses nothing {
   claim every other: BagNumber {
     @status(other) == if other == bag { status } else { (old self).status(other) }
   }
+
+  claim @unfinished == old @unfinished
 
   @bags[bag] = status
 }
@@ -136,14 +142,36 @@ pub fn Driver.issue(edit self, bag: BagNumber) -> Issued fails NotIssued | Print
 
   claim before Printer.print(label) { label != old @unfinished or Printer.cross_out returned :done }
 
+  // It stays remembered, however many calls fail, until it's crossed out or has left the printer.
+  claim if old @unfinished is some(label) {
+    @unfinished == label
+      or Printer.cross_out(label) returned :done
+      or any Printer.move_to returned :at(current) { current != label }
+  }
+
   // Only a bag with no label is printed, only once, and it's then on record.
   claim Printer.print.calls.size <= 1
-  claim if (old self).status(bag) is not none { Printer.print never called }
-  claim if Printer.print called { @status(bag) is not none }
+  claim if (old self).status(bag) is not none {
+    Printer.move_to never called and Printer.print never called
+  }
+
+  claim if Printer.print called {
+    @status(bag) == if succeeds { Status.issued } else { Status.in_doubt }
+  }
+
+  claim (fails NotIssued.in_doubt) == (@status(bag) == :in_doubt)
   claim succeeds == (Printer.print returned :done)
   claim every other: BagNumber {
     if other != bag or Printer.print never called { @status(other) == (old self).status(other) }
   }
+
+  // The result names the chip and counts the voids, and a call gives up only at its limit.
+  claim if succeeds {
+    is_singled_out(result.chip, old @spot) and result.voided.size == Printer.cross_out.calls.size
+  }
+
+  claim if fails NotIssued.too_many_voids(_) { Printer.cross_out.calls.size == old @max_labels }
+  claim @spot == old @spot and @max_labels == old @max_labels
 
   // However bad the roll is, a call uses only so many labels and radio commands.
   claim Printer.cross_out.calls.size + Printer.print.calls.size <= old @max_labels
@@ -159,7 +187,7 @@ pub fn Driver.issue(edit self, bag: BagNumber) -> Issued fails NotIssued | Print
 
   var voided = List<Flaw>()
   for used in 0..@max_labels {
-    invariant Printer.cross_out.calls.size == used and Printer.print never called
+    invariant Printer.cross_out.calls.size == used == voided.size and Printer.print never called
     invariant radio.commands_sent() <= 95 * Int(used)
 
     label = move_paper(@spot.position)

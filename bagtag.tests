@@ -131,6 +131,23 @@ test "a bad link wastes one label once writing has begun" {
   expect faces(printer) == [:crossed_out, :printed(7), :blank]
 }
 
+test "a label that was left unfinished is still crossed out after calls that are refused" {
+  with Printer = Simulator.new([good, good]) {
+    var driver = Driver.new(spot)
+    Printer.write.answer_next(:timed_out)
+    expect driver.issue(7) fails PrinterFault.no_answer
+
+    driver.remember(8, :issued)
+    expect driver.issue(8) fails NotIssued.already_issued
+    driver.spot.pitch = 75
+    expect driver.issue(7) fails NotIssued.needs_calibration
+    driver.spot = spot
+    Printer.move_to.answer_next(:jammed)
+    expect driver.issue(7) fails PrinterFault.jammed
+    expect driver.issue(7) == Issued { chip: chip_in(1), voided: [:interrupted] }
+  }
+}
+
 test "a jam before writing is reported" with Printer = Simulator.new([good]) {
   var driver = Driver.new(spot)
   Printer.move_to.answer_next(:jammed)
