@@ -51,6 +51,14 @@ test "a run of bad labels stops at the limit, and the bag can be tried again" {
   }
 }
 
+test "a bag uses up to five labels, unless the driver is told otherwise" {
+  with Printer = Simulator.new(List.filled(6, dead)) {
+    var driver = Driver.new(spot)
+    expect driver.issue(7) fails NotIssued.too_many_voids(_)
+    expect Printer.current == 5
+  }
+}
+
 test "a bag that meets the end of the roll gets its label from the next" {
   var driver = Driver.new(spot)
   with Printer = Simulator.new([dead]) { expect driver.issue(7) fails PrinterFault.out_of_paper }

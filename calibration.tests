@@ -268,3 +268,47 @@ test "a chip's band ends only once it has been silent eight times running" {
     expect column.lone?.powers == Band { low: 4, high: if silences == 8 { 4 } else { 28 } }
   }
 }
+
+test "of several bad samples, the last one's reason is given" {
+  dead = List.filled(3, Label { defect: :dead })
+  feeble = Model { max_power: 9 }
+  expect calibrate_on(dead + dead + roll(3), feeble) fails UnusableRoll.no_safe_region
+  expect calibrate_on(roll(6) + dead, feeble) fails UnusableRoll.too_few_chips
+}
+
+test "stock with no decibel to spare is refused once a reply has been missed" {
+  with Printer = Simulator.new(roll(3), tight_stock(39, 19, 6, 26)) {
+    (setup, options) = (ask_setup(), Options { max_shift: 4 })
+    var sweeps = sweep_sample(0, setup, 1)
+    expect choose_checked_spot(sweeps, setup, 1, options).spot.position == 8
+
+    // The chip wakes at power 4 here, so this is how a miss would look.
+    sweeps[1][19].silent = Band { low: 0, high: 4 }
+    expect choose_checked_spot(sweeps, setup, 1, options) fails UnusableRoll.no_safe_region
+  }
+}
+
+test "chips that are out of place are still their labels' own" {
+  shifts: [i8; 3] = [-4, 0, 4]
+  model = Model { pitch: 64, chip_offset: 32, steps_per_decibel: 1, dead_zone: none }
+  with Printer = Simulator.new(shifts.map(shift => Label { shift }), model) {
+    sweeps = sweep_sample(0, ask_setup(), 1)
+    expect find_owners(sweeps, 6) == [some(chip_in(0)), chip_in(1), chip_in(2)]
+
+    // Another chip's being loud in the right place says nothing for this one.
+    expect is_loud_near(sweeps[1], 32, chip_in(1), -26)
+    expect not is_loud_near(sweeps[1], 32, chip_in(2), -26)
+  }
+}
+
+test "the tightest limit on a neighbor is used, whichever chip gives it" {
+  // A chip that's 6 steps early is 2 dB nearer than the others are, when it's the next label's.
+  labels = [Label {}, Label { shift: -6 }, Label {}]
+  with Printer = Simulator.new(labels, Model { pitch: 60, chip_offset: 30, dead_zone: none }) {
+    sweeps = sweep_sample(0, ask_setup(), 1)
+    all: List<ChipId?> = [chip_in(0), chip_in(1), chip_in(2)]
+    only_middle: List<ChipId?> = [none, chip_in(1), none]
+    tightest = loudest_neighbor(30, sweeps, all, -60, 2) else panic("the sample shows a limit")
+    expect loudest_neighbor(30, sweeps, only_middle, -60, 2) is some(most) and most > tightest
+  }
+}

@@ -1,3 +1,4 @@
+import ./printer { Reply }
 import ./safe_map { Band }
 import ./simulator { Defect, Label, Model, Simulator, chip_in }
 
@@ -82,6 +83,21 @@ test "less power separates a chip from a sensitive neighbor" {
   }
 }
 
+test "the power drops by 3 dB each time that several chips answer" {
+  with Printer = at_spot([Label {}, Label { sensitivity: 15 }]) {
+    expect write_label(bag) == chip_in(0)
+    expect Printer.listen.calls.map(call => call.args.power) == [16, 13, 10]
+  }
+}
+
+test "a reply has to reach the least strength" with Printer = at_spot([Label {}]) {
+  for strength in [i8(-32), -31] {
+    Printer.listen.answer_next(:one(Reply { chip: chip_in(0), strength }))
+  }
+
+  expect find_blank_chip(spot) == chip_in(0) and Printer.listen.calls.size == 2
+}
+
 test "a neighbor isn't written, even if it's the only chip that answers" {
   own = each(Label { defect: :dead }, Label { sensitivity: -9 })
   with Printer = at_spot([own, Label { sensitivity: 25 }]) {
@@ -119,6 +135,16 @@ test "a chip whose number changes as it's sealed is unsealed" with Printer = at_
 
   expect write_label(7) fails Flaw.unverified
   expect Printer.labels[0].words == [0, 0, 0, 7]
+}
+
+test "clearing a seal is tried up to three times" {
+  lost_writes = each(0..=3)
+  with Printer = at_spot([Label { words: record.encode(bag) }]) {
+    for _ in 0..lost_writes { Printer.write.answer_next(:done) }
+    unseal(LabelId(0), chip_in(0), spot)
+    expect Printer.write.calls.size == min(lost_writes + 1, 3)
+    expect (record.decode(Printer.labels[0].words) is none) == (lost_writes < 3)
+  }
 }
 
 test "a write is judged by what's read back" with Printer = at_spot([Label {}]) {

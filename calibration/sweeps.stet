@@ -142,17 +142,31 @@ fn listen_again(power: Power) -> Heard {
 // Tries again the highest powers that seemed to leave a chip asleep. It starts from the sample's
 // far end, since the paper has to be wound back anyway.
 fn finds_missed_reply(sweeps: [List<Column>]) -> Bool {
-  for _, columns in reverse sweeps {
-    for _, column in reverse columns {
-      _ = move_paper(column.position)
-      if column.silent is some(band) and hears_other_than(none, band.high) { return true }
-      if column.lone is some(lone) and hears_other_than(lone.reply.chip, lone.powers.high) {
-        return true
-      }
+  claim if succeeds and not result {
+    every columns in sweeps {
+      every column in columns { hid_a_reply(column) returned false }
+    }
+  }
+
+  for label, columns in reverse sweeps {
+    invariant every done in sweeps[label..] {
+      every column in done { hid_a_reply(column) returned false }
+    }
+
+    for at, column in reverse columns {
+      invariant every done in columns[at..] { hid_a_reply(done) returned false }
+
+      if hid_a_reply(column) { return true }
     }
   }
 
   false
+}
+
+fn hid_a_reply(column: Column) -> Bool {
+  _ = move_paper(column.position)
+  column.silent is some(band) and hears_other_than(none, band.high)
+    or column.lone is some(lone) and hears_other_than(lone.reply.chip, lone.powers.high)
 }
 
 // Listens twice, since either reply may be missed too.
