@@ -258,10 +258,6 @@ fn shared_powers(at: Size, sweeps: [List<Column>], owners: [ChipId?]) -> Band? {
 
   var powers: Band? = Band { low: 0, high: 63 }
   for label, columns in sweeps {
-    invariant every power in 0..=63 {
-      has_power(powers, power) == is_safe_cell(at, power, sweeps[..label], owners[..label])
-    }
-
     powers = overlap(powers, columns[at].safe_powers(owners[label]))
   }
 

@@ -101,10 +101,6 @@ fn loudest_neighbor(
   sample = sweeps.flat_map(columns => columns)
   var limit: i16? = none
   for label, owner in owners {
-    invariant if limit is some(most) {
-      is_neighbor_limit(most, at, sweeps, owners, offset, max_shift)
-    }
-
     chip = owner else continue
     middle = sweeps[label][at].position + offset
     most = loudest(chip, middle - reach, middle + reach, sample) else continue

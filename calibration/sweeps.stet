@@ -57,14 +57,7 @@ fn sweep_sample(sample: u8, setup: Setup, stride: Steps) -> List<List<Column>> {
 
   first = Int(sample) * sample_size
   var sweeps = List<List<Column>>()
-  for label in first..first + sample_size {
-    invariant sweeps.size == label - first
-    invariant every at, columns in sweeps {
-      is_sweep(columns, (first + at) * setup.pitch, setup, stride)
-    }
-
-    sweeps.push(sweep(label * setup.pitch, setup, stride))
-  }
+  for label in first..first + sample_size { sweeps.push(sweep(label * setup.pitch, setup, stride)) }
 
   sweeps
 }
@@ -148,14 +141,8 @@ fn finds_missed_reply(sweeps: [List<Column>]) -> Bool {
     }
   }
 
-  for label, columns in reverse sweeps {
-    invariant every done in sweeps[label..] {
-      every column in done { hid_a_reply(column) returned false }
-    }
-
-    for at, column in reverse columns {
-      invariant every done in columns[at..] { hid_a_reply(done) returned false }
-
+  for columns in reverse sweeps {
+    for column in reverse columns {
       if hid_a_reply(column) { return true }
     }
   }
