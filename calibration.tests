@@ -289,15 +289,15 @@ test "stock with no decibel to spare is refused once a reply has been missed" {
 }
 
 test "chips that are out of place are still their labels' own" {
-  shifts: [i8; 3] = [-4, 0, 4]
+  shifts: [i8; 3] = [-4, 4, 4]
   model = Model { pitch: 64, chip_offset: 32, steps_per_decibel: 1, dead_zone: none }
   with Printer = Simulator.new(shifts.map(shift => Label { shift }), model) {
     sweeps = sweep_sample(0, ask_setup(), 1)
     expect find_owners(sweeps, 6) == [some(chip_in(0)), chip_in(1), chip_in(2)]
 
     // Another chip's being loud in the right place says nothing for this one.
-    expect is_loud_near(sweeps[1], 32, chip_in(1), -26)
-    expect not is_loud_near(sweeps[1], 32, chip_in(2), -26)
+    expect is_loud_near(sweeps[1], 36, chip_in(1), -26)
+    expect not is_loud_near(sweeps[1], 36, chip_in(2), -26)
   }
 }
 
