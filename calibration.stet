@@ -110,6 +110,8 @@ fn try_samples(setup: Setup, options: Options) -> Calibration {
   var problem = UnusableRoll.too_few_chips
   for sample in 0..options.max_samples {
     sweeps = sweep_sample(sample, setup, stride)
+
+    // So the check for a missed reply stays within the printer's power too.
     prove every columns in sweeps {
       every column in columns { column.is_within(setup.max_power) }
     }

@@ -45,6 +45,15 @@ fn min_strength_at(
     }
   }
 
+  // There's a result whenever the sample's own chips are over 2 dB louder than both those limits.
+  claim if result is none {
+    any offset in [i32(pitch), -i32(pitch)] {
+      if loudest_neighbor(at, sweeps, owners, offset, options.max_shift) is some(most) {
+        any strength in own_strengths(at, sweeps, owners) { strength <= most + 2 * allowance + 2 }
+      }
+    }
+  }
+
   // With the paper a pitch either way, a label's chip is the neighbor of the one being written.
   next = try loudest_neighbor(at, sweeps, owners, -i32(pitch), options.max_shift)
   previous = try loudest_neighbor(at, sweeps, owners, pitch, options.max_shift)
