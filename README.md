@@ -26,7 +26,7 @@ The demo draws the calibration map, checks in some bags, and shows the labels th
     tmp/desk 0125000001 0125000002
 
 ## How it works
-**Once for each stock,** `calibrate()` steps along three labels, raising the radio's power at each position, and maps where only a label's own chip answers. It takes the middle of the widest region that has 3 dB of power to spare each way, passing over any place where a neighbor could be as loud as the label's own chip, and winds the paper back. It fails with `UnusableRoll` if there's no such region. `calibration.Options` has its settings.
+**Once for each stock,** `calibrate()` steps along three labels, raising the radio's power at each position, and maps where only a label's own chip answers. It takes the middle of the widest region that has 3 dB of power to spare each way, passing over any place where a neighbor could be as loud as the label's own chip, and winds the paper back. Where one missed reply could change the spot, it listens again on the way back, four times at each position. It fails with `UnusableRoll` if there's no such region. `calibration.Options` has its settings.
 
 **For each bag,** `driver.issue(bag)` checks that the labels are still the length that was calibrated, moves the label to that spot, and listens until exactly one chip answers, loudly enough to be the label's own. It writes four words to that chip by its factory identity, reading back after each. The last is a seal, without which `record.decode` finds no bag in a chip. A label that fails is crossed out, and the next is tried, up to `max_labels` (5).
 
@@ -58,19 +58,30 @@ In the simulator, with three-inch labels at 200 mm/s, calibration takes 14 s. A 
 
 ## What's proved
 These hold whatever the printer answers.
+
+**Issuing a label**
 - No label is written, printed or crossed out unless the printer has reported, in that call, the length that was calibrated. A bag is refused as needing calibration exactly when it reports another, unless the bag is already issued or in doubt, which is then the reason given.
 - Each write names the one chip that has just answered alone at the calibrated spot, loudly enough, and that was read as blank.
-- A label is printed only if that chip's last reading was exactly the number to be printed, with no write since. The seal is written only after the number has been read back.
-- Within a call, a label that was written is crossed out before another is begun. If a fault comes first, the driver remembers the label, and the next call can't print on it as it stands.
-- A call prints at most once, and succeeds exactly when the printer confirms that. A driver never prints for a bag again until it's told to forget it.
-- A call uses at most `max_labels` labels, and sends at most 95 radio commands for each of those it's allowed.
-- Calibration never writes or marks a label. Its spot is the middle of a safe rectangle on its map, and no safe rectangle with the power margin is wider. Which places belong on that map is only tested.
+- Every listen, read and write is made with the paper at the spot, and with no more power than the top of its safe region. That includes retries, and clearing a seal.
+- A label is printed only if that chip's last reading was exactly the number to be printed, with no write since. The seal is written only after the chip has been read as the whole number, with no write since. That goes for bag 0 too.
+- Within a call, a label that was written is crossed out before another is begun, and a write to clear its seal is sent first if one was sent to set it. If a fault comes first, the driver remembers the label until it's crossed out or has left the printer, and a later call can't print on it as it stands.
+- A call prints at most once, and succeeds exactly when the printer confirms that. The bag is then issued, and after any other print it's in doubt. A driver never prints for a bag again until it's told to forget it.
+- A call uses at most `max_labels` labels, and sends at most 95 radio commands for each of those it's allowed. It fails with `too_many_voids` only after that many.
 - A number that's encoded decodes as itself, and a chip with no seal decodes as no bag.
 
+**Calibrating**
+- It never writes or marks a label, or asks for more power than the printer has. It winds the paper back when it accepts or refuses a roll, and tries to when the roll runs out.
+- The map comes from three labels in a row. A cell is on it only if, on each of them, the chip that was taken for the label's own answered alone there, or the label was taken to be dead and nothing answered. Every cell that was recorded so is on it, except in a column that's given up because a neighbor could pass.
+- The spot is the middle of a safe rectangle on that map, and no safe rectangle with the power margin is wider.
+- `min_strength` is above the loudest that the sample shows either neighbor could be, at up to twice `max_shift` steps from the spot, by the rule for `Strength` in printer.stet. That allows a decibel for a chip's waking between two columns, and another for a missed reply unless every column was checked for one. The sample's own chips all reached it, and it's at most `strength_tolerance` below the faintest.
+
+The proofs stop at the printer's answers. They don't say where a chip really is, and a driver that voided every label, or a calibration that refused every roll, would meet those above. `issue` takes its `spot` as given.
+
 ## What's only tested
-Tests run the driver on generated rolls and stock, and with lost and late commands, and then look at the simulator's paper and chips.
-- That the map is right, and that a chip which answers alone and loudly is in the current label. This rests on the simulator's physics. test/any_stock.stet checks it on 20,000 stocks drawn from within the limits above.
-- That stock with a safe place is accepted, and good labels do get issued, with little waste and delay.
-- That a remembered label is crossed out, and that one left partly written by an earlier driver is too.
+Tests run the driver on generated rolls and stock, with defective chips, jams, torn writes and lost and late commands, and then look at the simulator's paper and chips.
+- That calibration takes the right chip for each label's own, that its check finds a missed reply, and so that a chip which answers alone and loudly is in the current label. This rests on the simulator's physics. test/any_stock.stet checks it on 40,000 stocks drawn from within the limits above, half of them with missed replies and with dead zones of any width that's allowed.
+- That stock with a safe place is accepted, and good labels do get issued, with little waste and delay. The script works out from each stock's shape whether it has ample room, and none that has may be refused. For tighter stock it only counts the refusals.
+- That a remembered label is crossed out, and that one left partly written by an earlier driver is too. That clearing a seal works.
+- Which of two regions as wide is taken, which power a retry uses, and which reason a refused roll is given.
 
 The driver trusts the printer to keep to its port, and a chip to keep what it was last read as holding. It has never driven real hardware. It panics only if one of two checks on its own map fails, though the simulator also has run-time checks on its indexes and sums.
