@@ -103,6 +103,36 @@ test "a forgotten bag can have a new label, and the others still can't" {
   }
 }
 
+// This is what a desk does once it has seen that no label came out.
+fn reprint(edit driver: Driver, bag: BagNumber) -> Issued {
+  driver.forget(bag)
+  driver.issue(bag)
+}
+
+test "a label that comes out after the desk has looked isn't followed by a second" {
+  with Printer = Simulator.new([good, good]) {
+    var driver = Driver.new(spot)
+    Printer.print.answer_next(:timed_out)
+    expect driver.issue(7) fails NotIssued.in_doubt
+
+    restarts = each(false, true)
+    if restarts {
+      driver = Driver.new(spot)
+      driver.remember(7, :in_doubt)
+    }
+
+    // The desk sees no label, and then the printer gets to the command that was waiting.
+    expect Printer.labels[0].face == :blank
+    expect Printer.print(LabelId(0), 7) == :done
+
+    expect reprint(edit driver, 7) fails NotIssued.in_doubt
+    expect driver.status(7) == :in_doubt and Printer.labels[1] == good
+
+    // This time the desk finds the label, and destroys it.
+    expect reprint(edit driver, 7) == Issued { chip: chip_in(1), voided: [] }
+  }
+}
+
 test "after a restart, remembered bags are refused and a partly written label is voided" {
   partly_written = Label { words: [0, 0, 0, 9] }
   with Printer = Simulator.new([partly_written, good]) {
