@@ -201,9 +201,14 @@ type Command =
 
 // Passes commands on to the printer, and spoils some of them. `simulate` has time for only a few
 // faults on each drawn stock, where this has several in every run.
-type BadLink { rng: random.Rng, percent: Int, held: List<Command> = [] }
+type BadLink {
+  rng: random.Rng,
+  percent: Int,
+  extra_for_prints: Int = 0,  // Few commands are prints, so they're otherwise seldom spoiled.
+  held: List<Command> = [],
+}
 
-fn BadLink.next_mishap(edit self) -> Mishap? {
+fn BadLink.next_mishap(edit self, extra: Int = 0) -> Mishap? {
   if @rng.below(4) == 0 and @held.pop() is some(command) {
     match command {
       :write(label, chip, power, address, word) =>
@@ -213,12 +218,13 @@ fn BadLink.next_mishap(edit self) -> Mishap? {
     }
   }
 
-  if @rng.below(100) < @percent { @rng.choice(Mishap.all) } else { none }
+  if @rng.below(100) < @percent + extra { @rng.choice(Mishap.all) } else { none }
 }
 
 // Returns whether the command reaches the printer now, and whether its answer comes back.
 fn BadLink.send(edit self, label: LabelId, command: Command) -> (Bool, Bool) {
-  mishap = @next_mishap() else return (true, true)
+  extra = if command is :print(_, _) { @extra_for_prints } else { 0 }
+  mishap = @next_mishap(extra) else return (true, true)
   if mishap == :late { @held.push(command) }
   if mishap == :meddled { _ = Printer.cross_out(label) }
   (mishap is :answer_lost | :meddled, mishap == :meddled)
@@ -284,6 +290,33 @@ test "the rules hold on any stock over a bad link" (stock: Stock, roll: StockRol
     expect Printer.stray_writes == 0
     expect_rules_hold(Printer.labels, Printer.current, issued)
   }
+}
+
+test "a desk that asks again whenever it sees no label never gets two" (
+  stock: Stock,
+  roll: StockRoll,
+  seed: Int,
+) {
+  with Printer = load(stock, roll, seed) {
+    spot = calibrate().spot catch UnusableRoll(_) { return }
+    var driver = Driver.new(spot, max_labels: 3)
+    var link = BadLink { rng: random.new(seed), percent: each(0, 3), extra_for_prints: 60 }
+    for at in 0..32 {
+      bag = number_of(Bag(at / 4))
+      if Printer.labels.any(label => label.face == :printed(bag)) { continue }
+      with Printer = edit link {
+        ask_again(edit driver, bag) catch _ {}
+      }
+    }
+
+    expect Printer.stray_writes == 0
+    expect_rules_hold(Printer.labels, Printer.current, [])
+  }
+}
+
+fn ask_again(edit driver: Driver, bag: BagNumber) {
+  if driver.status(bag) == :in_doubt { driver.forget(bag) }
+  _ = driver.issue(bag)
 }
 
 const first_bag = 125_000_001
