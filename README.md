@@ -35,8 +35,10 @@ The demo draws the calibration map, checks in some bags, and shows the labels th
 | `PrinterFault` | Nothing was printed for the bag. See to the printer, and call again. |
 | `NotIssued.needs_calibration` | The labels are another length, and none was touched. Calibrate, set `driver.spot`, and call again. |
 | `NotIssued.too_many_voids` | The roll may be bad or have changed. Calibrate, set `driver.spot`, and call again. |
-| `NotIssued.in_doubt` | The print wasn't confirmed. Look at the printer. If no label came out, or once it's destroyed, call `driver.forget(bag)` and then `issue`. |
+| `NotIssued.in_doubt` | The print wasn't confirmed. Look at the printer. If no label came out, or once it's destroyed, call `driver.forget(bag)` straight away, and then `issue`. |
 | `NotIssued.already_issued` | The bag has its label. To replace it, destroy it and call `forget`. |
+
+A print that wasn't confirmed may only be held up, so `forget` crosses that label out first. If the label has left the printer, or the driver has been restarted, `forget` fails once with `in_doubt`: look again, and call it again. It can also fail with `PrinterFault` or `needs_calibration`. Whenever it fails, the bag is still in doubt.
 
 A new roll of the same stock needs no calibration. **A change of stock that keeps the label length isn't noticed, and needs calibrating.** Until that's done, a number may go into a neighbor's chip.
 
@@ -66,6 +68,7 @@ These hold whatever the printer answers.
 - A label is printed only if that chip's last reading was exactly the number to be printed, with no write since. The seal is written only after the chip has been read as the whole number, with no write since. That goes for bag 0 too.
 - Within a call, a label that was written is crossed out before another is begun, and a write to clear its seal is sent first if one was sent to set it. If a fault comes first, the driver remembers the label until it's crossed out or has left the printer, and a later call can't print on it as it stands.
 - A call prints at most once, and succeeds exactly when the printer confirms that. The bag is then issued, and after any other print it's in doubt. A driver never prints for a bag again until it's told to forget it.
+- While an unconfirmed print could still be carried out, `forget` frees a bag that's in doubt only by crossing out the label in the printer, or after telling the desk to look again.
 - A call uses at most `max_labels` labels, and sends at most 95 radio commands for each of those it's allowed. It fails with `too_many_voids` only after that many.
 - A number that's encoded decodes as itself, and a chip with no seal decodes as no bag.
 

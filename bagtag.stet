@@ -34,6 +34,7 @@ pub unique type Driver {
   pub readonly max_labels: LabelLimit,  // The most labels that one call of `issue` may use.
   bags: Map<BagNumber, Status>,
   unfinished: LabelId? = none,  // A label that was begun, and isn't known to have left.
+  may_yet_print: Bool = false,  // The printer may still carry out a print that it didn't confirm.
 }
 
 pub fn Driver.new(spot: Spot, max_labels: LabelLimit = 5) -> Driver uses nothing {
@@ -47,13 +48,41 @@ pub fn Driver.status(self, bag: BagNumber) -> Status? uses nothing { @bags.get(b
 
 // Lets a bag have a new label. Call it once the old one is known to be destroyed or never to have
 // come out, or once the flight is long gone and the number may be used again.
-pub fn Driver.forget(edit self, bag: BagNumber) uses nothing {
+//
+// For a bag that's in doubt, look at the printer just before each call. Its print may only have
+// been held up, so the label is crossed out first. If it's too late for that, this fails with
+// `in_doubt`, since the label may have come out after you looked.
+pub fn Driver.forget(edit self, bag: BagNumber) fails NotIssued | PrinterFault uses Printer {
   claim every other: BagNumber {
-    @status(other) == if other == bag { none } else { (old self).status(other) }
+    @status(other) == if other == bag and succeeds { none } else { (old self).status(other) }
   }
 
-  claim @unfinished == old @unfinished
+  // A bag whose label may yet come out is forgotten exactly when that label has been crossed out.
+  // Any other is always forgotten, without asking the printer.
+  claim if (old self).status(bag) == :in_doubt and old @may_yet_print {
+    succeeds == (old @unfinished is some(label) and Printer.cross_out(label) returned :done)
+  } else {
+    succeeds and Printer.setup never called and Printer.move_to never called
+  }
 
+  // Until then the print is remembered, unless the printer has moved on and the desk is told so.
+  claim if old @may_yet_print {
+    @may_yet_print or Printer.cross_out returned :done or fails NotIssued.in_doubt
+  }
+
+  claim if fails NotIssued.in_doubt {
+    not @may_yet_print and last Printer.move_to returned :at(label) and label != old @unfinished
+  }
+
+  // Only an unfinished label is marked, and it stays remembered until it has been.
+  claim never uses Printer except [Printer.setup, Printer.move_to, Printer.cross_out]
+  claim before Printer.cross_out(label) {
+    label == old @unfinished and has_calibrated_length(old @spot)
+  }
+
+  claim @unfinished == old @unfinished or Printer.cross_out returned :done
+
+  if @status(bag) == :in_doubt and @may_yet_print { @withdraw_print() }
   _ = @bags.swap_remove(bag)
 }
 
@@ -64,8 +93,10 @@ pub fn Driver.remember(edit self, bag: BagNumber, status: Status) uses nothing {
   }
 
   claim @unfinished == old @unfinished
+  claim @may_yet_print == (old @may_yet_print or status == :in_doubt)
 
   @bags[bag] = status
+  if status == :in_doubt { @may_yet_print = true }
 }
 
 // Makes the bag's one label. It's always safe to call again after a failure. A bag that's in doubt
@@ -159,6 +190,13 @@ pub fn Driver.issue(edit self, bag: BagNumber) -> Issued fails NotIssued | Print
     @status(bag) == if succeeds { Status.issued } else { Status.in_doubt }
   }
 
+  // A print that isn't confirmed is remembered until the printer has confirmed a later mark.
+  claim if Printer.print called {
+    @may_yet_print == fails
+  } else {
+    @may_yet_print == (old @may_yet_print and Printer.cross_out never returned :done)
+  }
+
   claim (fails NotIssued.in_doubt) == (@status(bag) == :in_doubt)
   claim succeeds == (Printer.print returned :done)
   claim every other: BagNumber {
@@ -183,7 +221,7 @@ pub fn Driver.issue(edit self, bag: BagNumber) -> Issued fails NotIssued | Print
     none => {}
   }
 
-  if ask_setup().pitch != @spot.pitch { fail NotIssued.needs_calibration }
+  @check_length()
 
   var voided = List<Flaw>()
   for used in 0..@max_labels {
@@ -226,6 +264,10 @@ spec fn is_singled_out(chip: ChipId, spot: Spot) -> Bool {
     and after Printer.cross_out returned _ { Printer.move_to called }
 }
 
+fn Driver.check_length(self) {
+  if ask_setup().pitch != @spot.pitch { fail NotIssued.needs_calibration }
+}
+
 // Returns the label's chip, once that has been read back as the bag's number.
 fn Driver.try_label(edit self, label: LabelId, bag: BagNumber) -> ChipId {
   if @unfinished == label { fail Flaw.interrupted }
@@ -238,17 +280,37 @@ fn Driver.try_label(edit self, label: LabelId, bag: BagNumber) -> ChipId {
 // Even a print that jams or times out may leave a label that someone could put on the bag.
 fn Driver.print(edit self, label: LabelId, bag: BagNumber) {
   @bags[bag] = :in_doubt
+  @may_yet_print = true
   if Printer.print(label, bag) is not :done { fail NotIssued.in_doubt }
   @bags[bag] = :issued
-  @unfinished = none
+  @finish_label()
+}
+
+// Succeeds only if no label has come out since the last call, and none now can.
+fn Driver.withdraw_print(edit self) {
+  @check_length()
+  label = move_paper(@spot.position)
+  if @unfinished != label {
+    // It has left, or a restart has lost track of it. Either way, the next look will be final.
+    @may_yet_print = false
+    fail NotIssued.in_doubt
+  }
+
+  @cross_out(label)
 }
 
 fn Driver.cross_out(edit self, label: LabelId) {
   @unfinished = label
   match Printer.cross_out(label) {
-    :done => @unfinished = none
+    :done => @finish_label()
     :not_current => fail PrinterFault.label_moved
     :jammed => fail PrinterFault.jammed
     :timed_out | :canceled | :malformed | :cut_short(_) => fail PrinterFault.no_answer
   }
+}
+
+// The printer has confirmed that the current label has left, so no earlier command can take effect.
+fn Driver.finish_label(edit self) {
+  @unfinished = none
+  @may_yet_print = false
 }

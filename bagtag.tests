@@ -98,7 +98,8 @@ test "a forgotten bag can have a new label, and the others still can't" {
     _ = driver.issue(6)
     expect driver.issue(7) fails NotIssued.in_doubt
     driver.forget(7)
-    expect driver.issue(7) == Issued { chip: chip_in(2), voided: [:interrupted] }
+    expect Printer.labels[1].face == :crossed_out
+    expect driver.issue(7) == Issued { chip: chip_in(2), voided: [] }
     expect driver.issue(6) fails NotIssued.already_issued
   }
 }
@@ -130,6 +131,41 @@ test "a label that comes out after the desk has looked isn't followed by a secon
 
     // This time the desk finds the label, and destroys it.
     expect reprint(edit driver, 7) == Issued { chip: chip_in(1), voided: [] }
+  }
+}
+
+test "a bag stays in doubt until the printer confirms that its label is crossed out" {
+  with Printer = Simulator.new([good, good]) {
+    var driver = Driver.new(spot)
+    Printer.print.answer_next(:timed_out)
+    expect driver.issue(7) fails NotIssued.in_doubt
+    match each(0..4) {
+      0 => Printer.setup.answer_next(:timed_out)
+      1 => Printer.move_to.answer_next(:jammed)
+      2 => Printer.cross_out.answer_next(:timed_out)
+      else => Printer.cross_out.answer_next(:not_current)
+    }
+
+    expect driver.forget(7) fails PrinterFault(_)
+    expect driver.status(7) == :in_doubt
+
+    driver.forget(7)
+    expect Printer.print(LabelId(0), 7) == :not_current
+    expect driver.issue(7) == Issued { chip: chip_in(1), voided: [] }
+  }
+}
+
+test "a bag whose label can no longer come out is forgotten without the printer" {
+  with Printer = Simulator.new([Label { jams: true }, good]) {
+    var driver = Driver.new(spot)
+    expect driver.issue(7) fails NotIssued.in_doubt
+    _ = driver.issue(8)
+    for bag in [7, 8, 9] {
+      driver.forget(bag)
+      expect driver.status(bag) is none
+    }
+
+    expect Printer.setup.calls.size == 2
   }
 }
 
