@@ -42,9 +42,9 @@ A print that wasn't confirmed may only be held up, so `forget` crosses that labe
 
 A new roll of the same stock needs no calibration. **A change of stock that keeps the label length isn't noticed, and needs calibrating.** Until that's done, a number may go into a neighbor's chip.
 
-Use one driver for each printer. It knows only its own bags, and keeps them in memory until `forget`. To be safe across a restart, save each bag as in doubt before you call `issue`, save `driver.status(bag)` afterward, and give what you saved to the new driver with `remember`.
+Use one driver for each printer. It knows only its own bags, and keeps them in memory until `forget`. To be safe across a restart, save each bag that has no status as in doubt before you call `issue`, save `driver.status(bag)` afterward, and give what you saved to the new driver with `remember`.
 
-For a real printer, provide the port `Printer` in printer.stet, whose comments say what each operation has to do.
+For a real printer, provide the port `Printer` in printer.stet, whose comments say what each operation has to do. **It has to keep commands in order,** even across a reconnection or a restart: one that timed out must never be carried out after a later one has been answered. Otherwise a label can be issued whose chip doesn't hold its number.
 
 ## Limits
 The driver tells a label's own chip from a neighbor's only by how loud it is. Within these limits, calibration either refuses the roll or finds a spot where no neighbor is loud enough, even if the labels that it sampled were perfect. **Beyond them the driver can't tell,** and may issue a label whose number went into a neighbor's chip.

@@ -31,6 +31,11 @@ pub data Setup {
 pub data Reply { chip: ChipId, strength: Strength }
 
 // The current label is the next one to be printed or crossed out.
+//
+// A command that isn't answered in time may still be carried out, but never after a later one has
+// been answered, even across a restart. A single serial line or connection keeps that order, so a
+// provider has to take care only when it reconnects. The driver can't check it: a move that came
+// late would put a neighbor at the antenna, and a write could change a chip after its last reading.
 pub port Printer {
   // Describes the roll that's loaded now. The driver asks before each bag.
   setup() readonly within 1s -> Setup
