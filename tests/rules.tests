@@ -396,3 +396,20 @@ test "nor does one that was missed, and is also loudest between two columns" {
 
   expect_dead_label_is_voided(model, sample, seed: 69, shift: -1)
 }
+
+test "nor does one that was missed twice running, on a radio that misses one reply in twenty" {
+  dead_zone = DeadZone { from: -23, to: -19 }
+  model = Model { pitch: 28, chip_offset: 11, steps_per_decibel: 4, dead_zone, missed_replies: 5 }
+  spot = with Printer = Simulator.new(List.filled(10, Label { shift: 2 }), model, seed: 38_376) {
+    calibrate().spot
+  }
+
+  // Here it's the next label's chip that comes out of the dead zone.
+  labels = [Label { defect: :dead }, Label { sensitivity: 2, shift: -2 }, Label {}]
+  with Printer = Simulator.new(labels, model, seed: each(0..4)) {
+    var driver = Driver.new(spot)
+    _ = driver.issue(first_bag)
+    expect_rules_hold(Printer.labels, Printer.current, [first_bag])
+    expect Printer.stray_writes == 0
+  }
+}
