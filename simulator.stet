@@ -23,8 +23,10 @@ pub data Model {
   missed_replies: Percent = 0,
   torn_writes: Percent = 0,  // These leave a random word, and may still be acknowledged.
 
-  // How often listening misses a chip that has only just enough power, though never twice running.
+  // How often listening misses a chip that has fewer than `longest_miss` decibels of power to
+  // spare. It's never missed so more than that many times running.
   marginal_misses: Percent = 0,
+  longest_miss: u8 = 1,
 } where pitch >= 1 and steps_per_decibel >= 1
 
 // The distances at which the antenna's field cancels itself. They're negative for a chip that
@@ -52,7 +54,7 @@ pub data Label {
 pub shared type Simulator {
   model: Model,
   rng: random.Rng,
-  just_missed: Set<Size> = Set(),  // The labels whose latest reply was one of `marginal_misses`.
+  misses: Map<Size, Int> = Map(),  // How many `marginal_misses` in a row each label has just had.
   pub readonly labels: List<Label>,
   pub readonly current: Size = 0,
   pub readonly position: Steps = 0,
@@ -168,9 +170,11 @@ fn Simulator.mark(edit self, face: Face) -> Bool {
 fn Simulator.happens(edit self, chance: Percent) -> Bool { chance > 0 and @rng.below(100) < chance }
 
 fn Simulator.is_marginal_miss(edit self, index: Size, power: Power) -> Bool {
-  if @model.marginal_misses == 0 or @just_missed.swap_remove(index) { return false }
-  if @is_awake(index, power - 1) or not @happens(@model.marginal_misses) { return false }
-  _ = @just_missed.add(index)
+  if @model.marginal_misses == 0 { return false }
+  missed = @misses.swap_remove(index) else 0
+  if missed >= @model.longest_miss or @is_awake(index, power - @model.longest_miss) { return false }
+  if not @happens(@model.marginal_misses) { return false }
+  @misses[index] = missed + 1
   true
 }
 

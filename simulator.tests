@@ -25,6 +25,15 @@ test "a chip with only just enough power can be missed, but not twice running" {
   }
 }
 
+test "it can be missed more times running, with as many decibels to spare" {
+  with Printer = Simulator.new(good_labels(1), Model { marginal_misses: 100, longest_miss: 3 }) {
+    _ = Printer.move_to(38)
+    for power in 4..=6 { expect Printer.listen(power) == :nothing }
+    expect Printer.listen(4) is :one(_)
+    expect Printer.listen(7) is :one(_)
+  }
+}
+
 test "a chip in the dead zone is silent" {
   with Printer = printer_with(good_labels(1)) {
     _ = Printer.move_to(18)

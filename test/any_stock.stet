@@ -1,4 +1,4 @@
-// Draws 40,000 stocks, with chips that vary as much as README.md allows. On each one that
+// Draws 43,000 stocks, with chips that vary as much as README.md allows. On each one that
 // calibration accepts, no bag's number may go anywhere but into its own label's chip. Refusing or
 // voiding everything would meet that, so it also checks the refusals, the waste and the delay.
 import cores
@@ -20,6 +20,7 @@ table Kind | stock_count: Int | min_accepted: Int | max_wasted: Int | max_delay:
   quiet    | 20_000           | 16_481            | 4_828           | 53_128us
   noisy    | 15_000           | 12_280            | 4_300           | 53_600us
   tight    | 5_000            | 3_620             | 400             | 53_600us
+  patchy   | 3_000            | 2_180             | 400             | 55_000us
 }
 
 data Tally {
@@ -36,6 +37,7 @@ fn Kind.draw_stock(self, edit rng: random.Rng) -> Model {
     :quiet => draw_quiet_stock(edit rng)
     :noisy => draw_noisy_stock(edit rng)
     :tight => draw_tight_stock(edit rng)
+    :patchy => draw_patchy_stock(edit rng)
   }
 }
 
@@ -77,6 +79,12 @@ fn draw_tight_stock(edit rng: random.Rng) -> Model {
     dead_zone: draw_zone(edit rng, near: pitch * rng.between(50, 75) / 100),
     marginal_misses: rng.between(10, 70),
   }
+}
+
+// Tight stock, on a radio that misses a chip up to seven times running.
+fn draw_patchy_stock(edit rng: random.Rng) -> Model {
+  model = draw_tight_stock(edit rng)
+  Model { ..model, marginal_misses: rng.between(30, 80), longest_miss: u8(rng.between(2, 7)) }
 }
 
 // It's 1 to 5 steps wide, on either side of the antenna.
