@@ -16,7 +16,7 @@
 - Of two safe regions that are as wide, calibration takes the one that needs less power, and then the earlier one.
 - If a neighbor could pass at the widest region's middle, that one position comes off the map, and the widest region that's left is tried.
 - A reply may be 6 dB fainter than the sample's faintest chip. Where a neighbor could be that loud, as little as 2 dB is allowed.
-- If allowing for a missed reply would change the spot, calibration checks the sample for one. So a tight stock may be accepted on a quiet radio, and refused or given another spot on a noisy one.
+- If allowing for seven missed replies in a row would change the spot, calibration checks the sample for them, with eight tries at the top of each band. A tight stock may still be accepted one time, and refused or given another spot the next.
 - If the roll runs out during calibration, the paper is wound back. After a jam, or if the printer doesn't answer, it's left where it is.
 - One dead chip among the three sample labels is allowed. If a sample gives no spot, the next three labels are tried, up to nine labels in all, and the last sample's reason is reported.
 - Stock whose chips lie right at the labels' ends is refused, since nothing says which label owns one.

@@ -26,7 +26,7 @@ The demo draws the calibration map, checks in some bags, and shows the labels th
     tmp/desk 0125000001 0125000002
 
 ## How it works
-**Once for each stock,** `calibrate()` steps along three labels, raising the radio's power at each position, and maps where only a label's own chip answers. It takes the middle of the widest region that has 3 dB of power to spare each way, passing over any place where a neighbor could be as loud as the label's own chip, and winds the paper back. Where one missed reply could change the spot, it listens again on the way back, four times at each position. It fails with `UnusableRoll` if there's no such region. `calibration.Options` has its settings.
+**Once for each stock,** `calibrate()` steps along three labels, raising the radio's power at each position, and maps where only a label's own chip answers. It takes the middle of the widest region that has 3 dB of power to spare each way, passing over any place where a neighbor could be as loud as the label's own chip, and winds the paper back. It fails with `UnusableRoll` if there's no such region. Where missed replies could change the spot, it listens again on the way back, and corrects the map. `calibration.Options` has its settings.
 
 **For each bag,** `driver.issue(bag)` checks that the labels are still the length that was calibrated, moves the label to that spot, and listens until exactly one chip answers, loudly enough to be the label's own. It writes four words to that chip by its factory identity, reading back after each. The last is a seal, without which `record.decode` finds no bag in a chip. A label that fails is crossed out, and the next is tried, up to `max_labels` (5).
 
@@ -51,12 +51,12 @@ The driver tells a label's own chip from a neighbor's only by how loud it is. Wi
 - **Chips** are up to 2 steps out of place, up to 2 dB more or less sensitive, or dead. For stock whose chips stray further, raise `max_shift` in `calibration.Options`.
 - **Labels** are 20 to 110 steps long, with the chip 30% to 70% of the way along.
 - **The field** fades by a decibel every 1 to 6 steps. It has at most one dead zone, which is up to 5 steps wide and at least 6 steps from the antenna.
-- **The radio** measures strength to within 1 dB. Calibration allows for missed replies, but not for a neighbor's being missed twice running.
+- **The radio** measures strength to within 1 dB. Calibration allows for missed replies, but not for a neighbor's being missed eight times running.
 
 The printer's commands and the chip's layout are this package's own. The chip holds a seal word and the bag's number, which isn't IATA's RP 1740c encoding. Stock has to arrive blank, with all four words zero, since a label whose chip holds anything else is voided as partly written.
 
 ## Speed
-In the simulator, with three-inch labels at 200 mm/s, calibration takes 14 s. A bag takes about 0.45 s, of which 0.38 s is moving paper. In a shift of 100,000 bags, with one bad label in fifty and a noisy radio, no good label was wasted. Simulating that whole shift takes about 25 ms.
+In the simulator, with three-inch labels at 200 mm/s, calibration takes 14 s. Tight stock, which has to be checked for missed replies, can take two or three times as long. A bag takes about 0.45 s, of which 0.38 s is moving paper. In a shift of 100,000 bags, with one bad label in fifty and a noisy radio, no good label was wasted. Simulating that whole shift takes about 25 ms.
 
 ## What's proved
 These hold whatever the printer answers.
@@ -76,13 +76,13 @@ These hold whatever the printer answers.
 - It never writes or marks a label, or asks for more power than the printer has. It winds the paper back when it accepts or refuses a roll, and tries to when the roll runs out.
 - The map comes from three labels in a row. A cell is on it only if, on each of them, the chip that was taken for the label's own answered alone there, or the label was taken to be dead and nothing answered. Every cell that was recorded so is on it, except in a column that's given up because a neighbor could pass.
 - The spot is the middle of a safe rectangle on that map, and no safe rectangle with the power margin is wider.
-- `min_strength` is above the loudest that the sample shows either neighbor could be, at up to twice `max_shift` steps from the spot, by the rule for `Strength` in printer.stet. That allows a decibel for a chip's waking between two columns, and another for a missed reply unless every column was checked for one. The sample's own chips all reached it, and it's at most `strength_tolerance` below the faintest.
+- `min_strength` is above the loudest that the sample shows either neighbor could be, at up to twice `max_shift` steps from the spot, by the rule for `Strength` in printer.stet. That allows a decibel for a chip's waking between two columns, and seven more for missed replies unless every column was checked for them. The sample's own chips all reached it, and it's at most `strength_tolerance` below the faintest.
 
 The proofs stop at the printer's answers. They don't say where a chip really is, and a driver that voided every label, or a calibration that refused every roll, would meet those above. `issue` takes its `spot` as given.
 
 ## What's only tested
 Tests run the driver on generated rolls and stock, with defective chips, jams, torn writes and lost and late commands, and then look at the simulator's paper and chips.
-- That calibration takes the right chip for each label's own, that its check finds a missed reply, and so that a chip which answers alone and loudly is in the current label. This rests on the simulator's physics. test/any_stock.stet checks it on 40,000 stocks drawn from within the limits above, half of them with missed replies and with dead zones of any width that's allowed.
+- That calibration takes the right chip for each label's own, that its check finds missed replies, and so that a chip which answers alone and loudly is in the current label. This rests on the simulator's physics. test/any_stock.stet checks it on 43,000 stocks drawn from within the limits above, over half of them with missed replies and with dead zones of any width that's allowed.
 - That stock with a safe place is accepted, and good labels do get issued, with little waste and delay. The script works out from each stock's shape whether it has ample room, and none that has may be refused. For tighter stock it only counts the refusals.
 - That a remembered label is crossed out, and that one left partly written by an earlier driver is too. That clearing a seal works.
 - Which of two regions as wide is taken, which power a retry uses, and which reason a refused roll is given.

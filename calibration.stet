@@ -83,7 +83,8 @@ pub fn calibrate(options: Options = Options {}) -> Calibration fails PrinterFaul
   claim if succeeds { last choose_checked_spot returned result }
   claim before choose_spot(_, _, _, given) { given == options }
   claim before choose_spot(sweeps, setup, stride) {
-    last sweep_sample(_, setup, stride) returned sweeps
+    last sweep_sample(_, setup, stride) returned measured
+      and (sweeps == measured or recheck_sample(measured) returned sweeps)
   }
 
   // The paper is wound back, whether the roll is accepted, is refused or runs out.
@@ -111,7 +112,7 @@ fn try_samples(setup: Setup, options: Options) -> Calibration {
   for sample in 0..options.max_samples {
     sweeps = sweep_sample(sample, setup, stride)
 
-    // So the check for a missed reply stays within the printer's power too.
+    // So the check for missed replies stays within the printer's power too.
     prove every columns in sweeps {
       every column in columns { column.is_within(setup.max_power) }
     }
@@ -125,8 +126,9 @@ fn try_samples(setup: Setup, options: Options) -> Calibration {
   fail problem
 }
 
-// One missed reply makes a chip seem to need a decibel more than it does, and may leave no other
-// sign. Looking for one takes time, so that's only done if allowing for it would change the spot.
+// Each missed reply makes a chip seem to need a decibel more than it does, and may leave no other
+// sign. Looking for them takes time, so that's only done if allowing for them would change the
+// spot.
 fn choose_checked_spot(
   sweeps: [List<Column>],
   setup: Setup,
@@ -136,30 +138,19 @@ fn choose_checked_spot(
   proved require stride >= 1
   proved require every columns in sweeps { columns.size == Int(setup.pitch).ceil_div(stride) }
 
-  // The spot allows for a missed reply, unless the sample was checked for one.
+  // The spot allows for seven missed replies in a row, unless the sample was checked for them.
   claim if succeeds { choose_spot returned result }
   claim if succeeds {
-    finds_missed_reply(sweeps) returned false
-      or choose_spot(sweeps, setup, stride, options, true) returns cautious
+    last recheck_sample(sweeps) returned checked and choose_spot(checked) returned result
+      or choose_spot(sweeps, setup, stride, options, 7) returns cautious
         and cautious.spot == result.spot
   }
 
-  as_heard = choose_spot(sweeps, setup, stride, options, allows_for_miss: false)
-  cautious: Calibration? = choose_spot(
-    sweeps,
-    setup,
-    stride,
-    options,
-    allows_for_miss: true,
-  ) catch _ {
-    none
-  }
-
-  if cautious?.spot != as_heard.spot and finds_missed_reply(sweeps) {
-    return cautious else fail UnusableRoll.no_safe_region
-  }
-
-  as_heard
+  as_heard = choose_spot(sweeps, setup, stride, options, misses: 0)
+  misses = tries_in_silence - 1
+  cautious: Calibration? = choose_spot(sweeps, setup, stride, options, misses) catch _ { none }
+  if cautious?.spot == as_heard.spot { return as_heard }
+  choose_spot(recheck_sample(sweeps), setup, stride, options, misses: 0)
 }
 
 // Draws the sample's map, and takes the middle of its widest region that no neighbor can pass in.
@@ -168,9 +159,9 @@ fn choose_spot(
   setup: Setup,
   stride: Steps,
   options: Options,
-  allows_for_miss: Bool,
+  misses: Int,  // How many of a neighbor's replies in a row may have been missed.
 ) -> Calibration {
-  proved require stride >= 1
+  proved require stride >= 1 and 0 <= misses < tries_in_silence
   proved require every columns in sweeps { columns.size == Int(setup.pitch).ceil_div(stride) }
 
   claim if succeeds {
@@ -200,7 +191,7 @@ fn choose_spot(
         sweeps,
         owners,
         setup.pitch,
-        (if stride > 1 { 1 } else { 0 }) + (if allows_for_miss { 1 } else { 0 }),
+        (if stride > 1 { 1 } else { 0 }) + misses,
         options,
       ) == result.spot.min_strength
   }
@@ -219,10 +210,8 @@ fn choose_spot(
   var map =
     List.filled_by(Int(setup.pitch).ceil_div(stride), at => shared_powers(at, sweeps, owners))
 
-  // A chip may wake a decibel sooner between two columns, and another if its reply was missed.
-  var allowance: Power = 0
-  if stride > 1 { allowance += 1 }
-  if allows_for_miss { allowance += 1 }
+  // A chip may wake a decibel sooner between two columns, and another for each missed reply.
+  allowance = (if stride > 1 { 1 } else { 0 }) + misses
 
   // A position where a neighbor could pass for the label's own chip comes off the map, and the
   // widest region that's left is tried.

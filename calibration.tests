@@ -229,29 +229,25 @@ test "where a missed reply wouldn't change the spot, no time is spent looking fo
   }
 }
 
-test "where it would, one missed reply anywhere in the sample is found" {
-  model = tight_stock(39, 19, 6, 26)
-  with Printer = Simulator.new(roll(3), model) {
-    setup = ask_setup()
-    var sweeps = List.filled_by(3, label => sweep(label * 39, setup, 1))
-    expect not finds_missed_reply(sweeps)
+test "where it would, missed replies anywhere in the sample are put right" {
+  with Printer = Simulator.new(roll(3), tight_stock(39, 19, 6, 26)) {
+    sweeps = sweep_sample(0, ask_setup(), 1)
+    expect recheck_sample(sweeps) == sweeps
 
     // These make it look as if the first chip to wake, or the second, had been missed.
-    edit column = sweeps[each(0..3)][each(10, 19)]
-    if each(true, false) {
-      column.silent = Band { low: 0, high: (column.silent?.high else 0) + 1 }
-    } else {
-      lone = column.lone else panic("the label's own chip wakes first here")
-      column.lone = Lone { ..lone, powers: Band { ..lone.powers, high: lone.powers.high + 1 } }
-    }
-
-    expect finds_missed_reply(sweeps)
+    var misheard = copy sweeps
+    edit column = misheard[each(0..3)][each(10, 19)]
+    lone = column.lone else panic("the label's own chip wakes first here")
+    low = lone.powers.low + each(0, 1, 2)
+    column.silent = Band { low: 0, high: low - 1 }
+    column.lone = Lone { ..lone, powers: Band { low, high: lone.powers.high + each(0, 1, 7) } }
+    expect recheck_sample(misheard) == sweeps
   }
 }
 
-test "a chip is heard even if the first try misses it" with Printer = Simulator.new(roll(3)) {
+test "a chip is heard even if seven tries miss it" with Printer = Simulator.new(roll(3)) {
   _ = Printer.move_to(38)
-  Printer.listen.answer_next(:nothing)
+  for _ in 0..7 { Printer.listen.answer_next(:nothing) }
   expect hears_other_than(each(none, chip_in(1)), 4)
   expect not hears_other_than(chip_in(0), 4)
 }
@@ -276,15 +272,16 @@ test "of several bad samples, the last one's reason is given" {
   expect calibrate_on(roll(6) + dead, feeble) fails UnusableRoll.too_few_chips
 }
 
-test "stock with no decibel to spare is refused once a reply has been missed" {
+test "stock with no decibel to spare gets the same spot when a reply has been missed" {
   with Printer = Simulator.new(roll(3), tight_stock(39, 19, 6, 26)) {
     (setup, options) = (ask_setup(), Options { max_shift: 4 })
     var sweeps = sweep_sample(0, setup, 1)
-    expect choose_checked_spot(sweeps, setup, 1, options).spot.position == 8
+    spot = choose_checked_spot(sweeps, setup, 1, options).spot
+    expect spot.position == 8
 
     // The chip wakes at power 4 here, so this is how a miss would look.
     sweeps[1][19].silent = Band { low: 0, high: 4 }
-    expect choose_checked_spot(sweeps, setup, 1, options) fails UnusableRoll.no_safe_region
+    expect choose_checked_spot(sweeps, setup, 1, options).spot == spot
   }
 }
 

@@ -3,7 +3,7 @@
 part of calibration
 
 // A reply is sometimes missed, and one hole in the map would cut a region in two. A sample has over
-// a thousand cells, so a chip that has been answering gets many tries before it counts as silent.
+// a thousand cells, so a chip gets many tries before it counts as silent.
 const tries_in_silence = 8
 
 // What was heard at one position, from the lowest power up. `silent` has the powers at which
@@ -132,33 +132,97 @@ fn listen_again(power: Power) -> Heard {
   :nothing
 }
 
-// Tries again the highest powers that seemed to leave a chip asleep. It starts from the sample's
-// far end, since the paper has to be wound back anyway.
-fn finds_missed_reply(sweeps: [List<Column>]) -> Bool {
-  claim if succeeds and not result {
-    every columns in sweeps {
-      every column in columns { hid_a_reply(column) returned false }
+// Listens again at the highest powers that seemed to leave a chip asleep, and returns the sample
+// as it would have been with no reply missed. It starts from the far end, since the paper has to be
+// wound back anyway.
+fn recheck_sample(sweeps: [List<Column>]) -> List<List<Column>> {
+  claim if succeeds {
+    result.size == sweeps.size and every label, columns in result {
+      columns.size == sweeps[label].size
+        and every at, column in columns { recheck(sweeps[label][at]) returned column }
     }
   }
 
-  for columns in reverse sweeps {
-    for column in reverse columns {
-      if hid_a_reply(column) { return true }
-    }
+  var checked = copy sweeps
+  for label in reverse 0..sweeps.size {
+    for at in reverse 0..sweeps[label].size { checked[label][at] = recheck(sweeps[label][at]) }
   }
 
-  false
+  checked
 }
 
-fn hid_a_reply(column: Column) -> Bool {
+fn recheck(column: Column) -> Column {
+  claim before Printer.listen {
+    last Printer.move_to(position) returned :at(_) and position == column.position
+  }
+
+  // Each band is trimmed, and the chip's begins where the silence now ends.
+  claim if succeeds { result.position == column.position }
+  claim if succeeds {
+    if column.silent is some(band) {
+      any trim(given, chip) returned kept {
+        given == band and chip is none and result.silent == kept
+      }
+    } else {
+      result.silent is none
+    }
+  }
+
+  claim if succeeds {
+    if column.lone is some(lone) {
+      last trim(given, chip) returned kept
+        and given.low == min(lone.powers.low, (result.silent?.high else -1) + 1)
+        and given.high == lone.powers.high
+        and chip == lone.reply.chip
+        and result.lone?.powers == kept
+        and (kept is none or result.lone?.reply == lone.reply)
+    } else {
+      result.lone is none
+    }
+  }
+
   _ = move_paper(column.position)
-  column.silent is some(band) and hears_other_than(none, band.high)
-    or column.lone is some(lone) and hears_other_than(lone.reply.chip, lone.powers.high)
+  var checked = Column { position: column.position, silent: none, lone: none }
+  if column.silent is some(band) { checked.silent = trim(band, none) }
+  lone = column.lone else return checked
+
+  // If no other chip answers above the silence, it's this one that broke it.
+  low = min(lone.powers.low, (checked.silent?.high else -1) + 1)
+  powers = trim(Band { low, high: lone.powers.high }, lone.reply.chip) else return checked
+  Column { ..checked, lone: Lone { ..lone, powers } }
 }
 
-// Listens twice, since either reply may be missed too.
+// Lowers a band's top until no chip but this one answers there.
+fn trim(band: Band, chip: ChipId?) -> Band? {
+  claim if succeeds and result is some(kept) {
+    kept.low == band.low
+      and kept.high <= band.high
+      and hears_other_than(chip, kept.high) returned false
+  }
+
+  claim if succeeds {
+    every power in band.low..=band.high {
+      has_power(result, power) or hears_other_than(chip, power) returned true
+    }
+  }
+
+  for high in reverse band.low..=band.high {
+    if not hears_other_than(chip, high) { return Band { low: band.low, high } }
+  }
+
+  none
+}
+
 fn hears_other_than(chip: ChipId?, power: Power) -> Bool {
-  for _ in 0..2 {
+  claim if succeeds and not result { Printer.listen(power).calls.size == 8 }
+  claim if succeeds {
+    result
+      == any Printer.listen returned answer {
+        answer is :several or answer is :one(reply) and reply.chip != chip
+      }
+  }
+
+  for _ in 0..tries_in_silence {
     match listen(power) {
       :nothing => {}
       :one(reply) => if reply.chip != chip { return true }

@@ -19,8 +19,8 @@ const step_time = 5ms  // The simulator's.
 table Kind | stock_count: Int | min_accepted: Int | max_wasted: Int | max_delay: Duration {
   quiet    | 20_000           | 16_481            | 4_828           | 53_128us
   noisy    | 15_000           | 12_280            | 4_300           | 53_600us
-  tight    | 5_000            | 3_620             | 400             | 53_600us
-  patchy   | 3_000            | 2_180             | 400             | 55_000us
+  tight    | 5_000            | 3_600             | 200             | 53_900us
+  patchy   | 3_000            | 2_160             | 200             | 55_700us
 }
 
 data Tally {
