@@ -3,7 +3,7 @@
 
 import random
 import ../bagtag { Driver, NotIssued }
-import ../calibration { Spot, UnusableRoll, calibrate }
+import ../calibration { Options, Spot, UnusableRoll, calibrate }
 import ../printer { ChipId, LabelId, Power, Printer, Steps }
 import ../record { Address, BagNumber }
 import ../simulator { DeadZone, Defect, Face, Label, Model, Simulator }
@@ -411,5 +411,21 @@ test "nor does one that was missed twice running, on a radio that misses one rep
     _ = driver.issue(first_bag)
     expect_rules_hold(Printer.labels, Printer.current, [first_bag])
     expect Printer.stray_writes == 0
+  }
+}
+
+test "a neighbor that's loud only between two distant columns doesn't pass for a dead chip" {
+  dead_zone = DeadZone { from: 6, to: 9 }
+  model = Model { pitch: 20, chip_offset: 8, steps_per_decibel: 1, dead_zone }
+  spot = with Printer = Simulator.new(List.filled(10, Label { shift: -2 }), model, seed: 28_113) {
+    calibrate(Options { positions: 3 }).spot catch UnusableRoll(_) { return }
+  }
+
+  labels = [Label { sensitivity: 2, shift: 2 }, Label { defect: :dead }, Label {}]
+  with Printer = Simulator.new(labels, model, seed: each(0..4)) {
+    var driver = Driver.new(spot)
+    expect Printer.cross_out(LabelId(0)) == :done
+    _ = driver.issue(first_bag) catch _ {}
+    expect Printer.labels[1].face == :crossed_out and Printer.stray_writes == 0
   }
 }
