@@ -177,6 +177,46 @@ fn expect_neighbors_are_too_faint(spot: Spot, model: Model) {
   }
 }
 
+test "no neighbor reaches the least strength, wherever the columns and the dead zone fall" {
+  (pitch, fade): (u16, u8) = each((20, 1), (27, 1), (31, 2))
+  stride = each(1..=9)
+  for near in 6..=Int(pitch) {
+    for from in [near, -near - 4] {
+      expect_columns_exclude_neighbors(tight_stock(pitch, pitch / 2, fade, from), stride)
+    }
+  }
+}
+
+// The spot itself seldom comes close to a limit, so this tries every column that could be chosen.
+fn expect_columns_exclude_neighbors(model: Model, stride: Steps) {
+  sweeps = with Printer = Simulator.new(roll(3), model) { sweep_sample(0, ask_setup(), stride) }
+  owners = find_owners(sweeps, 6) catch _ { return }
+  options = Options { strength_tolerance: 255 }
+  allowance = if stride > 1 { 1 } else { 0 }
+  for at in 0..sweeps[0].size {
+    if shared_powers(at, sweeps, owners) is none { continue }
+    least = min_strength_at(at, sweeps, owners, model.pitch, allowance, options) else continue
+    expect loudest_heard_beside(at * stride, model) < least
+  }
+}
+
+// Listens to each neighbor by itself, up to 4 steps from where the sample's chips were.
+fn loudest_heard_beside(position: Steps, model: Model) -> Int {
+  var most = -128
+  for alive in [0, 2] {
+    for shift in -4..=4 {
+      var labels = List.filled(3, Label { defect: :dead })
+      labels[alive] = Label { sensitivity: 100, shift: i8(shift) }
+      with Printer = Simulator.new(labels, model, seed: shift) {
+        _ = Printer.move_to(position + model.pitch)
+        if Printer.listen(0) is :one(reply) { most = max(most, reply.strength) }
+      }
+    }
+  }
+
+  most
+}
+
 fn tight_stock(pitch: u16, chip_offset: u16, steps_per_decibel: u8, from: Int) -> Model {
   Model { pitch, chip_offset, steps_per_decibel, dead_zone: DeadZone { from, to: from + 4 } }
 }
