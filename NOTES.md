@@ -17,6 +17,7 @@
 - If a neighbor could pass at the widest region's middle, that one position comes off the map, and the widest region that's left is tried.
 - A reply may be 6 dB fainter than the sample's faintest chip. Where a neighbor could be that loud, as little as 2 dB is allowed.
 - If allowing for seven missed replies in a row would change the spot, calibration checks the sample for them, with eight tries at the top of each band. A tight stock may still be accepted one time, and refused or given another spot the next.
+- If `positions` puts the map's columns over 2 steps apart, neighbors are taken to come closer, since a dead zone could hide one. More stock is then refused.
 - If the roll runs out during calibration, the paper is wound back. After a jam, or if the printer doesn't answer, it's left where it is.
 - One dead chip among the three sample labels is allowed. If a sample gives no spot, the next three labels are tried, up to nine labels in all, and the last sample's reason is reported.
 - Stock whose chips lie right at the labels' ends is refused, since nothing says which label owns one.

@@ -191,6 +191,7 @@ fn choose_spot(
         sweeps,
         owners,
         setup.pitch,
+        stride,
         (if stride > 1 { 1 } else { 0 }) + misses,
         options,
       ) == result.spot.min_strength
@@ -224,7 +225,7 @@ fn choose_spot(
 
     region = safe_map.widest_region(map, options.power_margin) else fail UnusableRoll.no_safe_region
     middle = region.middle_column()
-    if min_strength_at(middle, sweeps, owners, setup.pitch, allowance, options)
+    if min_strength_at(middle, sweeps, owners, setup.pitch, stride, allowance, options)
         is some(min_strength) {
       spot = Spot {
         pitch: setup.pitch,

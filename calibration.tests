@@ -195,7 +195,8 @@ fn expect_columns_exclude_neighbors(model: Model, stride: Steps) {
   allowance = if stride > 1 { 1 } else { 0 }
   for at in 0..sweeps[0].size {
     if shared_powers(at, sweeps, owners) is none { continue }
-    least = min_strength_at(at, sweeps, owners, model.pitch, allowance, options) else continue
+    least =
+      min_strength_at(at, sweeps, owners, model.pitch, stride, allowance, options) else continue
     expect loudest_heard_beside(at * stride, model) < least
   }
 }
@@ -233,6 +234,13 @@ test "if a neighbor could come within the tolerance, a louder reply is asked for
   spot = calibrate_on(roll(10), model).spot
   expect spot.position == 9 and spot.min_strength == -26
   expect_neighbors_are_too_faint(spot, model)
+}
+
+test "the usual stock can be calibrated with few positions" {
+  with Printer = Simulator.new(roll(3)) {
+    spot = calibrate(Options { positions: each(8, 16, 24) }).spot
+    expect_neighbors_are_too_faint(spot, Model {})
+  }
 }
 
 test "a neighbor that's loudest between two columns is allowed for" {
@@ -345,7 +353,7 @@ test "the tightest limit on a neighbor is used, whichever chip gives it" {
     sweeps = sweep_sample(0, ask_setup(), 1)
     all: List<ChipId?> = [chip_in(0), chip_in(1), chip_in(2)]
     only_middle: List<ChipId?> = [none, chip_in(1), none]
-    tightest = loudest_neighbor(30, sweeps, all, -60, 2) else panic("the sample shows a limit")
-    expect loudest_neighbor(30, sweeps, only_middle, -60, 2) is some(most) and most > tightest
+    tightest = loudest_neighbor(30, sweeps, all, -60, 1, 2) else panic("the sample shows a limit")
+    expect loudest_neighbor(30, sweeps, only_middle, -60, 1, 2) is some(most) and most > tightest
   }
 }

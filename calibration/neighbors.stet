@@ -9,6 +9,9 @@ const meter_error = 1
 // fainter.
 const fade_per_decibel = 2
 
+// The most steps that a dead zone may cover.
+const max_dead_zone = 5
+
 // Returns a strength that a label's own chip reaches in this safe column, and no neighbor can.
 // Returns none if they're too close to tell apart.
 //
@@ -19,6 +22,7 @@ fn min_strength_at(
   sweeps: [List<Column>],
   owners: [ChipId?],
   pitch: u16,
+  stride: Steps,
   allowance: Power,  // How many decibels sooner a neighbor may wake than it seemed to.
   options: Options,
 ) -> Int? {
@@ -27,7 +31,7 @@ fn min_strength_at(
   // Neither neighbor can reach it, and each of the sample's own chips did.
   claim if result is some(least) {
     every offset in [i32(pitch), -i32(pitch)] {
-      loudest_neighbor(at, sweeps, owners, offset, options.max_shift) is some(most)
+      loudest_neighbor(at, sweeps, owners, offset, stride, options.max_shift) is some(most)
         and most + 2 * allowance < least
     }
   }
@@ -48,15 +52,15 @@ fn min_strength_at(
   // There's a result whenever the sample's own chips are over 2 dB louder than both those limits.
   claim if result is none {
     any offset in [i32(pitch), -i32(pitch)] {
-      if loudest_neighbor(at, sweeps, owners, offset, options.max_shift) is some(most) {
+      if loudest_neighbor(at, sweeps, owners, offset, stride, options.max_shift) is some(most) {
         any strength in own_strengths(at, sweeps, owners) { strength <= most + 2 * allowance + 2 }
       }
     }
   }
 
   // With the paper a pitch either way, a label's chip is the neighbor of the one being written.
-  next = try loudest_neighbor(at, sweeps, owners, -i32(pitch), options.max_shift)
-  previous = try loudest_neighbor(at, sweeps, owners, pitch, options.max_shift)
+  next = try loudest_neighbor(at, sweeps, owners, -i32(pitch), stride, options.max_shift)
+  previous = try loudest_neighbor(at, sweeps, owners, pitch, stride, options.max_shift)
   neighbor = max(next, previous) + fade_per_decibel * allowance
 
   own = own_strengths(at, sweeps, owners)
@@ -98,6 +102,7 @@ fn loudest_neighbor(
   sweeps: [List<Column>],
   owners: [ChipId?],
   offset: i32,
+  stride: Steps,
   max_shift: u8,
 ) -> i16? {
   proved require owners.size == sweeps.size and every columns in sweeps { at < columns.size }
@@ -106,7 +111,12 @@ fn loudest_neighbor(
   }
 
   // The sample's chip and a later label's may be out of place in opposite directions.
-  reach = 2 * Int(max_shift)
+  var reach = 2 * Int(max_shift)
+
+  // The column at either end of that range may be in a dead zone, and the one before it far off. So
+  // unless they're close together, the range has to take in a column past any dead zone.
+  if stride > 2 { reach += stride - 1 + max_dead_zone }
+
   sample = sweeps.flat_map(columns => columns)
   var limit: i16? = none
   for label, owner in owners {

@@ -417,15 +417,11 @@ test "nor does one that was missed twice running, on a radio that misses one rep
 test "a neighbor that's loud only between two distant columns doesn't pass for a dead chip" {
   dead_zone = DeadZone { from: 6, to: 9 }
   model = Model { pitch: 20, chip_offset: 8, steps_per_decibel: 1, dead_zone }
-  spot = with Printer = Simulator.new(List.filled(10, Label { shift: -2 }), model, seed: 28_113) {
-    calibrate(Options { positions: 3 }).spot catch UnusableRoll(_) { return }
+  sample = List.filled(10, Label { shift: -2 })
+  with Printer = Simulator.new(sample, model, seed: 28_113) {
+    expect calibrate(Options { positions: 3 }) fails UnusableRoll(_)
   }
 
-  labels = [Label { sensitivity: 2, shift: 2 }, Label { defect: :dead }, Label {}]
-  with Printer = Simulator.new(labels, model, seed: each(0..4)) {
-    var driver = Driver.new(spot)
-    expect Printer.cross_out(LabelId(0)) == :done
-    _ = driver.issue(first_bag) catch _ {}
-    expect Printer.labels[1].face == :crossed_out and Printer.stray_writes == 0
-  }
+  // With the usual number of positions, the stock has a safe spot.
+  expect_dead_label_is_voided(model, sample, seed: 28_113, shift: 2)
 }
