@@ -425,3 +425,11 @@ test "a neighbor that's loud only between two distant columns doesn't pass for a
   // With the usual number of positions, the stock has a safe spot.
   expect_dead_label_is_voided(model, sample, seed: 28_113, shift: 2)
 }
+
+test "where the field fades fast, a chip that's out of place the other way isn't voided" {
+  labels = List.filled(3, Label { shift: 2 }) + List.filled(20, Label { shift: -2 })
+  with Printer = Simulator.new(labels, Model { steps_per_decibel: 1 }, seed: each(0..8)) {
+    var driver = Driver.new(calibrate().spot)
+    for at in 0..labels.size { expect driver.issue(first_bag + at).voided == [] }
+  }
+}
