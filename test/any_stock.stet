@@ -10,6 +10,7 @@ import ../record
 import ../simulator { DeadZone, Label, Model, Simulator }
 
 const bag_count = 200
+const max_wasted_with_room = 1  // On any one stock. A noisy radio may miss a chip at every try.
 const first_bag = 125_000_001
 const step_time = 5ms  // The simulator's.
 
@@ -159,6 +160,12 @@ fn has_ample_room(model: Model) -> Bool {
   own_needs + 6 < neighbor_needs and to_nearer_end / steps_per_decibel >= 5
 }
 
+// A dead zone that's one step wide can lie between two columns, and so beside the spot. NOTES.md
+// has this as an open question.
+fn may_hide_its_zone(model: Model) -> Bool {
+  model.pitch > Options {}.positions and model.dead_zone is some(zone) and zone.from == zone.to
+}
+
 fn Tally.try_stock(edit self, model: Model, take roll: List<Label>, seed: Int) {
   if adopts_a_neighbor(model, [true, false, false, true, false], seed)
       or adopts_a_neighbor(model, [false, true, false, false, true], seed) {
@@ -188,7 +195,12 @@ fn Tally.try_stock(edit self, model: Model, take roll: List<Label>, seed: Int) {
 
   @accepted += 1
   if has_ample_room(model) { @roomy += 1 }
-  @wasted += printer.labels.count(label => label.face == :crossed_out and label.defect is none)
+  wasted = printer.labels.count(label => label.face == :crossed_out and label.defect is none)
+  @wasted += wasted
+  if has_ample_room(model) and not may_hide_its_zone(model) and wasted > max_wasted_with_room {
+    @problems.push("{wasted} good labels of roomy stock were wasted at {spot}, on {model}")
+  }
+
   @radio_time += printer.elapsed - start - step_time * (printer.current * model.pitch)
 
   shifts: [i8; 5] = [-2, -1, 0, 1, 2]
