@@ -1,6 +1,7 @@
 # Notes
 ## Open questions
 - **How little room still counts as a safe place?** Calibration wants 3 dB of power to spare each way, and a chip that's clearly fainter at its label's ends. A few tight stocks that lack one of these could be written safely, and are refused. So are those that are safe only while the dead zone covers a neighbor exactly, since a sample can't show whether its own chips are in place.
+- **Should calibration try every step of a long label?** On labels over 64 steps it tries every other one, and can step over a dead zone that's one step wide. If the spot is beside it, about one good label in five is voided. `Options { positions: 128 }` avoids that, but doubles the time and may move the spot.
 
 ## Rules that must always hold
 1. Writing my label never changes the chip in another label. Each write goes to one chip, which was singled out by its factory identity.
@@ -15,7 +16,7 @@
 - A bag's number is ten digits, and any ten will do. Leading zeros are printed.
 - Of two safe regions that are as wide, calibration takes the one that needs less power, and then the earlier one.
 - If a neighbor could pass at the widest region's middle, that one position comes off the map, and the widest region that's left is tried.
-- A reply may be 6 dB fainter than the sample's faintest chip. Where a neighbor could be that loud, as little as 2 dB is allowed.
+- A reply may be 6 dB fainter than the sample's faintest chip, or a decibel fainter than that chip was 4 steps from the spot if that allows more. Where a neighbor could be that loud, as little as 2 dB is allowed.
 - If allowing for seven missed replies in a row would change the spot, calibration checks the sample for them, with eight tries at the top of each band. A tight stock may still be accepted one time, and refused or given another spot the next.
 - If `positions` puts the map's columns over 2 steps apart, neighbors are taken to come closer, since a dead zone could hide one. More stock is then refused.
 - If the roll runs out during calibration, the paper is wound back. After a jam, or if the printer doesn't answer, it's left where it is.

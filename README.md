@@ -76,14 +76,14 @@ These hold whatever the printer answers.
 - It never writes or marks a label, or asks for more power than the printer has. It winds the paper back when it accepts or refuses a roll, and tries to when the roll runs out.
 - The map comes from three labels in a row. A cell is on it only if, on each of them, the chip that was taken for the label's own answered alone there, or the label was taken to be dead and nothing answered. Every cell that was recorded so is on it, except in a column that's given up because a neighbor could pass.
 - The spot is the middle of a safe rectangle on that map, and no safe rectangle with the power margin is wider.
-- `min_strength` is above the loudest that the sample shows either neighbor could be, at up to twice `max_shift` steps from the spot, by the rule for `Strength` in printer.stet. That allows a decibel for a chip's waking between two columns, and seven more for missed replies unless every column was checked for them. The sample's own chips all reached it, and it's at most `strength_tolerance` below the faintest.
+- `min_strength` is above the loudest that the sample shows either neighbor could be, at up to twice `max_shift` steps from the spot, by the rule for `Strength` in printer.stet. That allows a decibel for a chip's waking between two columns, and seven more for missed replies unless every column was checked for them. The sample's own chips all reached it, and it's at most `strength_tolerance` below the faintest, or a decibel below what they gave within twice `max_shift` steps.
 
 The proofs stop at the printer's answers. They don't say where a chip really is, and a driver that voided every label, or a calibration that refused every roll, would meet those above. `issue` takes its `spot` as given.
 
 ## What's only tested
 Tests run the driver on generated rolls and stock, with defective chips, jams, torn writes and lost and late commands, and then look at the simulator's paper and chips.
 - That calibration takes the right chip for each label's own, that its check finds missed replies, and so that a chip which answers alone and loudly is in the current label. This rests on the simulator's physics. test/any_stock.stet checks it on 43,000 stocks drawn from within the limits above, over half of them with missed replies and with dead zones of any width that's allowed.
-- That stock with a safe place is accepted, and good labels do get issued, with little waste and delay. The script works out from each stock's shape whether it has ample room, and none that has may be refused. For tighter stock it only counts the refusals.
+- That stock with a safe place is accepted, and good labels do get issued, with little waste and delay. The script works out from each stock's shape whether it has ample room, and none that has may be refused, or waste more than one good label in 200 bags. That leaves out the waste from a dead zone that calibration stepped over (see NOTES.md). For tighter stock it only counts the refusals and the waste.
 - That a remembered label is crossed out, and that one left partly written by an earlier driver is too. That clearing a seal works.
 - Which of two regions as wide is taken, which power a retry uses, and which reason a refused roll is given.
 

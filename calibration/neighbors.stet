@@ -42,11 +42,25 @@ fn min_strength_at(
     }
   }
 
+  // So would a chip that's out of place, unless a neighbor could be as loud as that.
+  claim if result is some(least) {
+    (every strength in nearby_strengths(at, sweeps, owners, stride, options.max_shift) {
+      least < strength
+    })
+      or any offset in [i32(pitch), -i32(pitch)] {
+        loudest_neighbor(at, sweeps, owners, offset, stride, options.max_shift) is some(most)
+          and least == most + 2 * allowance + 1
+      }
+  }
+
   // It's never so low that a reply from much further away would pass.
   claim if result is some(least) {
-    any strength in own_strengths(at, sweeps, owners) {
+    (any strength in own_strengths(at, sweeps, owners) {
       least >= strength - options.strength_tolerance
-    }
+    })
+      or any strength in nearby_strengths(at, sweeps, owners, stride, options.max_shift) {
+        least >= strength - 1
+      }
   }
 
   // There's a result whenever the sample's own chips are over 2 dB louder than both those limits.
@@ -66,7 +80,14 @@ fn min_strength_at(
   own = own_strengths(at, sweeps, owners)
   faintest = Int(own.min() else panic("each label's own chip answers in a safe cell"))
   if neighbor >= faintest - 2 * meter_error { return none }
-  max(faintest - options.strength_tolerance, neighbor + 1)
+
+  // Where the field fades fast, a chip that's out of place is fainter than the tolerance allows.
+  var least = faintest - options.strength_tolerance
+  if nearby_strengths(at, sweeps, owners, stride, options.max_shift).min() is some(misplaced) {
+    least = min(least, Int(misplaced) - meter_error)
+  }
+
+  max(least, neighbor + 1)
 }
 
 // Returns the strength of each label's own chip in this safe column.
@@ -88,6 +109,39 @@ fn own_strengths(at: Size, sweeps: [List<Column>], owners: [ChipId?]) -> List<St
   for label, owner in owners {
     if owner is not none and sweeps[label][at].lone is some(lone) {
       strengths.push(lone.reply.strength)
+    }
+  }
+
+  strengths
+}
+
+// Returns the strengths of each label's own chip in the columns that span twice `max_shift` steps
+// either side of this one. A later label's chip may sound like any of them.
+fn nearby_strengths(
+  at: Size,
+  sweeps: [List<Column>],
+  owners: [ChipId?],
+  stride: Steps,
+  max_shift: u8,
+) -> List<Strength> {
+  proved require owners.size == sweeps.size and every columns in sweeps { at < columns.size }
+  claim every strength in result {
+    any label, columns in sweeps {
+      any column in columns {
+        (column.position - columns[at].position).abs() < 2 * max_shift + stride
+          and column.lone is some(lone)
+          and lone.reply.chip == owners[label]
+          and lone.reply.strength == strength
+      }
+    }
+  }
+
+  var strengths = List<Strength>()
+  for label, columns in sweeps {
+    for column in columns {
+      if (column.position - columns[at].position).abs() >= 2 * Int(max_shift) + stride { continue }
+      reply = column.lone?.reply else continue
+      if reply.chip == owners[label] { strengths.push(reply.strength) }
     }
   }
 

@@ -14,12 +14,12 @@ const max_wasted_with_room = 1  // On any one stock. A noisy radio may miss a ch
 const first_bag = 125_000_001
 const step_time = 5ms  // The simulator's.
 
-// The limits for `quiet` are what its draws gave when calibration took any place where one chip
-// answered alone, counting only the stocks that were safe. The others are a little worse than
-// today's figures, and are there to show a change.
+// The limits on refusals and delay for `quiet` are what its draws gave when calibration took any
+// place where one chip answered alone, counting only the stocks that were safe. The others are a
+// little worse than today's figures, and are there to show a change.
 table Kind | stock_count: Int | min_accepted: Int | max_wasted: Int | max_delay: Duration {
-  quiet    | 20_000           | 16_481            | 4_828           | 53_128us
-  noisy    | 15_000           | 12_280            | 4_300           | 53_600us
+  quiet    | 20_000           | 16_481            | 300             | 53_128us
+  noisy    | 15_000           | 12_280            | 200             | 53_600us
   tight    | 5_000            | 3_600             | 200             | 53_900us
   patchy   | 3_000            | 2_160             | 200             | 55_700us
 }
