@@ -1,7 +1,8 @@
 # Notes
 ## Open questions
-- **How little room still counts as a safe place?** Calibration wants 3 dB of power to spare each way, and a chip that's clearly fainter at its label's ends. A few tight stocks that lack one of these could be written safely, and are refused. So are those that are safe only while the dead zone covers a neighbor exactly, since a sample can't show whether its own chips are in place.
+- **How little room still counts as a safe place?** Calibration wants 3 dB of power to spare each way, and a chip that's clearly fainter at its label's ends. About one drawn stock in twelve is refused as `chip_at_edge` for lack of the second, though it could be written safely. `Options { strength_tolerance: 2 }` accepts those, but is a weaker check that a dead label hasn't adopted a neighbor. Stock that's safe only while the dead zone covers a neighbor exactly is refused too, since a sample can't show whether its own chips are in place. The other way round, about one accepted stock in 8,000 has so little room that a tenth to a third of its good labels are voided.
 - **Should calibration try every step of a long label?** On labels over 64 steps it tries every other one, and can step over a dead zone that's one step wide. If the spot is beside it, about one good label in five is voided. `Options { positions: 128 }` avoids that, but doubles the time and may move the spot.
+- **May a crossed-out label's chip still name its bag?** It does after a print that jammed or wasn't confirmed, so two chips answer for the bag until that label is thrown away. The driver could clear the seal first, but it would then have to write to a label that the printer had already been told to print.
 
 ## Rules that must always hold
 1. Writing my label never changes the chip in another label. Each write goes to one chip, which was singled out by its factory identity.

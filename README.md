@@ -38,7 +38,7 @@ The demo draws the calibration map, checks in some bags, and shows the labels th
 | `NotIssued.in_doubt` | The print wasn't confirmed. Look at the printer. If no label came out, or once it's destroyed, call `driver.forget(bag)` straight away, and then `issue`. |
 | `NotIssued.already_issued` | The bag has its label. To replace it, destroy it and call `forget`. |
 
-A print that wasn't confirmed may only be held up, so `forget` crosses that label out first. If the label has left the printer, or the driver has been restarted, `forget` fails once with `in_doubt`: look again, and call it again. It can also fail with `PrinterFault` or `needs_calibration`. Whenever it fails, the bag is still in doubt.
+A print that wasn't confirmed may only be held up. So unless the driver has printed or crossed out a label since, `forget` crosses that label out first. If it has already left the printer, or the driver has been restarted, `forget` fails once with `in_doubt`: look again, and call it again. It can also fail with `PrinterFault` or `needs_calibration`. Whenever it fails, the bag is still in doubt.
 
 A new roll of the same stock needs no calibration. **A change of stock that keeps the label length isn't noticed, and needs calibrating.** Until that's done, a number may go into a neighbor's chip.
 
@@ -68,22 +68,24 @@ These hold whatever the printer answers.
 - A label is printed only if that chip's last reading was exactly the number to be printed, with no write since. The seal is written only after the chip has been read as the whole number, with no write since. That goes for bag 0 too.
 - Within a call, a label that was written is crossed out before another is begun, and a write to clear its seal is sent first if one was sent to set it. If a fault comes first, the driver remembers the label until it's crossed out or has left the printer, and a later call can't print on it as it stands.
 - A call prints at most once, and succeeds exactly when the printer confirms that. The bag is then issued, and after any other print it's in doubt. A driver never prints for a bag again until it's told to forget it.
-- While an unconfirmed print could still be carried out, `forget` frees a bag that's in doubt only by crossing out the label in the printer, or after telling the desk to look again.
+- After an unconfirmed print, or `remember` of a bag in doubt, `forget` frees no bag that's in doubt until the printer has confirmed printing or crossing out a label, or `forget` has failed with `in_doubt` so that the desk looks again.
 - A call uses at most `max_labels` labels, and sends at most 95 radio commands for each of those it's allowed. It fails with `too_many_voids` only after that many.
 - A number that's encoded decodes as itself, and a chip with no seal decodes as no bag.
 
 **Calibrating**
 - It never writes or marks a label, or asks for more power than the printer has. It winds the paper back when it accepts or refuses a roll, and tries to when the roll runs out.
-- The map comes from three labels in a row. A cell is on it only if, on each of them, the chip that was taken for the label's own answered alone there, or the label was taken to be dead and nothing answered. Every cell that was recorded so is on it, except in a column that's given up because a neighbor could pass.
+- The map comes from three labels in a row. A cell is on it only if, on each of them, the chip that was taken for the label's own was recorded as answering alone there, or the label was taken to be dead and nothing answered. Every cell that was recorded so is on it, except in a column that's given up because a neighbor could pass.
+- The record is what the printer answered. A check for missed replies can only lower the ends of a band, and leaves its top where eight tries heard no other chip.
 - The spot is the middle of a safe rectangle on that map, and no safe rectangle with the power margin is wider.
 - `min_strength` is above the loudest that the sample shows either neighbor could be, at up to twice `max_shift` steps from the spot, by the rule for `Strength` in printer.stet. That allows a decibel for a chip's waking between two columns, and seven more for missed replies unless every column was checked for them. The sample's own chips all reached it, and it's at most `strength_tolerance` below the faintest, or a decibel below what they gave within twice `max_shift` steps.
 
 The proofs stop at the printer's answers. They don't say where a chip really is, and a driver that voided every label, or a calibration that refused every roll, would meet those above. `issue` takes its `spot` as given.
 
 ## What's only tested
-Tests run the driver on generated rolls and stock, with defective chips, jams, torn writes and lost and late commands, and then look at the simulator's paper and chips.
+Tests run the driver on generated rolls and stock, with defective chips, jams, torn writes, lost commands and late writes and prints, and then look at the simulator's paper and chips.
 - That calibration takes the right chip for each label's own, that its check finds missed replies, and so that a chip which answers alone and loudly is in the current label. This rests on the simulator's physics. test/any_stock.stet checks it on 43,000 stocks drawn from within the limits above, over half of them with missed replies and with dead zones of any width that's allowed.
 - That stock with a safe place is accepted, and good labels do get issued, with little waste and delay. The script works out from each stock's shape whether it has ample room, and none that has may be refused, or waste more than one good label in 200 bags. That leaves out the waste from a dead zone that calibration stepped over (see NOTES.md). For tighter stock it only counts the refusals and the waste.
+- That a desk which follows the steps for `in_doubt` never gets two labels for a bag.
 - That a remembered label is crossed out, and that one left partly written by an earlier driver is too. That clearing a seal works.
 - Which of two regions as wide is taken, which power a retry uses, and which reason a refused roll is given.
 
