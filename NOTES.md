@@ -1,17 +1,22 @@
 # Notes
 ## Open questions
-- **How little room still counts as a safe place?** Calibration wants 3 dB of power to spare each way, and a chip that's clearly fainter at its label's ends. About one drawn stock in twelve is refused as `chip_at_edge` for lack of the second, though it could be written safely. `Options { strength_tolerance: 2 }` accepts those, but is a weaker check that a dead label hasn't adopted a neighbor. Stock that's safe only while the dead zone covers a neighbor exactly is refused too, since a sample can't show whether its own chips are in place. The other way round, about one accepted stock in 8,000 has so little room that a tenth to a third of its good labels are voided.
-- **Should calibration try every step of a long label?** On labels over 64 steps it tries every other one, and can step over a dead zone that's one step wide. If the spot is beside it, about one good label in five is voided. `Options { positions: 128 }` avoids that, but doubles the time and may move the spot.
-- **May a crossed-out label's chip still name its bag?** It does after a print that jammed or wasn't confirmed, so two chips answer for the bag until that label is thrown away. The driver could clear the seal first, but it would then have to write to a label that the printer had already been told to print.
+- **Should starting refuse a memory that already holds a record?** It replaces whatever is there, since that's the only way on from a damaged record. So a desk that starts where it should have opened loses its bags.
+- **May a change that was refused halfway show after a scramble?** Suppose that the memory takes a change's first write, refuses every write from then on, and then the block with the old value is scrambled. That looks just like a cut during the second write, which has to open. So the record opens with the change made. The other bags are as they were, and no bag is lost that the desk didn't ask to forget.
 
 ## Rules that must always hold
 1. Writing my label never changes the chip in another label. Each write goes to one chip, which was singled out by its factory identity.
 2. A label is issued only when its own chip holds exactly the number that's printed on it.
-3. A partly written label is crossed out, and never issued.
-4. No bag gets two issued labels, however often the driver or the desk tries again.
-5. The driver writes from the middle of the widest region where exactly one chip answers, and doesn't write at all if there's no such region. A place where a neighbor could pass for the label's own chip is no part of one.
-6. Stock that has a safe place to write isn't refused, a good label isn't wasted, and a bad roll can't make one bag use up labels or time without end.
+3. A partly written label is crossed out, and never issued, even after a restart.
+4. No bag gets two issued labels, however often the driver or the desk tries again. With a memory, that holds across restarts.
+5. The driver writes from the middle of the widest region where exactly one chip answered at each position that calibration tried, and doesn't write at all if there's no such region. A place where a neighbor could pass for the label's own chip is no part of one.
+6. Stock that has ample room to write isn't refused, and its good labels aren't wasted, except beside a dead zone that calibration stepped over. Tight stock may be refused, or waste labels. A bad roll can't make one bag use up labels or time without end.
 7. No label is written, printed or crossed out unless the printer reports the label length that was calibrated.
+8. Wherever the power is cut, and however often, a bag whose label may have come out is still on record, unless the desk asked to forget it.
+9. Power cuts alone never stop a record from opening, once it has been started.
+10. No cut undoes a call that has succeeded, except that a bag whose confirmed print couldn't be saved may come back in doubt. A cut during a change of calibration leaves the old one or the new.
+11. A call that can't save prints no bag's label and changes no status, though an unanswered write may show after a restart. A print that the printer has confirmed succeeds anyway.
+12. If one block has been scrambled, opening gives the whole record or refuses it as damaged. Opening never starts a record, and touches no label.
+13. No bag is dropped to make room. A full record refuses a new bag before any label is touched, and forgetting a bag frees its room for good.
 
 ## Other rules
 - A bag's number is ten digits, and any ten will do. Leading zeros are printed.
@@ -25,4 +30,12 @@
 - Stock whose chips lie right at the labels' ends is refused, since nothing says which label owns one.
 - A weak chip gets more power, but never more than the top of the safe region. If a neighbor answers too, the power is lowered until only one chip does.
 - A printer that doesn't answer stops the call. That wastes one label if writing had begun, and otherwise none.
-- Before it crosses out a label that it may have sealed, the driver tries to clear the seal. It can't if the chip has died, and doesn't after a printer fault or an unconfirmed print, so a crossed-out label's chip may still name its bag. Throw those labels away.
+- Before it crosses out a label that it may have sealed, the driver tries to clear the seal. It can't if the chip has died, and doesn't after a printer fault, a memory fault, a power cut or an unconfirmed print.
+- A bag is saved as in doubt once its chip is written, just before the printer is told to print. So a cut between those two brings it back in doubt, though nothing was printed.
+- A memory that fails during a bag wastes that one label. Until it works again, or the desk restarts, no other label is touched.
+- After a save has failed, every call that saves first repairs what that one left, and fails if it can't. That includes forgetting a bag that has no status.
+- Opening succeeds even if the memory refuses its repairs. The next call that saves makes them.
+- Forgetting a bag in doubt may cross out its label and then fail to save. The bag is still in doubt.
+- Remembering a new bag is refused when the record is full.
+- If starting is cut short or fails, the memory holds its old record whole, no record, or the new one.
+- A record doesn't include `max_labels`, which is given each time that it's opened.

@@ -53,6 +53,11 @@ The driver tells a label's own chip from a neighbor's only by how loud it is. Wi
 - **The field** fades by a decibel every 1 to 6 steps. It has at most one dead zone, which is up to 5 steps wide and at least 6 steps from the antenna.
 - **The radio** measures strength to within 1 dB. Calibration allows for missed replies, but not for a neighbor's being missed eight times running.
 
+Some costs remain within those limits. The settings are in `calibration.Options`.
+- **Tight stock is refused.** Calibration wants 3 dB of power to spare each way, and a chip that's clearly fainter at its label's ends. About one drawn stock in twelve is refused as `chip_at_edge` for lack of the second, though it could be written safely. `strength_tolerance: 2` accepts those, but is a weaker check that a dead label hasn't adopted a neighbor. Stock that's safe only while the dead zone covers a neighbor exactly is refused too. About one accepted stock in 8,000 has so little room that a tenth to a third of its good labels are voided.
+- **Labels over 64 steps are tried at every other step,** so calibration can step over a dead zone that's one step wide. If the spot is beside it, about one good label in five is voided. `positions: 128` avoids that, but doubles the time and may move the spot.
+- **A crossed-out label's chip may name its bag,** as it does after a print that jammed or wasn't confirmed. Two chips then answer for the bag. No setting helps, so throw those labels away.
+
 The printer's commands and the chip's layout are this package's own. The chip holds a seal word and the bag's number, which isn't IATA's RP 1740c encoding. Stock has to arrive blank, with all four words zero, since a label whose chip holds anything else is voided as partly written.
 
 ## Speed
@@ -84,7 +89,7 @@ The proofs stop at the printer's answers. They don't say where a chip really is,
 ## What's only tested
 Tests run the driver on generated rolls and stock, with defective chips, jams, torn writes, lost commands and late writes and prints, and then look at the simulator's paper and chips.
 - That calibration takes the right chip for each label's own, that its check finds missed replies, and so that a chip which answers alone and loudly is in the current label. This rests on the simulator's physics. test/any_stock.stet checks it on 43,000 stocks drawn from within the limits above, over half of them with missed replies and with dead zones of any width that's allowed.
-- That stock with a safe place is accepted, and good labels do get issued, with little waste and delay. The script works out from each stock's shape whether it has ample room, and none that has may be refused, or waste more than one good label in 200 bags. That leaves out the waste from a dead zone that calibration stepped over (see NOTES.md). For tighter stock it only counts the refusals and the waste.
+- That stock with a safe place is accepted, and good labels do get issued, with little waste and delay. The script works out from each stock's shape whether it has ample room, and none that has may be refused, or waste more than one good label in 200 bags. That leaves out the waste from a dead zone that calibration stepped over (see Limits). For tighter stock it only counts the refusals and the waste.
 - That a desk which follows the steps for `in_doubt` never gets two labels for a bag.
 - That a remembered label is crossed out, and that one left partly written by an earlier driver is too. That clearing a seal works.
 - Which of two regions as wide is taken, which power a retry uses, and which reason a refused roll is given.

@@ -160,8 +160,8 @@ fn has_ample_room(model: Model) -> Bool {
   own_needs + 6 < neighbor_needs and to_nearer_end / steps_per_decibel >= 5
 }
 
-// A dead zone that's one step wide can lie between two columns, and so beside the spot. NOTES.md
-// has this as an open question.
+// A dead zone that's one step wide can lie between two columns, and so beside the spot. README.md
+// has this among its limits.
 fn may_hide_its_zone(model: Model) -> Bool {
   model.pitch > Options {}.positions and model.dead_zone is some(zone) and zone.from == zone.to
 }
