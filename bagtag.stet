@@ -46,6 +46,16 @@ pub fn Driver.new(spot: Spot, max_labels: LabelLimit = 5) -> Driver uses nothing
 // Returns none if the bag has no label, and may be given one.
 pub fn Driver.status(self, bag: BagNumber) -> Status? uses nothing { @bags.get(bag) }
 
+// Returns each bag that has a status, in order of number.
+pub fn Driver.list(self) -> List<(BagNumber, Status)> uses nothing {
+  claim every (bag, status) in result { @status(bag) == status }
+  claim every bag, status in @bags { result.has((bag, status)) }
+  claim result.size == @bags.size
+  claim every at in 1..result.size { result[at - 1].0 <= result[at].0 }
+
+  @bags.keys().sorted().map(bag => (bag, @bags[bag]))
+}
+
 // Lets a bag have a new label. Call it once the old one is known to be destroyed or never to have
 // come out, or once the flight is long gone and the number may be used again.
 //

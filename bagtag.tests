@@ -104,6 +104,18 @@ test "a forgotten bag can have a new label, and the others still can't" {
   }
 }
 
+test "bags are listed in order of number, until they're forgotten" {
+  with Printer = Simulator.new([good, good, Label { jams: true }]) {
+    var driver = Driver.new(spot)
+    expect driver.list() == []
+    for bag in [10, 8] { _ = driver.issue(bag) }
+    expect driver.issue(9) fails NotIssued.in_doubt
+    expect driver.list() == [(8, :issued), (9, :in_doubt), (10, :issued)]
+    driver.forget(8)
+    expect driver.list() == [(9, :in_doubt), (10, :issued)]
+  }
+}
+
 // This is what a desk does once it has seen that no label came out.
 fn reprint(edit driver: Driver, bag: BagNumber) -> Issued {
   driver.forget(bag)
