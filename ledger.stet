@@ -7,6 +7,7 @@
 
 must only panic explicitly
 
+import ./bagtag { Status }
 import ./calibration { Spot }
 import ./entry { Entry, decode, encode }
 import ./memory { Memory, MemoryFault, count_blocks, read_block, write_block }
@@ -15,6 +16,8 @@ import ./record { BagNumber }
 pub type NotOpened =
   | no_record  // None has been started, or starting one didn't finish.
   | damaged    // Both copies of some entry are scrambled.
+
+pub data RecordFull {}
 
 pub type Ledger {
   pub readonly entries: List<Entry>,  // One for each slot.
@@ -60,6 +63,64 @@ pub fn Ledger.open() -> Ledger fails NotOpened | MemoryFault {
 pub fn Ledger.spot(self) -> Spot {
   :calibration(spot) = @entries[0] else panic("slot 0 has the calibration")
   spot
+}
+
+pub fn Ledger.set_spot(edit self, spot: Spot) fails MemoryFault { @save(0, :calibration(spot)) }
+
+// Fails if it's already known that the bag couldn't be saved.
+pub fn Ledger.prepare_for(edit self, bag: BagNumber) fails RecordFull | MemoryFault {
+  _ = @slot_for(bag)
+  @repair()
+}
+
+pub fn Ledger.put(edit self, bag: BagNumber, status: Status) fails RecordFull | MemoryFault {
+  @save(@slot_for(bag), :bag(bag, status))
+}
+
+// Marks a bag that's on record as issued. Its label is out, so this can't fail. If the memory does,
+// the next change saves this one first.
+pub fn Ledger.confirm(edit self, bag: BagNumber) {
+  slot = @slot_of(bag) else panic("a bag is saved before it's printed")
+  @entries[slot] = :bag(bag, :issued)
+  @stale += [2 * slot, 2 * slot + 1]
+  @try_to_repair()
+}
+
+// Even a bag that isn't on record may be in the memory, if a write for it went unanswered.
+pub fn Ledger.remove(edit self, bag: BagNumber) fails MemoryFault {
+  if @slot_of(bag) is some(slot) { @save(slot, :empty) } else { @repair() }
+}
+
+fn Ledger.slot_of(self, bag: BagNumber) -> Size? {
+  @entries.find_where(entry => entry is :bag(held, _) and held == bag)
+}
+
+fn Ledger.slot_for(self, bag: BagNumber) -> Size {
+  @slot_of(bag) else @entries.find(:empty) else fail RecordFull {}
+}
+
+// If this fails, the entry stays as it was, and the memory is put back as soon as it allows.
+fn Ledger.save(edit self, slot: Size, entry: Entry) {
+  @repair()
+
+  (first, second) = (2 * slot, 2 * slot + 1)
+  for block in [first, second] {
+    write_entry(block, entry) catch MemoryFault(fault) {
+      // A block that wasn't answered for may be scrambled, so it's repaired before its twin is put
+      // at risk. Otherwise the first goes first, so that a cut can't leave the refused change as
+      // the only copy.
+      @stale = if block == second and fault == :no_answer {
+        [second, first]
+      } else {
+        [first, second]
+      }
+
+      @try_to_repair()
+      fail fault
+    }
+  }
+
+  @entries[slot] = entry
 }
 
 // `found` has what each slot holds, or none if both its blocks are unreadable.
