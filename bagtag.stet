@@ -3,6 +3,8 @@
 //
 //     var driver = Driver.new(calibration.calibrate().spot)
 //     issued = driver.issue(bag)
+//
+// A `Driver` loses its bags when the power goes. The module `saving` has one that keeps them.
 
 pub module
 
@@ -109,10 +111,23 @@ pub fn Driver.remember(edit self, bag: BagNumber, status: Status) uses nothing {
   if status == :in_doubt { @may_yet_print = true }
 }
 
+// Takes back a `forget` that couldn't be saved. Unlike `remember`, it leaves no print to withdraw.
+internal fn Driver.reinstate(edit self, bag: BagNumber, status: Status) { @bags[bag] = status }
+
 // Makes the bag's one label. It's always safe to call again after a failure. A bag that's in doubt
 // stays refused until someone has looked at the printer and called `forget`.
 pub fn Driver.issue(edit self, bag: BagNumber) -> Issued fails NotIssued | PrinterFault
     uses Printer {
+  @issue_with(bag, _ => {})
+}
+
+internal type Stage =
+  | before_labels  // The bag isn't refused, and no label has been touched.
+  | before_print   // The label's chip has been read back as the bag's number.
+
+// Both kinds of driver issue a bag through this. `on_stage` can stop it by failing.
+internal fn Driver.issue_with<E>(edit self, bag: BagNumber, on_stage: fn(Stage) fails E) -> Issued
+    fails NotIssued | PrinterFault | E {
   // No label is touched unless the printer has said that it's the length that was calibrated.
   claim before Printer.write { has_calibrated_length(old @spot) }
   claim before Printer.print { has_calibrated_length(old @spot) }
@@ -232,6 +247,7 @@ pub fn Driver.issue(edit self, bag: BagNumber) -> Issued fails NotIssued | Print
   }
 
   @check_length()
+  on_stage(:before_labels)
 
   var voided = List<Flaw>()
   for used in 0..@max_labels {
@@ -245,6 +261,7 @@ pub fn Driver.issue(edit self, bag: BagNumber) -> Issued fails NotIssued | Print
       continue
     }
 
+    on_stage(:before_print)
     @print(label, bag)
     return Issued { chip, voided }
   }

@@ -15,7 +15,7 @@ pub type Flaw =
   | not_alone    // Its chip couldn't be told apart from a neighbor's.
   | not_blank    // Its chip had been written before, perhaps only in part.
   | unverified   // Its chip didn't read back as the bag's number.
-  | interrupted  // A printer fault left it behind, and it may be partly written or marked.
+  | interrupted  // A fault left it behind, and it may be partly written or marked.
 
 const max_listens = 12
 const max_reads = 5

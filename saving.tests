@@ -1,0 +1,138 @@
+// A restart is a call of `open`, which keeps only the memory, and the printer with its paper.
+
+import ./calibration { calibrate }
+import ./simulated_memory { SimulatedMemory, WriteFailure }
+import ./simulator { Face, Label, Model, Simulator, chip_in }
+
+const bag_1 = 125_000_001
+const bag_2 = 125_000_002
+const bag_3 = 125_000_003
+
+fn good_roll(model: Model = Model {}) -> Simulator {
+  Simulator.new(List.filled(12, Label {}), model)
+}
+
+fn faces(labels: [Label]) -> List<Face> {
+  labels.map(label => label.face).filter(face => face != :blank)
+}
+
+with Printer = good_roll(), Memory = SimulatedMemory.new()
+
+fn started() -> SavingDriver { SavingDriver.start(calibrate().spot) }
+
+test "a restart brings back the bags and the calibration" {
+  var driver = started()
+  for bag in [bag_2, bag_1] { _ = driver.issue(bag) }
+
+  driver = SavingDriver.open()
+  expect driver.list() == [(bag_1, :issued), (bag_2, :issued)]
+  for bag in [bag_1, bag_2] { expect driver.issue(bag) fails NotIssued.already_issued }
+  expect driver.issue(bag_3) == Issued { chip: chip_in(2), voided: [] }
+  expect faces(Printer.labels) == [:printed(bag_2), :printed(bag_1), :printed(bag_3)]
+  expect Printer.move_to.calls.last()?.args.position == 44
+}
+
+test "a memory that has never been used holds no record, and isn't changed" {
+  expect SavingDriver.open() fails NotOpened.no_record
+  expect Memory.writes == 0
+}
+
+test "a new calibration is saved, and the bags are kept" {
+  var driver = started()
+  _ = driver.issue(bag_1)
+  with Printer = good_roll(Model { pitch: 38, chip_offset: 19 }) {
+    driver = SavingDriver.open()
+    expect driver.issue(bag_2) fails NotIssued.needs_calibration
+    expect Printer.labels == List.filled(12, Label {})
+
+    driver.set_spot(calibrate().spot)
+    expect driver.spot().position == 19
+    driver = SavingDriver.open()
+    expect driver.issue(bag_2) == Issued { chip: chip_in(0), voided: [] }
+    expect Printer.move_to.calls.last()?.args.position == 19
+    expect driver.issue(bag_1) fails NotIssued.already_issued
+  }
+}
+
+test "remembering and forgetting are saved" {
+  var driver = started()
+  driver.remember(bag_1, :issued)
+  driver.remember(bag_2, :issued)
+  driver.remember(bag_2, :in_doubt)
+  driver.forget(bag_1)
+  expect driver.list() == [(bag_2, :in_doubt)]
+  expect SavingDriver.open().list() == [(bag_2, :in_doubt)]
+}
+
+test "the limit on labels is given when starting or opening" {
+  spot = calibrate().spot
+  with Printer = Simulator.new(List.filled(20, Label { defect: :dead })) {
+    var driver = SavingDriver.start(spot, max_labels: 2)
+    expect driver.issue(bag_1) fails NotIssued.too_many_voids(_) and Printer.current == 2
+    driver = SavingDriver.open(max_labels: 3)
+    expect driver.issue(bag_1) fails NotIssued.too_many_voids(_) and Printer.current == 5
+    driver = SavingDriver.open()
+    expect driver.issue(bag_1) fails NotIssued.too_many_voids(_) and Printer.current == 10
+  }
+}
+
+test "a memory that refuses writes stops issuing and forgetting, until it works again" {
+  var driver = started()
+  _ = driver.issue(bag_1)
+  Memory.fail_writes()
+  for _ in 0..3 {
+    expect driver.issue(bag_2) fails MemoryFault.refused
+    expect driver.forget(bag_1) fails MemoryFault.refused
+    expect driver.list() == [(bag_1, :issued)]
+  }
+
+  expect faces(Printer.labels) == [:printed(bag_1)]
+  expect SavingDriver.open().list() == [(bag_1, :issued)]
+
+  // However often the desk tried, only one label was wasted.
+  Memory.restore()
+  expect driver.issue(bag_2) == Issued { chip: chip_in(2), voided: [:interrupted] }
+  driver.forget(bag_1)
+  expect SavingDriver.open().list() == [(bag_2, :issued)]
+}
+
+test "a print that the printer has confirmed succeeds, even if that can't be saved" {
+  var driver = started()
+  Memory.fail_writes(each(WriteFailure.all), after: each(2, 3))
+  expect driver.issue(bag_1) == Issued { chip: chip_in(0), voided: [] }
+  expect driver.status(bag_1) == :issued and SavingDriver.open().status(bag_1) is not none
+
+  Memory.restore()
+  _ = driver.issue(bag_2)
+  expect SavingDriver.open().list() == [(bag_1, :issued), (bag_2, :issued)]
+}
+
+test "a bag whose label was crossed out stays in doubt until forgetting it can be saved" {
+  var driver = started()
+  Printer.print.answer_next(:timed_out)
+  expect driver.issue(bag_1) fails NotIssued.in_doubt
+  Memory.fail_writes()
+  expect driver.forget(bag_1) fails MemoryFault.refused
+  expect driver.status(bag_1) == :in_doubt and faces(Printer.labels) == [:crossed_out]
+
+  Memory.restore()
+  driver.forget(bag_1)
+  expect SavingDriver.open().list() == []
+}
+
+test "a full record refuses a new bag, but only after the other reasons" {
+  with Memory = SimulatedMemory.new(6) {
+    var driver = started()
+    driver.remember(bag_1, :issued)
+    driver.remember(bag_2, :in_doubt)
+    moves = Printer.move_to.calls.size
+    expect driver.issue(bag_3) fails RecordFull {}
+    expect driver.remember(bag_3, :issued) fails RecordFull {}
+    expect driver.issue(bag_1) fails NotIssued.already_issued
+    expect driver.issue(bag_2) fails NotIssued.in_doubt
+    driver.set_spot(Spot { ..driver.spot(), pitch: 38 })
+    expect driver.issue(bag_3) fails NotIssued.needs_calibration
+    expect Printer.move_to.calls.size == moves
+    expect driver.list() == [(bag_1, :issued), (bag_2, :in_doubt)]
+  }
+}
