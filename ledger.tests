@@ -73,7 +73,7 @@ test "a read that isn't answered isn't taken for damage" with Memory = memory_wi
   if each(true, false) {
     Memory.block_count.answer_next(:timed_out)
   } else {
-    Memory.read.answer_next(:timed_out)
+    Memory.read_block.answer_next(:timed_out)
   }
 
   expect Ledger.open() fails MemoryFault.no_answer
@@ -126,9 +126,9 @@ type Fickle { blocks: List<Block>, fates: List<Fate> = [], unanswered: Size = 0 
 
 Fickle is Memory {
   fn block_count(self) -> Memory.block_count { :ok(@blocks.size) }
-  fn read(self, block: Size) -> Memory.read { :ok(@blocks[block]) }
+  fn read_block(self, block: Size) -> Memory.read_block { :ok(@blocks[block]) }
 
-  fn write(edit self, block: Size, bytes: Block) -> Memory.write {
+  fn write_block(edit self, block: Size, bytes: Block) -> Memory.write_block {
     fate = @fates.pop() else return :refused
     if fate == :refused { return :refused }
     if fate != :lost {

@@ -18,10 +18,10 @@ pub port Memory {
   block_count() readonly within 1s -> BlockCount
 
   // The first block is number 0. One that's scrambled or was never written may hold any bytes.
-  read(block: Size) readonly within 1s -> Block
+  read_block(block: Size) readonly within 1s -> Block
 
   // `done` means that the bytes would now survive a cut, and `refused` that nothing has changed.
-  write(block: Size, bytes: Block) keeps within 1s -> done | refused
+  write_block(block: Size, bytes: Block) keeps within 1s -> done | refused
 }
 
 // Why the memory stopped the work.
@@ -35,12 +35,12 @@ internal fn count_blocks() -> BlockCount {
 }
 
 internal fn read_block(block: Size) -> Block {
-  :ok(bytes) = Memory.read(block) else fail MemoryFault.no_answer
+  :ok(bytes) = Memory.read_block(block) else fail MemoryFault.no_answer
   bytes
 }
 
 internal fn write_block(block: Size, bytes: Block) {
-  match Memory.write(block, bytes) {
+  match Memory.write_block(block, bytes) {
     :done => {}
     :refused => fail MemoryFault.refused
     :timed_out | :canceled | :malformed | :cut_short(_) => fail MemoryFault.no_answer

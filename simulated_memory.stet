@@ -76,11 +76,11 @@ pub SimulatedMemory is Memory {
     if @has_power { :ok(@blocks.size) } else { :malformed }
   }
 
-  fn read(self, block: Size) -> Memory.read {
+  fn read_block(self, block: Size) -> Memory.read_block {
     if @has_power { :ok(@blocks[block]) } else { :malformed }
   }
 
-  fn write(edit self, block: Size, bytes: Block) -> Memory.write {
+  fn write_block(edit self, block: Size, bytes: Block) -> Memory.write_block {
     if not @has_power { return :malformed }
     number = @writes
     @writes += 1
