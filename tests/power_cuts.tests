@@ -1,0 +1,193 @@
+// Cuts the power to a whole desk, and judges the record by what the simulator finds on the paper.
+
+import random
+import ../bagtag { Issued, NotIssued, Status }
+import ../calibration { Spot, calibrate }
+import ../memory { Block, Memory, MemoryFault, block_size }
+import ../printer { ChipId, LabelId, Power, Printer, Steps }
+import ../record { Address, BagNumber }
+import ../saving { SavingDriver }
+import ../simulated_memory { Leftover, SimulatedMemory, WriteFailure }
+import ../simulator { Defect, Face, Label, Model, Simulator, chip_in }
+
+// Passes commands on to the printer and writes on to the memory, until the power is cut during one
+// of them. That one is never answered, and `leaves` says whether it's carried out.
+type Mains { left: Int, leaves: Leftover = :new_bytes }
+
+fn Mains.is_cut(self) -> Bool { @left < 0 }
+
+// Returns what becomes of the next command.
+fn Mains.send(edit self) -> Leftover {
+  @left -= 1
+  if @left >= 0 { :new_bytes } else if @left == -1 { @leaves } else { :old_bytes }
+}
+
+Mains is Printer {
+  // This isn't counted. A cut during it is the same as one that stops the next command.
+  fn setup(self) -> Printer.setup {
+    if @is_cut() { :malformed } else { Printer.setup() }
+  }
+
+  fn move_to(edit self, position: Steps) -> Printer.move_to {
+    if @send() == :old_bytes { return :malformed }
+    answer = Printer.move_to(position)
+    if @is_cut() { :malformed } else { answer }
+  }
+
+  fn listen(edit self, power: Power) -> Printer.listen {
+    _ = @send()
+    if @is_cut() { :malformed } else { Printer.listen(power) }
+  }
+
+  fn read(edit self, chip: ChipId, power: Power) -> Printer.read {
+    _ = @send()
+    if @is_cut() { :malformed } else { Printer.read(chip, power) }
+  }
+
+  fn write(
+    edit self,
+    label: LabelId,
+    chip: ChipId,
+    power: Power,
+    address: Address,
+    word: u16,
+  ) -> Printer.write {
+    fate = @send()
+    if fate == :old_bytes { return :malformed }
+    answer =
+      Printer.write(label, chip, power, address, if fate == :scrambled { ~word } else { word })
+    if @is_cut() { :malformed } else { answer }
+  }
+
+  fn print(edit self, label: LabelId, bag: BagNumber) -> Printer.print {
+    if @send() == :old_bytes { return :malformed }
+    answer = Printer.print(label, bag)
+    if @is_cut() { :malformed } else { answer }
+  }
+
+  fn cross_out(edit self, label: LabelId) -> Printer.cross_out {
+    if @send() == :old_bytes { return :malformed }
+    answer = Printer.cross_out(label)
+    if @is_cut() { :malformed } else { answer }
+  }
+}
+
+Mains is Memory {
+  forward block_count, read_block
+
+  fn write_block(edit self, block: Size, bytes: Block) -> Memory.write_block {
+    fate = @send()
+    if fate == :old_bytes { return :malformed }
+    answer = Memory.write_block(block, if fate == :scrambled { [7; block_size] } else { bytes })
+    if @is_cut() { :malformed } else { answer }
+  }
+}
+
+const bag_1 = 125_000_001
+const bag_2 = 125_000_002
+const bag_3 = 125_000_003
+
+fn spot_for(model: Model) -> Spot {
+  with Printer = Simulator.new(List.filled(9, Label {}), model) { calibrate().spot }
+}
+
+fn usual_spot() -> Spot { spot_for(Model {}) }
+
+with Printer = Simulator.new(List.filled(12, Label {})), Memory = SimulatedMemory.new()
+
+fn faces(labels: [Label]) -> List<Face> {
+  labels.map(label => label.face).filter(face => face != :blank)
+}
+
+fn issue_until_cut(edit driver: SavingDriver, bag: BagNumber, commands: Int) {
+  with Printer, Memory = Mains { left: commands } {
+    _ = driver.issue(bag) catch _ {}
+  }
+}
+
+test "a bag whose chip was being written comes back with no status" {
+  var driver = SavingDriver.start(usual_spot())
+  issue_until_cut(edit driver, bag_1, commands: 3)
+  expect Printer.labels[0].writes == 1 and Printer.labels[0].words == [0, 0, 0x0773, 0]
+
+  driver = SavingDriver.open()
+  expect driver.list() == []
+  expect driver.issue(bag_1) == Issued { chip: chip_in(1), voided: [:not_blank] }
+  expect faces(Printer.labels) == [:crossed_out, :printed(bag_1)]
+}
+
+test "a bag whose print wasn't answered comes back in doubt, and is settled as usual" {
+  var driver = SavingDriver.start(usual_spot())
+  issue_until_cut(edit driver, bag_1, commands: 11)
+  expect faces(Printer.labels) == [:printed(bag_1)]
+
+  driver = SavingDriver.open()
+  expect driver.list() == [(bag_1, :in_doubt)]
+  expect driver.issue(bag_1) fails NotIssued.in_doubt
+  expect Printer.labels[1] == Label {}
+
+  // The desk is told to look again, and destroys the label that it finds.
+  expect driver.forget(bag_1) fails NotIssued.in_doubt
+  driver.forget(bag_1)
+  expect driver.issue(bag_1) == Issued { chip: chip_in(1), voided: [] }
+}
+
+// Issues three bags and forgets the second. Returns how many of those calls succeeded, and how many
+// were begun.
+fn issue_three_and_forget_one(edit driver: SavingDriver, edit mains: Mains) -> (Int, Int) {
+  for at, bag in [bag_1, bag_2, bag_3, bag_2] {
+    if mains.is_cut() { return (at, at) }
+    with Printer, Memory = edit mains {
+      (if at < 3 { _ = driver.issue(bag) } else { driver.forget(bag) }) catch _ {
+        return (at, at + 1)
+      }
+    }
+  }
+
+  (4, 4)
+}
+
+test "wherever the power is cut, each bag that has a label is on record" {
+  // A bag takes 10 commands and 4 writes, and forgetting one takes 2 writes.
+  left = each(0..=44)
+  leaves = each(Leftover.all)
+  var driver = SavingDriver.start(usual_spot()), mains = Mains { left, leaves }
+  (succeeded, begun) = issue_three_and_forget_one(edit driver, edit mains)
+  expect (succeeded == 4) == (left == 44)
+
+  if each(false, true) {
+    Memory.cut_power(leaves: each(Leftover.all))
+    _ = SavingDriver.open()
+    Memory.restore()
+  }
+
+  writes = Memory.writes
+  driver = SavingDriver.open()
+  expect Memory.writes - writes <= 1  // So there was no other write for the second cut to stop.
+
+  for at, bag in [bag_1, bag_2, bag_3] {
+    is_printed = faces(Printer.labels).has(:printed(bag))
+    if bag == bag_2 and begun == 4 {
+      expect driver.status(bag) is none or driver.status(bag) == :issued and succeeded < 4
+    } else if left >= 14 * (at + 1) {
+      expect is_printed and driver.status(bag) == :issued
+    } else if is_printed {
+      expect driver.status(bag) is not none
+    } else if left < 14 * at + 9 {
+      expect driver.status(bag) is none  // Its chip wasn't finished.
+    } else {
+      expect driver.status(bag) != :issued
+    }
+  }
+}
+
+test "a cut during a change of calibration leaves the old one or the new" {
+  before = usual_spot()
+  after = spot_for(Model { pitch: 38, chip_offset: 19 })
+  var driver = SavingDriver.start(before)
+  Memory.cut_power(after: each(0..2), leaves: each(Leftover.all))
+  expect driver.set_spot(after) fails MemoryFault.no_answer
+  expect driver.spot() == before
+  Memory.restore()
+  expect [before, after].has(SavingDriver.open().spot())
+}
