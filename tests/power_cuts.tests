@@ -5,8 +5,8 @@ import ../bagtag { Issued, NotIssued, Status }
 import ../calibration { Spot, calibrate }
 import ../memory { Block, Memory, MemoryFault, block_size }
 import ../printer { ChipId, LabelId, Power, Printer, Steps }
-import ../record { Address, BagNumber }
-import ../saving { SavingDriver }
+import ../record { Address, BagNumber, encode }
+import ../saving { RecordFull, SavingDriver }
 import ../simulated_memory { Leftover, SimulatedMemory, WriteFailure }
 import ../simulator { Defect, Face, Label, Model, Simulator, chip_in }
 
@@ -190,4 +190,87 @@ test "a cut during a change of calibration leaves the old one or the new" {
   expect driver.spot() == before
   Memory.restore()
   expect [before, after].has(SavingDriver.open().spot())
+}
+
+// The record has room for only three of these. Bag 0's chip is blank but for its seal.
+const few_bags: List<BagNumber> = [0, 7, bag_1, 9_999_999_999]
+
+data Draw { defect: Defect?, jams: Bool }
+type Roll = List<Draw> where it.size <= 40
+
+test "no bag is lost or gets two labels, however cuts, faults and bad labels are mixed" (
+  roll: Roll,
+  seed: Int,
+) {
+  drawn = roll.map(draw => Label { defect: draw.defect, jams: draw.jams })
+  model = Model { missed_replies: 5, torn_writes: 5 }
+  printer = Simulator.new(drawn + List.filled(200, Label {}), model, seed)
+  with Printer = take printer, Memory = SimulatedMemory.new(8, seed) {
+    var rng = random.new(seed), driver = SavingDriver.start(usual_spot())
+    var destroyed = Set<Int>()  // The labels that the desk has torn up, by their place on the roll.
+    var unsure = Set<BagNumber>()  // The bags whose latest change may not be what was saved.
+    for _ in 0..120 {
+      bag = few_bags[rng.below(4)]
+      is_forgetting = rng.below(3) == 0
+      if is_forgetting {
+        for at, label in Printer.labels[..Printer.current] {
+          if label.face == :printed(bag) { destroyed.add(at) }
+        }
+      }
+
+      is_failing = rng.below(4) == 0
+      if is_failing {
+        count: Size? = if rng.chance(0.5) { none } else { 1 }
+        Memory.fail_writes(WriteFailure.all[rng.below(3)], after: rng.below(4), count: count)
+      }
+
+      var mains = Mains { left: rng.below(40), leaves: Leftover.all[rng.below(3)] }
+      (before, first_label) = (driver.list(), Printer.current)
+      outcome = with Printer, Memory = edit mains { ask(edit driver, bag, is_forgetting) }
+      Memory.restore()
+
+      if outcome == :not_saved {
+        expect driver.list() == before
+        expect faces(Printer.labels[first_label..]).all(face => face == :crossed_out)
+      }
+
+      if is_failing or mains.is_cut() {
+        unsure.add(bag)
+      } else if outcome == :succeeded {
+        unsure.clear()
+      }
+
+      if mains.is_cut() or rng.below(8) == 0 {
+        if not mains.is_cut() { Memory.scramble(rng.below(8)) }
+        reopened = SavingDriver.open()
+        for other in few_bags {
+          expect reopened.status(other) == driver.status(other) or unsure.has(other)
+        }
+
+        driver = reopened
+        unsure.clear()
+      }
+
+      var labeled = Set<BagNumber>()
+      for at, label in Printer.labels[..Printer.current] {
+        if label.face is :printed(number) and not destroyed.has(at) {
+          expect driver.status(number) is not none and not labeled.has(number)
+          expect label.words == encode(number)
+          labeled.add(number)
+        }
+      }
+    }
+
+    expect Printer.stray_writes == 0 and faces(Printer.labels).any(face => face is :printed(_))
+  }
+}
+
+type Outcome = succeeded | not_saved | other_failure
+
+fn ask(edit driver: SavingDriver, bag: BagNumber, is_forgetting: Bool) -> Outcome {
+  (if is_forgetting { driver.forget(bag) } else { _ = driver.issue(bag) }) catch e {
+    return if e is MemoryFault(_) | RecordFull(_) { :not_saved } else { :other_failure }
+  }
+
+  :succeeded
 }
