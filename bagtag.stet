@@ -118,6 +118,10 @@ internal fn Driver.reinstate(edit self, bag: BagNumber, status: Status) { @bags[
 // stays refused until someone has looked at the printer and called `forget`.
 pub fn Driver.issue(edit self, bag: BagNumber) -> Issued fails NotIssued | PrinterFault
     uses Printer {
+  // The claims of `issue_with` cover all that it does.
+  claim never uses Printer except [Driver.issue_with]
+  claim Driver.issue_with.calls.size == 1 and Driver.issue_with(_, bag) called
+
   @issue_with(bag, _ => {})
 }
 
@@ -253,6 +257,7 @@ internal fn Driver.issue_with<E>(edit self, bag: BagNumber, on_stage: fn(Stage) 
   for used in 0..@max_labels {
     invariant Printer.cross_out.calls.size == used == voided.size and Printer.print never called
     invariant radio.commands_sent() <= 95 * Int(used)
+    invariant after Printer.write(written) returned _ { Printer.cross_out(written) returned :done }
 
     label = move_paper(@spot.position)
     chip = @try_label(label, bag) catch Flaw(flaw) {

@@ -27,9 +27,49 @@ pub type Ledger {
 }
   claim @entries.size >= 1 and @entries[0] is :calibration(_)
   claim every block in @stale { block / 2 < @entries.size }
+  claim has_each_bag_once(@entries)
+
+spec fn is_for(entry: Entry, bag: BagNumber) -> Bool { entry is :bag(held, _) and held == bag }
+
+spec fn has_each_bag_once(entries: [Entry]) -> Bool {
+  every a in 0..entries.size {
+    every b in 0..entries.size {
+      if entries[a] is :bag(bag, _) and is_for(entries[b], bag) { a == b }
+    }
+  }
+}
+
+pub spec fn Ledger.holds(self, bag: BagNumber, status: Status) -> Bool {
+  any entry in @entries {
+    entry is :bag(held, saved) and held == bag and saved == status
+  }
+}
+
+pub spec fn Ledger.has_room_for(self, bag: BagNumber) -> Bool {
+  any entry in @entries { entry is :empty or is_for(entry, bag) }
+}
+
+// The memory has confirmed writing this entry to both blocks of a slot, and that was its last
+// write.
+pub spec fn is_saved(entry: Entry) -> Bool {
+  last Memory.write_block(second, bytes) returned :done
+    and second % 2 == 1
+    and decode(bytes, second) == entry
+    and any Memory.write_block(first, copied) returned :done {
+      first == second - 1 and decode(copied, first) == entry
+    }
+}
 
 // Replaces whatever the memory holds with a record that has no bags.
 pub fn Ledger.start(spot: Spot) -> Ledger fails MemoryFault {
+  claim if succeeds {
+    result.entries[0] == :calibration(spot) and is_saved(:calibration(spot))
+  }
+
+  claim if succeeds {
+    every entry in result.entries[1..] { entry is :empty }
+  }
+
   slots = count_blocks() / 2
 
   // An old record is ended first, so that a cut can't leave it to open with some of its bags gone.
@@ -45,8 +85,12 @@ pub fn Ledger.start(spot: Spot) -> Ledger fails MemoryFault {
 
 // It only writes to repair a record that it has accepted.
 pub fn Ledger.open() -> Ledger fails NotOpened | MemoryFault {
+  claim if fails { Memory.write_block never called }
+
   var found = List<Entry?>(), stale = List<Size>()
   for slot in 0..count_blocks() / 2 {
+    invariant found.size == slot and every block in stale { block / 2 < slot }
+
     first = read_entry(2 * slot)
     second = read_entry(2 * slot + 1)
     found.push(second else first)
@@ -61,25 +105,49 @@ pub fn Ledger.open() -> Ledger fails NotOpened | MemoryFault {
 }
 
 pub fn Ledger.spot(self) -> Spot {
+  claim never panics
+
   :calibration(spot) = @entries[0] else panic("slot 0 has the calibration")
   spot
 }
 
-pub fn Ledger.set_spot(edit self, spot: Spot) fails MemoryFault { @save(0, :calibration(spot)) }
+pub fn Ledger.set_spot(edit self, spot: Spot) fails MemoryFault {
+  claim @entries[0] == if succeeds { Entry.calibration(spot) } else { (old @entries)[0] }
+  claim every bag: BagNumber {
+    every status: Status { @holds(bag, status) == (old self).holds(bag, status) }
+  }
+
+  claim if succeeds { is_saved(:calibration(spot)) }
+
+  @save(0, :calibration(spot))
+}
 
 // Fails if it's already known that the bag couldn't be saved.
 pub fn Ledger.prepare_for(edit self, bag: BagNumber) fails RecordFull | MemoryFault {
+  claim @entries == old @entries
+  claim (fails RecordFull(_)) == not (old self).has_room_for(bag)
+
   _ = @slot_for(bag)
   @repair()
 }
 
 pub fn Ledger.put(edit self, bag: BagNumber, status: Status) fails RecordFull | MemoryFault {
+  claim if succeeds {
+    @is_changed(old self, bag, status) and is_saved(:bag(bag, status))
+  }
+
+  claim if fails { @entries == old @entries }
+  claim (fails RecordFull(_)) == not (old self).has_room_for(bag)
+
   @save(@slot_for(bag), :bag(bag, status))
 }
 
 // Marks a bag that's on record as issued. Its label is out, so this can't fail. If the memory does,
 // the next change saves this one first.
 pub fn Ledger.confirm(edit self, bag: BagNumber) {
+  proved require @holds(bag, :in_doubt)
+  claim @is_changed(old self, bag, :issued)
+
   slot = @slot_of(bag) else panic("a bag is saved before it's printed")
   @entries[slot] = :bag(bag, :issued)
   @stale += [2 * slot, 2 * slot + 1]
@@ -88,7 +156,21 @@ pub fn Ledger.confirm(edit self, bag: BagNumber) {
 
 // Even a bag that isn't on record may be in the memory, if a write for it went unanswered.
 pub fn Ledger.remove(edit self, bag: BagNumber) fails MemoryFault {
+  claim if succeeds { @is_changed(old self, bag, none) } else { @entries == old @entries }
+  claim if succeeds and any status: Status { (old self).holds(bag, status) } {
+    is_saved(:empty) and any entry in @entries { entry is :empty }
+  }
+
   if @slot_of(bag) is some(slot) { @save(slot, :empty) } else { @repair() }
+}
+
+// The bag now has this status, and the other bags and the calibration are as they were.
+pub spec fn Ledger.is_changed(self, before: Ledger, bag: BagNumber, status: Status?) -> Bool {
+  @entries[0] == before.entries[0] and every other: BagNumber {
+    every held: Status {
+      @holds(other, held) == if other == bag { status == held } else { before.holds(other, held) }
+    }
+  }
 }
 
 fn Ledger.slot_of(self, bag: BagNumber) -> Size? {
@@ -101,6 +183,32 @@ fn Ledger.slot_for(self, bag: BagNumber) -> Size {
 
 // If this fails, the entry stays as it was, and the memory is put back as soon as it allows.
 fn Ledger.save(edit self, slot: Size, entry: Entry) {
+  proved require slot < @entries.size and (slot == 0) == (entry is :calibration(_))
+  proved require every other in 0..@entries.size {
+    if entry is :bag(bag, _) and is_for(@entries[other], bag) { other == slot }
+  }
+
+  claim @entries.size == (old @entries).size
+  claim every other in 0..@entries.size {
+    @entries[other] == if succeeds and other == slot { entry } else { (old @entries)[other] }
+  }
+
+  claim if succeeds { is_saved(entry) and @stale.is_empty() }
+
+  // A write gives a block either the new entry, in its own slot, or what that block should have
+  // had.
+  claim before Memory.write_block(block, bytes) {
+    decode(bytes, block) == (old @entries).get(block / 2)
+      or block / 2 == slot and decode(bytes, block) == entry
+  }
+
+  // A block whose write went unanswered may be scrambled. No other is put at risk until it has been
+  // written again, in this call or a later one.
+  claim before Memory.write_block(block) { is_next_if_unanswered(block) }
+  claim is_next_if_unanswered(@stale.first())
+  claim before Memory.write_block(block) { starts_with_repair(old @stale, block) }
+  claim starts_with_repair(old @stale, @stale.first())
+
   @repair()
 
   (first, second) = (2 * slot, 2 * slot + 1)
@@ -123,17 +231,40 @@ fn Ledger.save(edit self, slot: Size, entry: Entry) {
   @entries[slot] = entry
 }
 
+spec fn is_next_if_unanswered(next: Size?) -> Bool {
+  after Memory.write_block(block) returned answer {
+    answer is :done | :refused or Memory.write_block(block) returned :done or next == block
+  }
+}
+
+spec fn starts_with_repair(stale: [Size], next: Size?) -> Bool {
+  stale.is_empty() or Memory.write_block(stale[0]) returned :done or next == stale[0]
+}
+
 // `found` has what each slot holds, or none if both its blocks are unreadable.
 fn whole_record(found: [Entry?]) -> List<Entry> {
+  proved require found.size >= 1
+  claim if succeeds {
+    result.size == found.size
+      and result[0] is :calibration(_)
+      and has_each_bag_once(result)
+      and every slot in 0..found.size { found[slot] == result[slot] }
+  }
+
   if found.all(held => held is none) or found[0] == Entry.empty { fail NotOpened.no_record }
   if found[0] is not some(:calibration(_)) { fail NotOpened.damaged }
 
   var entries = List<Entry>(), bags = Set<BagNumber>()
-  for held in found {
+  for slot, held in found {
+    invariant entries.size == slot and has_each_bag_once(entries)
+    invariant every done in 0..slot { found[done] == entries[done] }
+    invariant every earlier in entries {
+      if earlier is :bag(bag, _) { bags.has(bag) }
+    }
+
     entry = held else fail NotOpened.damaged
     if entry is :bag(bag, _) {
-      // No run of cuts and faults leaves a bag in two slots, and forgetting it would clear only
-      // one.
+      // No cut or fault leaves a bag in two slots, and forgetting it would clear only one.
       if bags.has(bag) { fail NotOpened.damaged }
       bags.add(bag)
     }
@@ -145,6 +276,17 @@ fn whole_record(found: [Entry?]) -> List<Entry> {
 }
 
 fn Ledger.repair(edit self) {
+  claim @entries == old @entries
+  claim succeeds == @stale.is_empty()
+  claim before Memory.write_block(block, bytes) {
+    decode(bytes, block) == (old @entries).get(block / 2)
+  }
+
+  claim before Memory.write_block(block) { is_next_if_unanswered(block) }
+  claim is_next_if_unanswered(@stale.first())
+  claim before Memory.write_block(block) { starts_with_repair(old @stale, block) }
+  claim starts_with_repair(old @stale, @stale.first())
+
   while @stale.first() is some(block) {
     write_entry(block, @entries[block / 2])
     @stale.remove(0)

@@ -39,6 +39,8 @@ pub fn find_blank_chip(spot: Spot) -> ChipId fails Flaw | PrinterFault {
 // store one that it doesn't acknowledge.
 pub fn write_number(label: LabelId, chip: ChipId, spot: Spot, bag: BagNumber)
     fails Flaw | PrinterFault {
+  claim every Printer.write(written) returned _ { written == label }
+
   wanted = record.encode(bag)
   var held = record.blank, is_retry = false, may_be_sealed = false
   for writes in 0..max_writes {
@@ -95,6 +97,8 @@ fn next_address(held: Words, wanted: Words) -> Address {
 // Tries to keep a voided label's chip from naming a bag. It can't if the chip has stopped
 // answering.
 fn unseal(label: LabelId, chip: ChipId, spot: Spot) {
+  claim every Printer.write(written) returned _ { written == label }
+
   for writes in 0..max_unseals {
     invariant commands_sent() <= writes * (1 + max_reads)
 

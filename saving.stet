@@ -12,7 +12,7 @@ must only panic explicitly
 
 import ./bagtag { Driver, Issued, LabelLimit, NotIssued, Status }
 import ./calibration { Spot }
-import ./ledger { Ledger }
+import ./ledger { Ledger, is_saved }
 import ./memory { Memory, MemoryFault }
 import ./printer { Printer, PrinterFault }
 import ./record { BagNumber }
@@ -22,19 +22,41 @@ pub type RecordFull = ledger.RecordFull
 
 // Use one for each memory. Two would write over each other's bags.
 pub unique type SavingDriver { driver: Driver, ledger: Ledger }
+  claim @ledger.entries[0] == :calibration(@driver.spot)
+  claim every bag: BagNumber {
+    every status: Status {
+      (@driver.status(bag) == status) == @ledger.holds(bag, status)
+    }
+  }
 
 // Starts a record with no bags, in place of whatever the memory holds. It writes every block.
 pub fn SavingDriver.start(spot: Spot, max_labels: LabelLimit = 5) -> SavingDriver fails MemoryFault
     uses Memory {
+  claim if succeeds { result.spot() == spot and is_saved(:calibration(spot)) }
+  claim if succeeds {
+    every bag: BagNumber { result.status(bag) is none }
+  }
+
   SavingDriver { driver: Driver.new(spot, max_labels), ledger: Ledger.start(spot) }
 }
 
 // Brings back every bag's status and the latest calibration.
 pub fn SavingDriver.open(max_labels: LabelLimit = 5) -> SavingDriver fails NotOpened | MemoryFault
     uses Memory {
+  claim never uses Ledger.start
+  claim if fails { Memory.write_block never called }
+
   opened = Ledger.open()
   var driver = Driver.new(opened.spot(), max_labels)
-  for entry in opened.entries {
+  for slot, entry in opened.entries {
+    invariant driver.spot == opened.spot()
+    invariant every bag: BagNumber {
+      every status: Status {
+        (driver.status(bag) == status)
+          == any done in 0..slot { opened.entries[done] == :bag(bag, status) }
+      }
+    }
+
     if entry is :bag(bag, status) { driver.remember(bag, status) }
   }
 
@@ -49,6 +71,14 @@ pub fn SavingDriver.list(self) -> List<(BagNumber, Status)> uses nothing { @driv
 
 // Call this after calibrating new stock.
 pub fn SavingDriver.set_spot(edit self, spot: Spot) fails MemoryFault uses Memory {
+  claim if succeeds {
+    @spot() == spot and is_saved(:calibration(spot))
+  } else {
+    @spot() == (old self).spot()
+  }
+
+  claim every bag: BagNumber { @status(bag) == (old self).status(bag) }
+
   @ledger.set_spot(spot)
   @driver.spot = spot
 }
@@ -57,6 +87,27 @@ pub fn SavingDriver.set_spot(edit self, spot: Spot) fails MemoryFault uses Memor
 // that in its chip. The bag is saved as in doubt before it's printed, and as issued afterward.
 pub fn SavingDriver.issue(edit self, bag: BagNumber) -> Issued
     fails NotIssued | PrinterFault | RecordFull | MemoryFault uses Printer, Memory {
+  claim never uses Printer except [Driver.issue_with]
+
+  // A label can come out only once its bag is in the memory, and the bag then keeps a status.
+  claim before Printer.print(_, number) { is_saved(:bag(number, :in_doubt)) }
+  claim if Printer.print called {
+    @status(bag) == if succeeds { Status.issued } else { Status.in_doubt }
+  }
+
+  claim succeeds == (Printer.print returned :done)
+  claim if fails MemoryFault(_) { Printer.print never called }
+  claim every other: BagNumber {
+    if other != bag or Printer.print never called { @status(other) == (old self).status(other) }
+  }
+
+  // A full record is the last reason for refusing a bag, and comes before the paper is moved.
+  claim (fails RecordFull(_))
+    == (not (old @ledger).has_room_for(bag)
+      and last Printer.setup returned :ok(setup)
+      and setup.pitch == (old self).spot().pitch)
+  claim before Printer.move_to { (old @ledger).has_room_for(bag) }
+
   issued = @driver.issue_with(bag, stage => match stage {
     :before_labels => @ledger.prepare_for(bag)
     :before_print => @ledger.put(bag, :in_doubt)
@@ -68,6 +119,16 @@ pub fn SavingDriver.issue(edit self, bag: BagNumber) -> Issued
 
 pub fn SavingDriver.forget(edit self, bag: BagNumber) fails NotIssued | PrinterFault | MemoryFault
     uses Printer, Memory {
+  claim never uses Printer except [Driver.forget]
+  claim every other: BagNumber {
+    @status(other) == if other == bag and succeeds { none } else { (old self).status(other) }
+  }
+
+  claim before Memory.write_block { Driver.forget(_, bag) returned _ }
+  claim if succeeds and (old self).status(bag) is not none {
+    is_saved(:empty) and every other: BagNumber { @ledger.has_room_for(other) }
+  }
+
   // The bag stays in the memory until the driver has made sure that its label can't yet come out.
   before = @driver.status(bag)
   @driver.forget(bag)
@@ -79,6 +140,13 @@ pub fn SavingDriver.forget(edit self, bag: BagNumber) fails NotIssued | PrinterF
 
 pub fn SavingDriver.remember(edit self, bag: BagNumber, status: Status)
     fails RecordFull | MemoryFault uses Memory {
+  claim every other: BagNumber {
+    @status(other) == if other == bag and succeeds { status } else { (old self).status(other) }
+  }
+
+  claim if succeeds { is_saved(:bag(bag, status)) }
+  claim (fails RecordFull(_)) == not (old @ledger).has_room_for(bag)
+
   @ledger.put(bag, status)
   @driver.remember(bag, status)
 }
