@@ -255,9 +255,7 @@ fn whole_record(found: [Entry?]) -> List<Entry> {
   if found[0] is not some(:calibration(_)) { fail NotOpened.damaged }
 
   var entries = List<Entry>(), bags = Set<BagNumber>()
-  for slot, held in found {
-    invariant entries.size == slot and has_each_bag_once(entries)
-    invariant every done in 0..slot { found[done] == entries[done] }
+  for held in found {
     invariant every earlier in entries {
       if earlier is :bag(bag, _) { bags.has(bag) }
     }

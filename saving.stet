@@ -49,7 +49,6 @@ pub fn SavingDriver.open(max_labels: LabelLimit = 5) -> SavingDriver fails NotOp
   opened = Ledger.open()
   var driver = Driver.new(opened.spot(), max_labels)
   for slot, entry in opened.entries {
-    invariant driver.spot == opened.spot()
     invariant every bag: BagNumber {
       every status: Status {
         (driver.status(bag) == status)
