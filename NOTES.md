@@ -14,7 +14,7 @@
 8. Wherever the power is cut, and however often, a bag whose label may have come out is still on record, unless the desk asked to forget it.
 9. Power cuts alone never stop a record from opening, once it has been started.
 10. No cut undoes a call that has succeeded, except that a bag whose confirmed print couldn't be saved may come back in doubt. A cut during a change of calibration leaves the old one or the new.
-11. A call that can't save prints no bag's label and changes no status, though an unanswered write may show after a restart. A print that the printer has confirmed succeeds anyway.
+11. A call that can't save prints no bag's label and changes no status, though an unanswered write may show after a restart. A print that the printer has confirmed succeeds anyway, and starting may already have ended the old record.
 12. If one block has been scrambled, opening gives the whole record or refuses it as damaged. Opening never starts a record, and touches no label.
 13. No bag is dropped to make room. A full record refuses a new bag before any label is touched, and forgetting a bag frees its room for good.
 

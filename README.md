@@ -1,5 +1,5 @@
 # bagtag
-A driver for printers of baggage labels that have radio chips. It writes the chip in one label without touching its neighbors on the roll, reads it back, and then prints the label or crosses it out. A simulated printer comes with it.
+A driver for printers of baggage labels that have radio chips. It writes the chip in one label without touching its neighbors on the roll, reads it back, and then prints the label or crosses it out. It can keep its record of bags through a power cut. A simulated printer and memory come with it.
 
 Add it with `stet add DIR airport/bagtag`, where DIR is this folder.
 
@@ -42,9 +42,62 @@ A print that wasn't confirmed may only be held up. So unless the driver has prin
 
 A new roll of the same stock needs no calibration. **A change of stock that keeps the label length isn't noticed, and needs calibrating.** Until that's done, a number may go into a neighbor's chip.
 
-Use one driver for each printer. It knows only its own bags, and keeps them in memory until `forget`. To be safe across a restart, save each bag that has no status as in doubt before you call `issue`, save `driver.status(bag)` afterward, and give what you saved to the new driver with `remember`.
+Use one driver for each printer. It knows only its own bags, and any that it's given with `remember`, and keeps them until `forget`. `driver.list()` returns them with their statuses, in order of number. A `Driver` loses them at a restart, so a desk that has a memory should use a `SavingDriver`.
 
 For a real printer, provide the port `Printer` in printer.stet, whose comments say what each operation has to do. **It has to keep commands in order,** even across a reconnection or a restart: one that timed out must never be carried out after a later one has been answered. Otherwise a label can be issued whose chip doesn't hold its number.
+
+## Through a power cut
+A `SavingDriver` keeps its bags and its calibration in a memory that survives without power. It has the same calls as a `Driver`, and they save themselves. To change its calibration, call `driver.set_spot(spot)`, and to read it, `driver.spot()`.
+
+```stet
+import airport/bagtag/calibration { calibrate }
+import airport/bagtag/memory { Memory }
+import airport/bagtag/printer { Printer }
+import airport/bagtag/saving { SavingDriver }
+import airport/bagtag/simulated_memory { SimulatedMemory }
+import airport/bagtag/simulator { Label, Simulator }
+
+fn main() {
+  with Printer = Simulator.new(List.filled(20, Label {})), Memory = SimulatedMemory.new() {
+    // Once, when the desk is installed. This replaces whatever the memory holds.
+    var driver = SavingDriver.start(calibrate().spot)
+    _ = driver.issue(125_000_001)
+
+    // After each restart. Any bag that's in doubt is then settled as above.
+    driver = SavingDriver.open()
+    Console.print("{driver.list()}")  // [(125000001, issued)]
+  }
+}
+```
+
+| If a call fails with | Then |
+|-|-|
+| `NotOpened.no_record` | No record has been started, or starting didn't finish. `open` never starts one. |
+| `NotOpened.damaged` | Part of the record is lost. Find out which bags have labels, call `start`, and `remember` them. |
+| `MemoryFault` | No bag's label was printed, and no status changed, though an unanswered write may show after a restart. See to the memory, and call again. |
+| `RecordFull` | No label was touched. `forget` bags whose flights are gone, and call again. 128 KB holds 2,047. |
+
+After a cut, a bag whose chip was being written has no status, and the next `issue` crosses out its label. One that the printer had been told to print is in doubt, or issued if the confirmation had been saved. A print that's confirmed succeeds even if the memory then fails. The next call that can save makes up for it, but a restart before then may bring the bag back in doubt.
+
+For a real memory, provide the port `Memory` in memory.stet, and use one driver for each memory. Like a printer, **it has to keep commands in order.** It may answer `done` only once the bytes would survive a cut, and `refused` only if nothing changed. This one shows the shape, though its list wouldn't survive:
+
+```stet
+import airport/bagtag/memory { Block, Memory }
+
+type Chip { blocks: List<Block> }
+
+Chip is Memory {
+  fn block_count(self) -> Memory.block_count { :ok(@blocks.size) }
+  fn read_block(self, block: Size) -> Memory.read_block { :ok(@blocks[block]) }
+
+  fn write_block(edit self, block: Size, bytes: Block) -> Memory.write_block {
+    @blocks[block] = bytes
+    :done
+  }
+}
+```
+
+Each entry is kept in two blocks of 32 bytes, with a checksum in each, so `open` can repair one that's scrambled. Writes aren't spread to even out wear. To try faults, `SimulatedMemory` has `cut_power`, `fail_writes`, `scramble` and `restore`.
 
 ## Limits
 The driver tells a label's own chip from a neighbor's only by how loud it is. Within these limits, calibration either refuses the roll or finds a spot where no neighbor is loud enough, even if the labels that it sampled were perfect. **Beyond them the driver can't tell,** and may issue a label whose number went into a neighbor's chip.
@@ -56,17 +109,19 @@ The driver tells a label's own chip from a neighbor's only by how loud it is. Wi
 Some costs remain within those limits. The settings are in `calibration.Options`.
 - **Tight stock is refused.** Calibration wants 3 dB of power to spare each way, and a chip that's clearly fainter at its label's ends. About one drawn stock in twelve is refused as `chip_at_edge` for lack of the second, though it could be written safely. `strength_tolerance: 2` accepts those, but is a weaker check that a dead label hasn't adopted a neighbor. Stock that's safe only while the dead zone covers a neighbor exactly is refused too. About one accepted stock in 8,000 has so little room that a tenth to a third of its good labels are voided.
 - **Labels over 64 steps are tried at every other step,** so calibration can step over a dead zone that's one step wide. If the spot is beside it, about one good label in five is voided. `positions: 128` avoids that, but doubles the time and may move the spot.
-- **A crossed-out label's chip may name its bag,** as it does after a print that jammed or wasn't confirmed. Two chips then answer for the bag. No setting helps, so throw those labels away.
+- **A crossed-out label's chip may name its bag,** as it does after a print that jammed or wasn't confirmed, and can after a power cut or a memory fault. Two chips then answer for the bag. No setting helps, so throw those labels away.
 
 The printer's commands and the chip's layout are this package's own. The chip holds a seal word and the bag's number, which isn't IATA's RP 1740c encoding. Stock has to arrive blank, with all four words zero, since a label whose chip holds anything else is voided as partly written.
 
 ## Speed
 In the simulator, with three-inch labels at 200 mm/s, calibration takes 14 s. Tight stock, which has to be checked for missed replies, can take two or three times as long. A bag takes about 0.45 s, of which 0.38 s is moving paper. In a shift of 100,000 bags, with one bad label in fifty and a noisy radio, no good label was wasted. Simulating that whole shift takes about 25 ms.
 
-## What's proved
-These hold whatever the printer answers.
+With a memory that takes 5 ms for a write, saving adds 20 ms to issuing a bag, and 10 ms to forgetting one. Starting a record writes every block, which takes 20 s for 128 KB. Opening reads every block.
 
-**Issuing a label**
+## What's proved
+These hold whatever the printer and the memory answer.
+
+**Issuing a label,** with either kind of driver
 - No label is written, printed or crossed out unless the printer has reported, in that call, the length that was calibrated. A bag is refused as needing calibration exactly when it reports another, unless the bag is already issued or in doubt, which is then the reason given.
 - Each write names the one chip that has just answered alone at the calibrated spot, loudly enough, and that was read as blank.
 - Every listen, read and write is made with the paper at the spot, and with no more power than the top of its safe region. That includes retries, and clearing a seal.
@@ -75,7 +130,17 @@ These hold whatever the printer answers.
 - A call prints at most once, and succeeds exactly when the printer confirms that. The bag is then issued, and after any other print it's in doubt. A driver never prints for a bag again until it's told to forget it.
 - After an unconfirmed print, or `remember` of a bag in doubt, `forget` frees no bag that's in doubt until the printer has confirmed printing or crossing out a label, or `forget` has failed with `in_doubt` so that the desk looks again.
 - A call uses at most `max_labels` labels, and sends at most 95 radio commands for each of those it's allowed. It fails with `too_many_voids` only after that many.
+- The list has every bag with its status, and no others, in order of number.
 - A number that's encoded decodes as itself, and a chip with no seal decodes as no bag.
+
+**Saving**
+- The printer is told to print a bag only once the memory has confirmed both copies of it, in doubt. Starting, changing the calibration, remembering a bag, and forgetting one that has a status, succeed only once both copies are confirmed.
+- A call that fails for the memory's sake has sent no print, and has changed no status or calibration in the driver. A confirmed print always succeeds.
+- A new bag is refused as `RecordFull` exactly when no slot is free and no other reason came first, and the paper isn't moved. Forgetting a bag that has a status frees a slot.
+- A change to one bag leaves the others and the calibration as they were. Each of its writes holds either the change, in its own slot, or what that block should already have held.
+- Within a change or a repair, a block whose write went unanswered is written again before any other, and if that fails it's the first that the next one writes.
+- Opening never starts a record or uses the printer, and writes nothing if it fails.
+- An entry that's encoded for a block decodes as itself.
 
 **Calibrating**
 - It never writes or marks a label, or asks for more power than the printer has. It winds the paper back when it accepts or refuses a roll, and tries to when the roll runs out.
@@ -84,14 +149,16 @@ These hold whatever the printer answers.
 - The spot is the middle of a safe rectangle on that map, and no safe rectangle with the power margin is wider.
 - `min_strength` is above the loudest that the sample shows either neighbor could be, at up to twice `max_shift` steps from the spot, by the rule for `Strength` in printer.stet. That allows a decibel for a chip's waking between two columns, and seven more for missed replies unless every column was checked for them. The sample's own chips all reached it, and it's at most `strength_tolerance` below the faintest, or a decibel below what they gave within twice `max_shift` steps.
 
-The proofs stop at the printer's answers. They don't say where a chip really is, and a driver that voided every label, or a calibration that refused every roll, would meet those above. `issue` takes its `spot` as given.
+The proofs stop at the printer's answers. They don't say where a chip really is, and a driver that voided every label or refused every record, or a calibration that refused every roll, would meet those above. `issue` takes its `spot` as given.
 
 ## What's only tested
 Tests run the driver on generated rolls and stock, with defective chips, jams, torn writes, lost commands and late writes and prints, and then look at the simulator's paper and chips.
 - That calibration takes the right chip for each label's own, that its check finds missed replies, and so that a chip which answers alone and loudly is in the current label. This rests on the simulator's physics. test/any_stock.stet checks it on 43,000 stocks drawn from within the limits above, over half of them with missed replies and with dead zones of any width that's allowed.
 - That stock with a safe place is accepted, and good labels do get issued, with little waste and delay. The script works out from each stock's shape whether it has ample room, and none that has may be refused, or waste more than one good label in 200 bags. That leaves out the waste from a dead zone that calibration stepped over (see Limits). For tighter stock it only counts the refusals and the waste.
+- That opening brings back what was saved, and so that no cut loses a bag, undoes a call or stops a record from opening. Tests cut the power at each command and write of three bags, try every outcome of the first four writes of two changes, and mix cuts, faults and bad labels at random.
+- That a scrambled block is noticed and repaired. test/full_record.stet scrambles each block of a full record, and checks its room and the delay.
 - That a desk which follows the steps for `in_doubt` never gets two labels for a bag.
 - That a remembered label is crossed out, and that one left partly written by an earlier driver is too. That clearing a seal works.
 - Which of two regions as wide is taken, which power a retry uses, and which reason a refused roll is given.
 
-The driver trusts the printer to keep to its port, and a chip to keep what it was last read as holding. It has never driven real hardware. It panics only if one of two checks on its own map fails, though the simulator also has run-time checks on its indexes and sums.
+The driver trusts the printer and the memory to keep to their ports, a chip to keep what it was last read as holding, and a scrambled block to fail its 64-bit checksum. It has never driven real hardware. It panics only if one of two checks on its own map fails, or one of two on its record, though the simulators also have run-time checks on their indexes and sums.
