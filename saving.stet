@@ -44,6 +44,7 @@ pub fn SavingDriver.start(spot: Spot, max_labels: LabelLimit = 5) -> SavingDrive
 pub fn SavingDriver.open(max_labels: LabelLimit = 5) -> SavingDriver fails NotOpened | MemoryFault
     uses Memory {
   claim never uses Ledger.start
+  claim never uses Driver.reinstate  // A print from before the restart may still be held up.
   claim if fails { Memory.write_block never called }
 
   opened = Ledger.open()
@@ -87,6 +88,7 @@ pub fn SavingDriver.set_spot(edit self, spot: Spot) fails MemoryFault uses Memor
 pub fn SavingDriver.issue(edit self, bag: BagNumber) -> Issued
     fails NotIssued | PrinterFault | RecordFull | MemoryFault uses Printer, Memory {
   claim never uses Printer except [Driver.issue_with]
+  claim Driver.issue_with.calls.size == 1 and Driver.issue_with(_, bag) called
 
   // A label can come out only once its bag is in the memory, and the bag then keeps a status.
   claim before Printer.print(_, number) { is_saved(:bag(number, :in_doubt)) }
@@ -143,7 +145,10 @@ pub fn SavingDriver.remember(edit self, bag: BagNumber, status: Status)
     @status(other) == if other == bag and succeeds { status } else { (old self).status(other) }
   }
 
-  claim if succeeds { is_saved(:bag(bag, status)) }
+  claim if succeeds {
+    is_saved(:bag(bag, status)) and Driver.remember(_, bag, status) called
+  }
+
   claim (fails RecordFull(_)) == not (old @ledger).has_room_for(bag)
 
   @ledger.put(bag, status)
