@@ -261,7 +261,16 @@ test "no bag is lost or gets two labels, however cuts, faults and bad labels are
       }
     }
 
-    expect Printer.stray_writes == 0 and faces(Printer.labels).any(face => face is :printed(_))
+    // Once the faults have stopped and the roll is good, the record holds up no bag.
+    expect Printer.stray_writes == 0
+    with Printer = Simulator.new(List.filled(3, Label {})) {
+      driver = SavingDriver.open()
+      for bag in few_bags {
+        driver.forget(bag) catch NotIssued(:in_doubt) { driver.forget(bag) }
+      }
+
+      for bag in few_bags[..3] { expect driver.issue(bag).voided == [] }
+    }
   }
 }
 
