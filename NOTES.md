@@ -1,22 +1,23 @@
 # Notes
 ## Open questions
-- **Should starting refuse a memory that already holds a record?** It replaces whatever is there, since that's the only way on from a damaged record. So a desk that starts where it should have opened loses its bags.
-- **May a change that was refused halfway show after a scramble?** Suppose that the memory takes a change's first write, refuses every write from then on, and then the block with the old value is scrambled. That looks just like a cut during the second write, which has to open. So the record opens with the change made. The other bags are as they were, and no bag is lost that the desk didn't ask to forget.
+None.
 
 ## Rules that must always hold
 1. Writing my label never changes the chip in another label. Each write goes to one chip, which was singled out by its factory identity.
 2. A label is issued only when its own chip holds exactly the number that's printed on it.
 3. A partly written label is crossed out, and never issued, even after a restart.
-4. No bag gets two issued labels, however often the driver or the desk tries again. With a memory, that holds across restarts.
+4. No bag gets two issued labels, however often the driver or the desk tries again. With a memory, that holds across restarts, until a new record is started.
 5. The driver writes from the middle of the widest region where exactly one chip answered at each position that calibration tried, and doesn't write at all if there's no such region. A place where a neighbor could pass for the label's own chip is no part of one.
 6. Stock that has ample room to write isn't refused, and its good labels aren't wasted, except beside a dead zone that calibration stepped over. Tight stock may be refused, or waste labels. A bad roll can't make one bag use up labels or time without end.
 7. No label is written, printed or crossed out unless the printer reports the label length that was calibrated.
-8. Wherever the power is cut, and however often, a bag whose label may have come out is still on record, unless the desk asked to forget it.
-9. Power cuts alone never stop a record from opening, once it has been started.
+8. Wherever the power is cut, and however often, a bag whose label may have come out is still on record, unless the desk asked to forget it or to start a new record.
+9. Power cuts alone never stop a record from opening, once it has been started and until the desk starts another. Starting replaces any record.
 10. No cut undoes a call that has succeeded, except that a bag whose confirmed print couldn't be saved may come back in doubt. A cut during a change of calibration leaves the old one or the new.
-11. A call that can't save prints no bag's label and changes no status, though an unanswered write may show after a restart. A print that the printer has confirmed succeeds anyway, and starting may already have ended the old record.
-12. If one block has been scrambled, opening gives the whole record or refuses it as damaged. Opening never starts a record, and touches no label.
+11. A call that can't save prints no bag's label and changes no status, though an unanswered write may show after a restart, and so may a change that was refused halfway, if a block is then scrambled. A print that the printer has confirmed succeeds anyway, and starting may already have ended the old record.
+12. If one block has been scrambled, opening gives the whole record, perhaps with a change that was refused halfway, or refuses it as damaged. Opening never starts a record, and touches no label.
 13. No bag is dropped to make room. A full record refuses a new bag before any label is touched, and forgetting a bag frees its room for good.
+14. When several bags are forgotten in one call, a bag that wasn't named keeps its status, and so does one that's given back. Rules 10 and 11 hold for each bag by itself, so a cut or a failing memory may leave only some forgotten.
+15. A bag that was named in that call and isn't given back has no status, and a restart doesn't bring it back.
 
 ## Other rules
 - A bag's number is ten digits, and any ten will do. Leading zeros are printed.
@@ -36,6 +37,9 @@
 - After a save has failed, every call that saves first repairs what that one left, and fails if it can't. That includes forgetting a bag that has no status.
 - Opening succeeds even if the memory refuses its repairs. The next call that saves makes them.
 - Forgetting a bag in doubt may cross out its label and then fail to save. The bag is still in doubt.
+- A call that forgets several bags takes them in order of number. A printer that fails for one bag in doubt is tried again for the next.
+- Once that call has given back a bag as in doubt, it does the same with each later one that's in doubt. The desk hasn't yet looked again, so rule 4 needs this.
+- Once the memory has failed, that call gives back every later number, even one with no status, since an unanswered write could bring that bag back. With no numbers, it doesn't use the memory at all.
 - Remembering a new bag is refused when the record is full.
 - If starting is cut short or fails, the memory holds its old record whole, no record, or the new one.
 - A record doesn't include `max_labels`, which is given each time that it's opened.

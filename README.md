@@ -74,7 +74,7 @@ fn main() {
 |-|-|
 | `NotOpened.no_record` | No record has been started, or starting didn't finish. `open` never starts one. |
 | `NotOpened.damaged` | Part of the record is lost. Find out which bags have labels, call `start`, and `remember` them. |
-| `MemoryFault` | No bag's label was printed, and no status changed, though an unanswered write may show after a restart. See to the memory, and call again. |
+| `MemoryFault` | No bag's label was printed, and no status changed, though an unanswered write may show after a restart, as may a change that was refused halfway (see Limits). See to the memory, and call again. |
 | `RecordFull` | No label was touched. `forget` bags whose flights are gone, and call again. 128 KB holds 2,047. |
 
 After a cut, a bag whose chip was being written has no status, and the next `issue` crosses out its label. One that the printer had been told to print is in doubt, or issued if the confirmation had been saved. A print that's confirmed succeeds even if the memory then fails. The next call that can save makes up for it, but a restart before then may bring the bag back in doubt.
@@ -110,6 +110,10 @@ Some costs remain within those limits. The settings are in `calibration.Options`
 - **Tight stock is refused.** Calibration wants 3 dB of power to spare each way, and a chip that's clearly fainter at its label's ends. About one drawn stock in twelve is refused as `chip_at_edge` for lack of the second, though it could be written safely. `strength_tolerance: 2` accepts those, but is a weaker check that a dead label hasn't adopted a neighbor. Stock that's safe only while the dead zone covers a neighbor exactly is refused too. About one accepted stock in 8,000 has so little room that a tenth to a third of its good labels are voided.
 - **Labels over 64 steps are tried at every other step,** so calibration can step over a dead zone that's one step wide. If the spot is beside it, about one good label in five is voided. `positions: 128` avoids that, but doubles the time and may move the spot.
 - **A crossed-out label's chip may name its bag,** as it does after a print that jammed or wasn't confirmed, and can after a power cut or a memory fault. Two chips then answer for the bag. No setting helps, so throw those labels away.
+
+A saved record has two limits of its own.
+- **Starting replaces any record,** since that's the only way on from a damaged one. A desk that calls `start` where it should have called `open` loses its bags, and can then give one a second label.
+- **A change that was refused halfway may show after a scramble.** That happens if the memory takes the change's first write, refuses every write from then on, and then has the block with the old value scrambled. It looks just like a cut, so the record opens with the change made. The other bags are as they were, and no bag is lost that the desk didn't ask to forget.
 
 The printer's commands and the chip's layout are this package's own. The chip holds a seal word and the bag's number, which isn't IATA's RP 1740c encoding. Stock has to arrive blank, with all four words zero, since a label whose chip holds anything else is voided as partly written.
 

@@ -118,6 +118,18 @@ test "a change that's refused halfway is taken back at once" with Memory = memor
   expect Ledger.open().entries == two_bags
 }
 
+test "if it can't be taken back, it shows only once the old copy is scrambled" {
+  with Memory = memory_with(two_bags) {
+    var ledger = Ledger.open()
+    Memory.fail_writes(after: 1)
+    expect ledger.remove(7) fails MemoryFault.refused
+    block = each(0..6)
+    Memory.scramble(block)
+    expect Ledger.open().entries
+      == if block == 3 { [two_bags[0], :empty, two_bags[2]] } else { two_bags }
+  }
+}
+
 type Fate = done | refused | lost | answer_lost | scrambled
 
 // Each write meets the next fate, and once those run out it's refused. So a list that ends with an
