@@ -118,9 +118,30 @@ internal fn Driver.reinstate(edit self, bag: BagNumber, status: Status) { @bags[
 // stays refused until someone has looked at the printer and called `forget`.
 pub fn Driver.issue(edit self, bag: BagNumber) -> Issued fails NotIssued | PrinterFault
     uses Printer {
-  // The claims of `issue_with` cover all that it does.
+  // The claims of `issue_with` cover all that it does. That gets the driver as it stands, and
+  // nothing is changed afterward, in the driver or in the outcome.
   claim never uses Printer except [Driver.issue_with]
   claim Driver.issue_with.calls.size == 1 and Driver.issue_with(_, bag) called
+  claim before Driver.issue_with(driver) { identical(driver, old self) }
+  claim every Driver.issue_with(driver) returned issued {
+    identical(self, driver) and succeeds and result == issued
+  }
+
+  claim every Driver.issue_with(driver) failed _ { identical(self, driver) and fails }
+
+  // A claim can't read a generic failure, so the reasons are given again.
+  claim (fails NotIssued.needs_calibration)
+    == (last Printer.setup returned :ok(setup) and setup.pitch != (old @spot).pitch)
+  claim (fails NotIssued.already_issued) == ((old self).status(bag) == :issued)
+  claim (fails NotIssued.in_doubt) == (@status(bag) == :in_doubt)
+  claim if fails NotIssued.too_many_voids(_) { Printer.cross_out.calls.size == old @max_labels }
+
+  // No bag is dropped, and a bag is issued exactly when the printer has confirmed its label.
+  claim every other: BagNumber {
+    if other != bag or Printer.print never called { @status(other) == (old self).status(other) }
+  }
+
+  claim succeeds == (Printer.print returned :done)
 
   @issue_with(bag, _ => {})
 }
