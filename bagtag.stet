@@ -11,6 +11,7 @@ pub module
 must only panic explicitly
 
 import ./calibration { Spot }
+import ./memory { MemoryFault }
 import ./printer { ChipId, LabelId, Printer, PrinterFault, ask_setup, move_paper }
 import ./radio
 import ./record { BagNumber }
@@ -25,6 +26,12 @@ pub type NotIssued =
   | in_doubt  // The printer was told to print the bag's label, and never confirmed it.
   | too_many_voids(List<Flaw>)  // The driver's `max_labels` were all crossed out.
   | needs_calibration  // The printer's labels aren't the length that was calibrated.
+
+// Why `forget_many` gave a bag back. Each case holds a failure of `forget`.
+pub type NotForgotten =
+  | driver(NotIssued)  // This is `in_doubt` or `needs_calibration`.
+  | printer(PrinterFault)
+  | memory(MemoryFault)  // Only a `SavingDriver` gives this.
 
 pub type Status = issued | in_doubt
 
@@ -96,6 +103,43 @@ pub fn Driver.forget(edit self, bag: BagNumber) fails NotIssued | PrinterFault u
 
   if @status(bag) == :in_doubt and @may_yet_print { @withdraw_print() }
   _ = @bags.swap_remove(bag)
+}
+
+// Forgets each of these bags that can be forgotten, as `forget` does. Returns the rest, in order of
+// number, and they keep their statuses.
+//
+// If any is given back as `in_doubt`, look at the printer again, for all that are in doubt.
+pub fn Driver.forget_many(edit self, bags: [BagNumber]) -> List<(BagNumber, NotForgotten)>
+    uses Printer {
+  var kept = List<(BagNumber, NotForgotten)>(), needs_look = false
+  for bag in in_order_once(bags) {
+    // `forget` asks for another look only once, and takes its next call to mean that there was one.
+    if needs_look and @status(bag) == :in_doubt {
+      kept.push((bag, :driver(:in_doubt)))
+      continue
+    }
+
+    @forget(bag) catch e {
+      if e is NotIssued(:in_doubt) { needs_look = true }
+      kept.push(
+        (
+          bag,
+          match e {
+            NotIssued(reason) => :driver(reason)
+            PrinterFault(fault) => :printer(fault)
+          },
+        )
+      )
+    }
+  }
+
+  kept
+}
+
+internal fn in_order_once(bags: [BagNumber]) -> List<BagNumber> {
+  var numbers = bags.sorted()
+  numbers.dedup()
+  numbers
 }
 
 // Tells a new driver about a bag from before a restart, so that it's refused a second label.
