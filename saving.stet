@@ -10,7 +10,7 @@ pub module
 
 must only panic explicitly
 
-import ./bagtag { Driver, Issued, LabelLimit, NotIssued, Status }
+import ./bagtag { Driver, Issued, LabelLimit, NotForgotten, NotIssued, Status, in_order_once }
 import ./calibration { Spot }
 import ./ledger { Ledger, is_saved }
 import ./memory { Memory, MemoryFault }
@@ -137,6 +137,39 @@ pub fn SavingDriver.forget(edit self, bag: BagNumber) fails NotIssued | PrinterF
     if before is some(status) { @driver.reinstate(bag, status) }
     fail e
   }
+}
+
+// Each bag is saved by itself, so a cut may leave only some forgotten. Once the memory has failed,
+// all the remaining numbers are given back. That includes any with no status, since a write that
+// went unanswered could bring one back.
+pub fn SavingDriver.forget_many(edit self, bags: [BagNumber]) -> List<(BagNumber, NotForgotten)>
+    uses Printer, Memory {
+  var kept = List<(BagNumber, NotForgotten)>(), needs_look = false
+  var memory_fault: MemoryFault? = none
+  for bag in in_order_once(bags) {
+    if memory_fault is some(fault) {
+      kept.push((bag, :memory(fault)))
+    } else if needs_look and @status(bag) == :in_doubt {
+      kept.push((bag, :driver(:in_doubt)))  // `Driver.forget_many` says why.
+    } else {
+      @forget(bag) catch e {
+        if e is NotIssued(:in_doubt) { needs_look = true }
+        if e is MemoryFault(fault) { memory_fault = fault }
+        kept.push(
+          (
+            bag,
+            match e {
+              NotIssued(reason) => :driver(reason)
+              PrinterFault(fault) => :printer(fault)
+              MemoryFault(fault) => :memory(fault)
+            },
+          )
+        )
+      }
+    }
+  }
+
+  kept
 }
 
 pub fn SavingDriver.remember(edit self, bag: BagNumber, status: Status)
