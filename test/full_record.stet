@@ -1,5 +1,5 @@
-// Runs a record at its real size of 128 KB: full, over a long shift, and with each block scrambled
-// in turn.
+// Runs a record at its real size of 128 KB: full, forgotten in one call, over a long shift, and
+// with each block scrambled in turn.
 import ../bagtag { Driver, NotIssued, Status }
 import ../calibration { Spot, calibrate }
 import ../memory { Memory }
@@ -82,6 +82,17 @@ fn scramble_a_small_record(spot: Spot) {
   scramble_each_block(memory, spot, issued_bags(first_bag, 3))
 }
 
+// The numbers come highest first and twice each, and most have no status.
+fn forget_a_full_record(spot: Spot) {
+  with Printer = good_roll(5_000), Memory = SimulatedMemory.new() {
+    var driver = SavingDriver.start(spot)
+    _ = issue_until_full(edit driver)
+    named = List.filled_by(2 * shift_bags, at => BagNumber(first_bag + shift_bags - at / 2))
+    check(driver.forget_many(named).is_empty(), "a bag was given back")
+    check(SavingDriver.open().list() == issued_bags(first_bag, 1), "the wrong bags are on record")
+  }
+}
+
 fn work_a_long_shift(spot: Spot) {
   var plain_printer = good_roll(shift_bags), plain = Driver.new(spot)
   with Printer = edit plain_printer {
@@ -110,5 +121,6 @@ fn main() {
   spot = with Printer = good_roll(3) { calibrate().spot }
   fill_the_record(spot)
   scramble_a_small_record(spot)
+  forget_a_full_record(spot)
   work_a_long_shift(spot)
 }

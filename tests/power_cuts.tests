@@ -283,3 +283,54 @@ fn ask(edit driver: SavingDriver, bag: BagNumber, is_forgetting: Bool) -> Outcom
 
   :succeeded
 }
+
+test "a call that forgets several bags tells the truth, however cuts and faults are mixed" (
+  seed: Int,
+) {
+  with Printer = Simulator.new(List.filled(200, Label {})), Memory = SimulatedMemory.new(8, seed) {
+    var rng = random.new(seed), driver = SavingDriver.start(usual_spot())
+    var unanswered = Set<BagNumber>()  // The bags whose forgetting may yet show after a restart.
+    for _ in 0..40 {
+      // This leaves bags issued and in doubt, and some in the memory that the driver doesn't have.
+      for _ in 0..2 {
+        issue_until_cut(edit driver, few_bags[rng.below(4)], rng.below(20))
+      }
+
+      named = List.filled_by(rng.below(6), _ => few_bags[rng.below(4)])
+      if rng.below(3) == 0 {
+        count: Size? = if rng.chance(0.5) { none } else { 1 }
+        Memory.fail_writes(WriteFailure.all[rng.below(3)], after: rng.below(6), count: count)
+      }
+
+      before = driver.list()
+      mains = Mains { left: rng.below(16), leaves: Leftover.all[rng.below(3)] }
+      kept = with Printer, Memory = take mains { driver.forget_many(named) }
+      Memory.restore()
+
+      given_back = kept.map(((bag, _)) => bag)
+      gone = named.filter(bag => not given_back.has(bag))
+      expect given_back == few_bags.filter(bag => named.has(bag) and given_back.has(bag))
+      expect driver.list() == before.filter(((bag, _)) => not gone.has(bag))
+      if not gone.is_empty() { unanswered.clear() }
+      if kept.find_where(((_, reason)) => reason is :memory(_)) is some(at) {
+        expect kept[at..].all(((_, reason)) => reason == kept[at].1)
+        expect gone.all(bag => bag < given_back[at])
+        if kept[at].1 == :memory(:no_answer) { unanswered.add(given_back[at]) }
+      }
+
+      // Refusing the repairs that opening would make leaves the memory as the driver left it.
+      Memory.fail_writes()
+      reopened = SavingDriver.open()
+      Memory.restore()
+      expect gone.all(bag => reopened.status(bag) is none)
+      for (bag, _) in driver.list() {
+        expect reopened.status(bag) is not none or unanswered.has(bag)
+      }
+
+      if rng.below(4) == 0 {
+        driver = SavingDriver.open()
+        unanswered.clear()
+      }
+    }
+  }
+}

@@ -314,6 +314,25 @@ test "a desk that asks again whenever it sees no label never gets two" (
   }
 }
 
+test "nor does one that forgets all of its bags with no label in one call" (seed: Int) {
+  with Printer = Simulator.new(List.filled(100, Label {})) {
+    var driver = Driver.new(calibrated_spot())
+    var link = BadLink { rng: random.new(seed), percent: each(0, 3), extra_for_prints: 60 }
+    bags = List.filled_by(8, at => BagNumber(first_bag + at))
+    for _ in 0..8 {
+      missing = bags.filter(bag => not Printer.labels.any(label => label.face == :printed(bag)))
+      with Printer = edit link {
+        _ = driver.forget_many(missing)
+        for bag in missing {
+          _ = driver.issue(bag) catch _ {}
+        }
+      }
+    }
+
+    expect_rules_hold(Printer.labels, Printer.current, [])
+  }
+}
+
 fn ask_again(edit driver: Driver, bag: BagNumber) {
   if driver.status(bag) == :in_doubt { driver.forget(bag) }
   _ = driver.issue(bag)
