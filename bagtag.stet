@@ -89,6 +89,10 @@ pub fn Driver.forget(edit self, bag: BagNumber) fails NotIssued | PrinterFault u
     @may_yet_print or Printer.cross_out returned :done or fails NotIssued.in_doubt
   }
 
+  claim if @may_yet_print {
+    old @may_yet_print and Printer.cross_out never returned :done
+  }
+
   claim if fails NotIssued.in_doubt {
     not @may_yet_print and last Printer.move_to returned :at(label) and label != old @unfinished
   }
@@ -111,8 +115,71 @@ pub fn Driver.forget(edit self, bag: BagNumber) fails NotIssued | PrinterFault u
 // If any is given back as `in_doubt`, look at the printer again, for all that are in doubt.
 pub fn Driver.forget_many(edit self, bags: [BagNumber]) -> List<(BagNumber, NotForgotten)>
     uses Printer {
+  claim every bag: BagNumber {
+    @status(bag)
+      == if bags.has(bag) and not is_given_back(result, bag) {
+        none
+      } else {
+        (old self).status(bag)
+      }
+  }
+
+  claim is_in_order(result) and every (bag, _) in result { bags.has(bag) }
+  claim @spot == old @spot and @max_labels == old @max_labels
+
+  // Only a bag whose label may yet come out is given back, and none of those is forgotten unless
+  // the printer has confirmed crossing out that label.
+  claim every (bag, reason) in result { (old self).may_yet_label(bag) and reason is not :memory(_) }
+  claim every bag: BagNumber {
+    if (old self).may_yet_label(bag) {
+      @status(bag) == :in_doubt or Printer.cross_out returned :done
+    }
+  }
+
+  // Until then the print is remembered, unless the desk is told to look again.
+  claim if old @may_yet_print {
+    @may_yet_print or Printer.cross_out returned :done or asks_for_look(result)
+  }
+
+  claim never uses Printer except [Driver.forget]
+  claim before Printer.cross_out(label) {
+    label == old @unfinished and has_calibrated_length(old @spot)
+  }
+
+  claim @unfinished == old @unfinished or Printer.cross_out returned :done
+
   var kept = List<(BagNumber, NotForgotten)>(), needs_look = false
-  for bag in in_order_once(bags) {
+  numbers = in_order_once(bags)
+  for at, bag in numbers {
+    invariant every other: BagNumber {
+      @status(other)
+        == if numbers[..at].has(other) and not is_given_back(kept, other) {
+          none
+        } else {
+          (old self).status(other)
+        }
+    }
+
+    invariant is_in_order(kept) and every (other, _) in kept { numbers[..at].has(other) }
+    invariant every (other, reason) in kept {
+      (old self).may_yet_label(other) and reason is not :memory(_)
+    }
+
+    invariant if @may_yet_print or needs_look { old @may_yet_print }
+    invariant if needs_look { asks_for_look(kept) }
+    invariant if old @may_yet_print {
+      @may_yet_print or needs_look or Printer.cross_out returned :done
+    }
+
+    invariant every other: BagNumber {
+      if (old self).may_yet_label(other) {
+        @status(other) == :in_doubt or Printer.cross_out returned :done
+      }
+    }
+
+    invariant @unfinished == old @unfinished
+      or @unfinished is none and Printer.cross_out returned :done
+
     // `forget` asks for another look only once, and takes its next call to mean that there was one.
     if needs_look and @status(bag) == :in_doubt {
       kept.push((bag, :driver(:in_doubt)))
@@ -136,7 +203,30 @@ pub fn Driver.forget_many(edit self, bags: [BagNumber]) -> List<(BagNumber, NotF
   kept
 }
 
+internal spec fn Driver.awaits_print(self) -> Bool { @may_yet_print }
+
+internal spec fn Driver.may_yet_label(self, bag: BagNumber) -> Bool {
+  @status(bag) == :in_doubt and @may_yet_print
+}
+
+internal spec fn is_given_back(kept: [(BagNumber, NotForgotten)], bag: BagNumber) -> Bool {
+  any (other, _) in kept { other == bag }
+}
+
+internal spec fn asks_for_look(kept: [(BagNumber, NotForgotten)]) -> Bool {
+  any (_, reason) in kept { reason == :driver(:in_doubt) }
+}
+
+internal spec fn is_in_order(kept: [(BagNumber, NotForgotten)]) -> Bool {
+  every at in 1..kept.size { kept[at - 1].0 < kept[at].0 }
+}
+
 internal fn in_order_once(bags: [BagNumber]) -> List<BagNumber> {
+  claim every bag: BagNumber { result.has(bag) == bags.has(bag) }
+  claim every a in 0..result.size {
+    every b in 0..a { result[b] < result[a] }
+  }
+
   var numbers = bags.sorted()
   numbers.dedup()
   numbers

@@ -10,7 +10,10 @@ pub module
 
 must only panic explicitly
 
-import ./bagtag { Driver, Issued, LabelLimit, NotForgotten, NotIssued, Status, in_order_once }
+import ./bagtag {
+  Driver, Issued, LabelLimit, NotForgotten, NotIssued, Status, in_order_once, is_given_back,
+  is_in_order,
+}
 import ./calibration { Spot }
 import ./ledger { Ledger, is_saved }
 import ./memory { Memory, MemoryFault }
@@ -130,6 +133,14 @@ pub fn SavingDriver.forget(edit self, bag: BagNumber) fails NotIssued | PrinterF
     is_saved(:empty) and every other: BagNumber { @ledger.has_room_for(other) }
   }
 
+  // Saving changes nothing in how a print that may still come out is settled.
+  claim if fails NotIssued(_) | PrinterFault(_) { (old @driver).may_yet_label(bag) }
+  claim if succeeds and (old @driver).may_yet_label(bag) { Printer.cross_out returned :done }
+  claim @driver.awaits_print()
+    == ((old @driver).awaits_print()
+      and Printer.cross_out never returned :done
+      and not (fails NotIssued.in_doubt))
+
   // The bag stays in the memory until the driver has made sure that its label can't yet come out.
   before = @driver.status(bag)
   @driver.forget(bag)
@@ -144,9 +155,95 @@ pub fn SavingDriver.forget(edit self, bag: BagNumber) fails NotIssued | PrinterF
 // went unanswered could bring one back.
 pub fn SavingDriver.forget_many(edit self, bags: [BagNumber]) -> List<(BagNumber, NotForgotten)>
     uses Printer, Memory {
+  claim every bag: BagNumber {
+    @status(bag)
+      == if bags.has(bag) and not is_given_back(result, bag) {
+        none
+      } else {
+        (old self).status(bag)
+      }
+  }
+
+  claim is_in_order(result) and every (bag, _) in result { bags.has(bag) }
+  claim @spot() == (old self).spot()
+
+  // Each bag that isn't given back has been through `forget`, which saves it.
+  claim never uses Printer except [SavingDriver.forget]
+  claim never uses Memory except [SavingDriver.forget]
+  claim every bag in bags {
+    is_given_back(result, bag) or SavingDriver.forget(_, bag) returned _
+  }
+
+  // A bag is given back only if the memory has failed, or its label may yet come out. None of those
+  // is forgotten unless the printer has confirmed crossing out that label.
+  claim every (bag, reason) in result {
+    if reason is :memory(fault) {
+      SavingDriver.forget failed MemoryFault(fault)
+    } else {
+      (old @driver).may_yet_label(bag)
+    }
+  }
+
+  claim every bag: BagNumber {
+    if (old @driver).may_yet_label(bag) {
+      @status(bag) == :in_doubt or Printer.cross_out returned :done
+    }
+  }
+
+  // Once the memory has failed, nothing more is tried.
+  claim before SavingDriver.forget { SavingDriver.forget never failed MemoryFault(_) }
+  claim every at in 1..result.size {
+    if result[at - 1].1 is :memory(_) { result[at].1 == result[at - 1].1 }
+  }
+
   var kept = List<(BagNumber, NotForgotten)>(), needs_look = false
   var memory_fault: MemoryFault? = none
-  for bag in in_order_once(bags) {
+  numbers = in_order_once(bags)
+  for at, bag in numbers {
+    invariant every other: BagNumber {
+      @status(other)
+        == if numbers[..at].has(other) and not is_given_back(kept, other) {
+          none
+        } else {
+          (old self).status(other)
+        }
+    }
+
+    invariant is_in_order(kept) and every (other, _) in kept { numbers[..at].has(other) }
+    invariant @spot() == (old self).spot()
+    invariant every other in numbers[..at] {
+      is_given_back(kept, other) or SavingDriver.forget(_, other) returned _
+    }
+
+    invariant every (other, reason) in kept {
+      if reason is :memory(fault) {
+        memory_fault == fault
+      } else {
+        (old @driver).may_yet_label(other)
+      }
+    }
+
+    invariant if memory_fault is some(fault) {
+      SavingDriver.forget failed MemoryFault(fault)
+    } else {
+      SavingDriver.forget never failed MemoryFault(_)
+    }
+
+    invariant every k in 1..kept.size {
+      if kept[k - 1].1 is :memory(_) { kept[k].1 == kept[k - 1].1 }
+    }
+
+    invariant if @driver.awaits_print() or needs_look { (old @driver).awaits_print() }
+    invariant if (old @driver).awaits_print() {
+      @driver.awaits_print() or needs_look or Printer.cross_out returned :done
+    }
+
+    invariant every other: BagNumber {
+      if (old @driver).may_yet_label(other) {
+        @status(other) == :in_doubt or Printer.cross_out returned :done
+      }
+    }
+
     if memory_fault is some(fault) {
       kept.push((bag, :memory(fault)))
     } else if needs_look and @status(bag) == :in_doubt {
