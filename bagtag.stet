@@ -103,7 +103,7 @@ pub fn Driver.forget(edit self, bag: BagNumber) fails NotIssued | PrinterFault u
     label == old @unfinished and has_calibrated_length(old @spot)
   }
 
-  claim @unfinished == old @unfinished or Printer.cross_out returned :done
+  claim @unfinished == old @unfinished or @unfinished is none and Printer.cross_out returned :done
 
   if @status(bag) == :in_doubt and @may_yet_print { @withdraw_print() }
   _ = @bags.swap_remove(bag)
