@@ -27,9 +27,10 @@ pub type NotIssued =
   | too_many_voids(List<Flaw>)  // The driver's `max_labels` were all crossed out.
   | needs_calibration  // The printer's labels aren't the length that was calibrated.
 
-// Why `forget_many` gave a bag back. Each case holds a failure of `forget`.
+// Why `forget_many` gave a bag back. These are the ways in which `forget` can fail.
 pub type NotForgotten =
-  | driver(NotIssued)  // This is `in_doubt` or `needs_calibration`.
+  | in_doubt  // A label may have come out since the desk looked.
+  | needs_calibration
   | printer(PrinterFault)
   | memory(MemoryFault)  // Only a `SavingDriver` gives this.
 
@@ -96,6 +97,8 @@ pub fn Driver.forget(edit self, bag: BagNumber) fails NotIssued | PrinterFault u
   claim if fails NotIssued.in_doubt {
     not @may_yet_print and last Printer.move_to returned :at(label) and label != old @unfinished
   }
+
+  claim if fails NotIssued(refusal) { refusal is :in_doubt | :needs_calibration }
 
   // Only an unfinished label is marked, and it stays remembered until it has been.
   claim never uses Printer except [Printer.setup, Printer.move_to, Printer.cross_out]
@@ -182,29 +185,38 @@ pub fn Driver.forget_many(edit self, bags: [BagNumber]) -> List<(BagNumber, NotF
 
     // `forget` asks for another look only once, and takes its next call to mean that there was one.
     if needs_look and @status(bag) == :in_doubt {
-      kept.push((bag, :driver(:in_doubt)))
+      kept.push((bag, :in_doubt))
       continue
     }
 
     @forget(bag) catch e {
-      if e is NotIssued(:in_doubt) { needs_look = true }
-      kept.push(
-        (
-          bag,
-          match e {
-            NotIssued(reason) => :driver(reason)
-            PrinterFault(fault) => :printer(fault)
-          },
-        )
-      )
+      reason: NotForgotten = match e {
+        NotIssued(refusal) => NotForgotten.of_refusal(refusal)
+        PrinterFault(fault) => :printer(fault)
+      }
+
+      if reason == :in_doubt { needs_look = true }
+      kept.push((bag, reason))
     }
   }
 
   kept
 }
 
+internal fn NotForgotten.of_refusal(refusal: NotIssued) -> NotForgotten {
+  proved require refusal is :in_doubt | :needs_calibration
+  claim never panics
+
+  match refusal {
+    :in_doubt => :in_doubt
+    :needs_calibration => :needs_calibration
+    :already_issued | :too_many_voids(_) => panic("only issuing fails for these reasons")
+  }
+}
+
 internal spec fn Driver.awaits_print(self) -> Bool { @may_yet_print }
 
+// The bag is in doubt, and its label may yet come out.
 internal spec fn Driver.may_yet_label(self, bag: BagNumber) -> Bool {
   @status(bag) == :in_doubt and @may_yet_print
 }
@@ -214,7 +226,7 @@ internal spec fn is_given_back(kept: [(BagNumber, NotForgotten)], bag: BagNumber
 }
 
 internal spec fn asks_for_look(kept: [(BagNumber, NotForgotten)]) -> Bool {
-  any (_, reason) in kept { reason == :driver(:in_doubt) }
+  any (_, reason) in kept { reason == :in_doubt }
 }
 
 internal spec fn is_in_order(kept: [(BagNumber, NotForgotten)]) -> Bool {

@@ -135,6 +135,7 @@ pub fn SavingDriver.forget(edit self, bag: BagNumber) fails NotIssued | PrinterF
 
   // Saving changes nothing in how a print that may still come out is settled.
   claim if fails NotIssued(_) | PrinterFault(_) { (old @driver).may_yet_label(bag) }
+  claim if fails NotIssued(refusal) { refusal is :in_doubt | :needs_calibration }
   claim if succeeds and (old @driver).may_yet_label(bag) { Printer.cross_out returned :done }
   claim @driver.awaits_print()
     == ((old @driver).awaits_print()
@@ -247,21 +248,18 @@ pub fn SavingDriver.forget_many(edit self, bags: [BagNumber]) -> List<(BagNumber
     if memory_fault is some(fault) {
       kept.push((bag, :memory(fault)))
     } else if needs_look and @status(bag) == :in_doubt {
-      kept.push((bag, :driver(:in_doubt)))  // `Driver.forget_many` says why.
+      kept.push((bag, :in_doubt))  // `Driver.forget_many` says why.
     } else {
       @forget(bag) catch e {
-        if e is NotIssued(:in_doubt) { needs_look = true }
-        if e is MemoryFault(fault) { memory_fault = fault }
-        kept.push(
-          (
-            bag,
-            match e {
-              NotIssued(reason) => :driver(reason)
-              PrinterFault(fault) => :printer(fault)
-              MemoryFault(fault) => :memory(fault)
-            },
-          )
-        )
+        reason: NotForgotten = match e {
+          NotIssued(refusal) => NotForgotten.of_refusal(refusal)
+          PrinterFault(fault) => :printer(fault)
+          MemoryFault(fault) => :memory(fault)
+        }
+
+        if reason == :in_doubt { needs_look = true }
+        if reason is :memory(fault) { memory_fault = fault }
+        kept.push((bag, reason))
       }
     }
   }

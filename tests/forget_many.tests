@@ -106,7 +106,7 @@ test "a bag that can't be forgotten is given back, and the call goes on" {
     for bag in [bag_1, bag_3] { _ = driver.issue(bag) }
     expect driver.issue(bag_2) fails NotIssued.in_doubt
     with Printer = Simulator.new(List.filled(9, good), Model { pitch: 38, chip_offset: 19 }) {
-      expect driver.forget_many([bag_1, bag_2, bag_3]) == [(bag_2, :driver(:needs_calibration))]
+      expect driver.forget_many([bag_1, bag_2, bag_3]) == [(bag_2, :needs_calibration)]
       expect Printer.labels == List.filled(9, good)
       expect driver.list() == [(bag_2, :in_doubt)]
     }
@@ -129,7 +129,7 @@ test "a label that comes out after the desk has looked holds up every bag that's
   expect Printer.print(LabelId(3), bag_3) == :done
 
   expect driver.forget_many([bag_4, bag_3, bag_2, bag_1])
-    == [(bag_1, :driver(:in_doubt)), (bag_3, :driver(:in_doubt))]
+    == [(bag_1, :in_doubt), (bag_3, :in_doubt)]
   expect driver.list() == [(bag_1, :in_doubt), (bag_3, :in_doubt)]
 
   // This time the desk finds the label, and destroys it.
@@ -139,7 +139,7 @@ test "a label that comes out after the desk has looked holds up every bag that's
 test "a bag that's named twice isn't tried again before the desk has looked" {
   var driver = any_driver()
   driver.remember(bag_1, :in_doubt)
-  expect driver.forget_many([bag_1, bag_1]) == [(bag_1, :driver(:in_doubt))]
+  expect driver.forget_many([bag_1, bag_1]) == [(bag_1, :in_doubt)]
   expect driver.list() == [(bag_1, :in_doubt)]
 }
 
@@ -186,7 +186,7 @@ test "a bag that was given back before the memory failed keeps its own reason" {
   driver.remember(bag_2, :issued)
   Memory.fail_writes()
   expect driver.forget_many([bag_1, bag_2, bag_3])
-    == [(bag_1, :driver(:in_doubt)), (bag_2, :memory(:refused)), (bag_3, :memory(:refused))]
+    == [(bag_1, :in_doubt), (bag_2, :memory(:refused)), (bag_3, :memory(:refused))]
 }
 
 test "a bag with no status is given back while a restart could bring it back" {
