@@ -11,8 +11,8 @@ pub module
 must only panic explicitly
 
 import ./bagtag {
-  Driver, Issued, LabelLimit, NotForgotten, NotIssued, Status, in_order_once, is_given_back,
-  is_in_order,
+  Driver, Issued, LabelLimit, NotForgotten, NotIssued, Status, asks_for_look, in_order_once,
+  is_given_back, is_in_order,
 }
 import ./calibration { Spot }
 import ./ledger { Ledger, is_saved }
@@ -191,6 +191,10 @@ pub fn SavingDriver.forget_many(edit self, bags: [BagNumber]) -> List<(BagNumber
     }
   }
 
+  claim if (old @driver).awaits_print() {
+    @driver.awaits_print() or Printer.cross_out returned :done or asks_for_look(result)
+  }
+
   // Once the memory has failed, nothing more is tried.
   claim before SavingDriver.forget { SavingDriver.forget never failed MemoryFault(_) }
   claim every at in 1..result.size {
@@ -235,6 +239,7 @@ pub fn SavingDriver.forget_many(edit self, bags: [BagNumber]) -> List<(BagNumber
     }
 
     invariant if @driver.awaits_print() or needs_look { (old @driver).awaits_print() }
+    invariant if needs_look { asks_for_look(kept) }
     invariant if (old @driver).awaits_print() {
       @driver.awaits_print() or needs_look or Printer.cross_out returned :done
     }
