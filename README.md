@@ -46,6 +46,24 @@ Use one driver for each printer. It knows only its own bags, and any that it's g
 
 For a real printer, provide the port `Printer` in printer.stet, whose comments say what each operation has to do. **It has to keep commands in order,** even across a reconnection or a restart: one that timed out must never be carried out after a later one has been answered. Otherwise a label can be issued whose chip doesn't hold its number.
 
+## Forgetting several bags
+Both kinds of driver have `forget_many`. It takes numbers in any order, and doesn't mind one that's repeated or has no status. It forgets each bag that it can, and gives back the rest in order of number, with their statuses unchanged. So an empty answer means that all are gone.
+
+```stet
+for (bag, reason) in driver.forget_many([125_000_003, 125_000_001]) {
+  Console.print("{bag} wasn't forgotten: {reason}")
+}
+```
+
+| If the reason is | Then |
+|-|-|
+| `:in_doubt` | A label may have come out since you looked. Look again, for every bag that's in doubt, before you call again. Each later bag in doubt is given back for this reason too. |
+| `:needs_calibration` | The bag is in doubt, and its label can't be crossed out. Calibrate, and call again. |
+| `:printer(fault)` | The bag is in doubt. See to the printer, look for its label, and call again. |
+| `:memory(fault)` | A `SavingDriver` couldn't save, so it stopped. Every later number is given back too, even one with no status. See to the memory, and call again. |
+
+A `SavingDriver` saves each bag by itself, so a cut may leave only some forgotten. It's safe to make the same call again.
+
 ## Through a power cut
 A `SavingDriver` keeps its bags and its calibration in a memory that survives without power. It has the same calls as a `Driver`, and they save themselves. To change its calibration, call `driver.set_spot(spot)`, and to read it, `driver.spot()`.
 
@@ -120,7 +138,7 @@ The printer's commands and the chip's layout are this package's own. The chip ho
 ## Speed
 In the simulator, with three-inch labels at 200 mm/s, calibration takes 14 s. Tight stock, which has to be checked for missed replies, can take two or three times as long. A bag takes about 0.45 s, of which 0.38 s is moving paper. In a shift of 100,000 bags, with one bad label in fifty and a noisy radio, no good label was wasted. Simulating that whole shift takes about 25 ms.
 
-With a memory that takes 5 ms for a write, saving adds 20 ms to issuing a bag, and 10 ms to forgetting one. Starting a record writes every block, which takes 20 s for 128 KB. Opening reads every block.
+With a memory that takes 5 ms for a write, saving adds 20 ms to issuing a bag, and 10 ms to forgetting one, whether alone or with others. Starting a record writes every block, which takes 20 s for 128 KB. Opening reads every block.
 
 ## What's proved
 These hold whatever the printer and the memory answer.
@@ -132,10 +150,15 @@ These hold whatever the printer and the memory answer.
 - A label is printed only if that chip's last reading was exactly the number to be printed, with no write since. The seal is written only after the chip has been read as the whole number, with no write since. That goes for bag 0 too.
 - Within a call, a label that was written is crossed out before another is begun, and a write to clear its seal is sent first if one was sent to set it. If a fault comes first, the driver remembers the label until it's crossed out or has left the printer, and a later call can't print on it as it stands.
 - A call prints at most once, and succeeds exactly when the printer confirms that. The bag is then issued, and after any other print it's in doubt. A driver never prints for a bag again until it's told to forget it.
-- After an unconfirmed print, or `remember` of a bag in doubt, `forget` frees no bag that's in doubt until the printer has confirmed printing or crossing out a label, or `forget` has failed with `in_doubt` so that the desk looks again.
+- After an unconfirmed print, or `remember` of a bag in doubt, `forget` frees no bag that's in doubt until the printer has confirmed printing or crossing out a label, or `forget` or `forget_many` has reported `in_doubt` so that the desk looks again.
 - A call uses at most `max_labels` labels, and sends at most 95 radio commands for each of those it's allowed. It fails with `too_many_voids` only after that many.
 - The list has every bag with its status, and no others, in order of number.
 - A number that's encoded decodes as itself, and a chip with no seal decodes as no bag.
+
+**Forgetting several bags,** with either kind of driver
+- A bag that wasn't named, or is given back, keeps its status, and the other named bags have none. The answer has only bags that were named, once each and in order of number.
+- A bag is given back only if the memory has failed, or if it's in doubt and a print may still be held up. While one may, no bag in doubt is forgotten unless the printer confirms crossing out a label in that call.
+- With a memory, each bag that isn't given back has been through a `forget` that succeeded. Once one has failed for the memory's sake, no other is tried. From the first bag with the memory's reason on, the whole answer has that reason.
 
 **Saving**
 - The printer is told to print a bag only once the memory has confirmed both copies of it, in doubt. Starting, changing the calibration, remembering a bag, and forgetting one that has a status, succeed only once both copies are confirmed.
@@ -160,8 +183,9 @@ Tests run the driver on generated rolls and stock, with defective chips, jams, t
 - That calibration takes the right chip for each label's own, that its check finds missed replies, and so that a chip which answers alone and loudly is in the current label. This rests on the simulator's physics. test/any_stock.stet checks it on 43,000 stocks drawn from within the limits above, over half of them with missed replies and with dead zones of any width that's allowed.
 - That stock with a safe place is accepted, and good labels do get issued, with little waste and delay. The script works out from each stock's shape whether it has ample room, and none that has may be refused, or waste more than one good label in 200 bags. That leaves out the waste from a dead zone that calibration stepped over (see Limits). For tighter stock it only counts the refusals and the waste.
 - That opening brings back what was saved, and so that no cut loses a bag, undoes a call or stops a record from opening. Tests cut the power at each command and write of three bags, try every outcome of the first four writes of two changes, and mix cuts, faults and bad labels at random.
+- That a restart doesn't bring back a bag that `forget_many` forgot. That it does forget a bag in doubt whose label can be crossed out, and which reason it gives for one that it can't.
 - That a scrambled block is noticed and repaired. test/full_record.stet scrambles each block of a full record, and checks its room and the delay.
-- That a desk which follows the steps for `in_doubt` never gets two labels for a bag.
+- That a desk which follows the steps for `in_doubt` never gets two labels for a bag, whether it forgets bags singly or together.
 - That a remembered label is crossed out, and that one left partly written by an earlier driver is too. That clearing a seal works.
 - Which of two regions as wide is taken, which power a retry uses, and which reason a refused roll is given.
 
