@@ -141,16 +141,18 @@ In the simulator, with three-inch labels at 200 mm/s, calibration takes 14 s. Ti
 With a memory that takes 5 ms for a write, saving adds 20 ms to issuing a bag, and 10 ms to forgetting one, whether alone or with others. Starting a record writes every block, which takes 20 s for 128 KB. Opening reads every block.
 
 ## What's proved
-These hold whatever the printer and the memory answer.
+These hold whatever the printer and the memory answer. They don't say where a chip really is, so **it isn't proved that the chip which gets written is the label's own.** Nor is it proved that any work gets done: a driver that voided every label or refused every record, or a calibration that refused every roll, would meet them all. `issue` takes its `spot` as given.
 
-**Issuing a label,** with either kind of driver
+**Issuing a label**
+
+These are proved of a `Driver`. A `SavingDriver` has one inside it, and sends the printer nothing else. But it isn't proved to pass on that driver's list, `max_labels`, results and reasons unchanged, or to keep track of an unfinished label or an unconfirmed print between calls.
 - No label is written, printed or crossed out unless the printer has reported, in that call, the length that was calibrated. A bag is refused as needing calibration exactly when it reports another, unless the bag is already issued or in doubt, which is then the reason given.
 - Each write names the one chip that has just answered alone at the calibrated spot, loudly enough, and that was read as blank.
 - Every listen, read and write is made with the paper at the spot, and with no more power than the top of its safe region. That includes retries, and clearing a seal.
 - A label is printed only if that chip's last reading was exactly the number to be printed, with no write since. The seal is written only after the chip has been read as the whole number, with no write since. That goes for bag 0 too.
-- Within a call, a label that was written is crossed out before another is begun, and a write to clear its seal is sent first if one was sent to set it. If a fault comes first, the driver remembers the label until it's crossed out or has left the printer, and a later call can't print on it as it stands.
+- Within a call, a label that was written is crossed out before another is begun. If it may have been sealed, the driver first tries to clear the seal. If a fault comes first, the driver remembers the label until it's crossed out or has left the printer, and a later call can't print on it as it stands.
 - A call prints at most once, and succeeds exactly when the printer confirms that. The bag is then issued, and after any other print it's in doubt. A driver never prints for a bag again until it's told to forget it.
-- After an unconfirmed print, or `remember` of a bag in doubt, `forget` frees no bag that's in doubt until the printer has confirmed printing or crossing out a label, or `forget` or `forget_many` has reported `in_doubt` so that the desk looks again.
+- While a print may be held up, no bag in doubt is forgotten. That begins with an unconfirmed print, or `remember` of a bag in doubt. It ends when the printer confirms printing or crossing out a label, or when `forget` or `forget_many` reports `in_doubt`, so that the desk looks again.
 - A call uses at most `max_labels` labels, and sends at most 95 radio commands for each of those it's allowed. It fails with `too_many_voids` only after that many.
 - The list has every bag with its status, and no others, in order of number.
 - A number that's encoded decodes as itself, and a chip with no seal decodes as no bag.
@@ -158,31 +160,32 @@ These hold whatever the printer and the memory answer.
 **Forgetting several bags,** with either kind of driver
 - A bag that wasn't named, or is given back, keeps its status, and the other named bags have none. The answer has only bags that were named, once each and in order of number.
 - A bag is given back only if the memory has failed, or if it's in doubt and a print may still be held up. While one may, no bag in doubt is forgotten unless the printer confirms crossing out a label in that call.
-- With a memory, each bag that isn't given back has been through a `forget` that succeeded. Once one has failed for the memory's sake, no other is tried. From the first bag with the memory's reason on, the whole answer has that reason.
+- With a memory, each bag that isn't given back has been through a `forget` that succeeded. Once the memory has failed, no other bag is tried, and all the rest are given back with that reason.
 
 **Saving**
+
+The memory keeps two copies of each bag, and of the calibration. **It isn't proved that a restart brings back what was saved.**
 - The printer is told to print a bag only once the memory has confirmed both copies of it, in doubt. Starting, changing the calibration, remembering a bag, and forgetting one that has a status, succeed only once both copies are confirmed.
-- A call that fails for the memory's sake has sent no print, and has changed no status or calibration in the driver. A confirmed print always succeeds.
-- A new bag is refused as `RecordFull` exactly when no slot is free and no other reason came first, and the paper isn't moved. Forgetting a bag that has a status frees a slot.
-- A change to one bag leaves the others and the calibration as they were. Each of its writes holds either the change, in its own slot, or what that block should already have held.
-- Within a change or a repair, a block whose write went unanswered is written again before any other, and if that fails it's the first that the next one writes.
-- Opening never starts a record or uses the printer, and writes nothing if it fails.
-- An entry that's encoded for a block decodes as itself.
+- A call that fails because of the memory has sent no print, and has changed no status or calibration in the driver. A confirmed print always succeeds.
+- A new bag is refused as `RecordFull` exactly when the record has no room and no other reason came first, and the paper isn't moved. Forgetting a bag that has a status makes room for another.
+- A change to one bag leaves the others and the calibration as they were, in the running driver.
+- The code that saves a change writes only that change, in its own place, or what a block should already have held. If a write goes unanswered, it writes that block again before any other. It isn't proved that no other code writes to the memory, or that a repair which fails is still waiting at the next call.
+- Opening never calls `start` or uses the printer, and writes nothing if it fails.
+- A bag or a calibration that's encoded for the memory decodes as itself.
 
 **Calibrating**
 - It never writes or marks a label, or asks for more power than the printer has. It winds the paper back when it accepts or refuses a roll, and tries to when the roll runs out.
-- The map comes from three labels in a row. A cell is on it only if, on each of them, the chip that was taken for the label's own was recorded as answering alone there, or the label was taken to be dead and nothing answered. Every cell that was recorded so is on it, except in a column that's given up because a neighbor could pass.
-- The record is what the printer answered. A check for missed replies can only lower the ends of a band, and leaves its top where eight tries heard no other chip.
+- The map comes from three labels in a row. It has a position and a power only if, on each label, the chip that was taken for its own answered alone there, or it was taken to be dead and nothing answered. It has all of those, except at a position where a neighbor could pass for the label's own chip.
+- Those measurements are what the printer answered. A check for missed replies may then lower the range of powers at a position, but never raises it, and leaves its top where eight tries heard no other chip.
 - The spot is the middle of a safe rectangle on that map, and no safe rectangle with the power margin is wider.
-- `min_strength` is above the loudest that the sample shows either neighbor could be, at up to twice `max_shift` steps from the spot, by the rule for `Strength` in printer.stet. That allows a decibel for a chip's waking between two columns, and seven more for missed replies unless every column was checked for them. The sample's own chips all reached it, and it's at most `strength_tolerance` below the faintest, or a decibel below what they gave within twice `max_shift` steps.
-
-The proofs stop at the printer's answers. They don't say where a chip really is, and a driver that voided every label or refused every record, or a calibration that refused every roll, would meet those above. `issue` takes its `spot` as given.
+- The spot's `min_strength`, which a reply has to reach, is louder than the sample shows that either neighbor could be. That allows for chips that are `max_shift` steps out of place, and for seven missed replies in a row unless the sample was checked for them. It relies on the rule for `Strength` in printer.stet, and on having taken the right chip for each label's own.
+- The chips that were taken for the labels' own all reached `min_strength`. It's at most `strength_tolerance` below the faintest of them, or a decibel below what one gave within about twice `max_shift` steps of the spot.
 
 ## What's only tested
 Tests run the driver on generated rolls and stock, with defective chips, jams, torn writes, lost commands and late writes and prints, and then look at the simulator's paper and chips.
-- That calibration takes the right chip for each label's own, that its check finds missed replies, and so that a chip which answers alone and loudly is in the current label. This rests on the simulator's physics. test/any_stock.stet checks it on 43,000 stocks drawn from within the limits above, over half of them with missed replies and with dead zones of any width that's allowed.
+- That calibration takes the right chip for each label's own, that its check finds missed replies, and so that a chip which answers alone and loudly is in the current label. This rests on the simulator's physics. test/any_stock.stet checks it on 43,000 stocks drawn from within the limits above, over half of them with missed replies and with dead zones of any width that's allowed. **It doesn't always hold:** REVIEWS.md has short labels within those limits where, after two dead chips in a row, a neighbor is written.
 - That stock with a safe place is accepted, and good labels do get issued, with little waste and delay. The script works out from each stock's shape whether it has ample room, and none that has may be refused, or waste more than one good label in 200 bags. That leaves out the waste from a dead zone that calibration stepped over (see Limits). For tighter stock it only counts the refusals and the waste.
-- That opening brings back what was saved, and so that no cut loses a bag, undoes a call or stops a record from opening. Tests cut the power at each command and write of three bags, try every outcome of the first four writes of two changes, and mix cuts, faults and bad labels at random.
+- That opening brings back what was saved, and so that no cut loses a bag, undoes a call or stops a record from opening. That a confirmed print is saved as issued, and that a damaged record is refused. Tests cut the power at each command and write of three bags, try every outcome of the first four writes of two changes, and mix cuts, faults and bad labels at random.
 - That a restart doesn't bring back a bag that `forget_many` forgot. That it does forget a bag in doubt whose label can be crossed out, and which reason it gives for one that it can't.
 - That a scrambled block is noticed and repaired. test/full_record.stet scrambles each block of a full record, and checks its room and the delay.
 - That a desk which follows the steps for `in_doubt` never gets two labels for a bag, whether it forgets bags singly or together.
