@@ -51,3 +51,65 @@ In a scratch copy, `stet prove` passed with all seven of these slips, so README.
 - Forgetting one bag also writes over the calibration's block, and issuing one drops the repairs that were waiting.
 - Opening takes an entry with both copies scrambled for an empty one, and a confirmed print is never saved as issued.
 - `set_spot` loses track of a print that may be held up. The 155 tests pass with this slip too, though it could give a bag two labels. The committed code gets it right.
+
+## 2027-01-09, second review, at afbfbaa
+Two more bugs were found, by trying printers that keep to the port but don't behave just as the simulator does. Both use default options and stock within README.md's limits, and neither needs two dead chips. The driver is unchanged in both, and the printer is an edited copy of simulator.stet. Labels are counted from 0.
+
+### Bug 1: if the field fades smoothly, a dead label is issued and its number goes into a neighbor's chip
+**Input.** The simulator rounds the field's loss down to whole decibels, which a real field doesn't do. In a copy, take out that rounding, and keep the meter within 1 dB, as printer.stet asks:
+
+```stet
+// `loss` returns an F64, and ends with:
+F64(distance.abs()) / F64(@model.steps_per_decibel) + if is_in_dead_zone { 40.0 } else { 0.0 }
+
+// `is_awake` ends with:
+is_alive and F64(min(power, @model.max_power) + label.sensitivity - @model.wake_power) >= @loss(index)
+
+// `strength` gives any whole number within 1 dB, as it does now:
+exact = -20.0 - 2.0 * @loss(index)
+i8(@rng.between((exact - 1.0).ceil().to_int_clamped(-128, 127), (exact + 1.0).floor().to_int_clamped(-128, 127)))
+```
+
+Call `calibrate()` on this roll, and issue 0125000001 to 0125000007 at its spot.
+
+```stet
+Simulator.new(
+  List.filled(5, Label {}) + [Label { defect: :dead }, Label { shift: 1 }] + List.filled(20, Label {}),
+  Model { pitch: 36, chip_offset: 18, steps_per_decibel: 5, dead_zone: DeadZone { from: -25, to: -21 } },
+)
+```
+
+**Right answer.** The roll is refused, or else label 5 is crossed out and 0125000006 goes on label 6. README.md promises that for a field that fades by a decibel every 1 to 6 steps, "even if the labels that it sampled were perfect". It doesn't ask for the field to fade in whole decibels. SPEC.md and rules 1 and 2 rule out what happened.
+
+**What it did.** Calibration chose step 29, with a `min_strength` of -30, and every call succeeded. Label 5 is printed 0125000006, though its chip is dead. That number is in the chip of label 6, which is then crossed out.
+
+It goes wrong with 984 of the seeds from 0 to 999, including 0, and with none on the bundled simulator. About one accepted stock in 6,000 did this when the sampled chips varied, and one in 35,000 when they were perfect. I saw it on labels of 21 to 62 steps, and also with fades such as 4.7 steps to the decibel and with dead zones only 6 dB deep.
+
+### Bug 2: a label that's fed out during calibration isn't noticed, and the spot can then write a neighbor
+**Input.** Someone presses the printer's feed button once while it calibrates. In a copy of the simulator, with its physics unchanged, begin the 22nd call of `move_to` with `_ = @mark(:blank)`. That call and every later one report the new `LabelId`, as the port asks. Call `calibrate()` on this roll, and issue 0125000001 at its spot.
+
+```stet
+Simulator.new(
+  [Label {}, Label { defect: :dead }, Label { sensitivity: 2, shift: -2 }] + List.filled(20, Label {}),
+  Model { pitch: 84, chip_offset: 57, steps_per_decibel: 6, dead_zone: DeadZone { from: 44, to: 48 } },
+)
+```
+
+**Right answer.** Calibration fails with `PrinterFault.label_moved`, which printer.stet defines as "something else fed a label out while the driver was working on it", or it finds a safe spot. With no feed it finds one with each of 1,000 seeds (step 56 with seed 0), and the dead label is crossed out. Nothing in README.md says that a feed spoils a calibration, and rules 1 and 2 still apply.
+
+**What it did.** Calibration succeeded, with step 16 and a `min_strength` of -37, and so did `issue`. Label 1 is printed 0125000001, though its chip is dead. The number is in the chip of label 0, which was fed out blank and hasn't been torn off.
+
+It goes wrong with 606 of the seeds from 0 to 999, including 0, but on this stock and with seed 0 only for a feed at that moment. With a feed at a random moment and one dead chip among the first four, 123 of 200,000 drawn stocks got a spot that issues a dead label. With no dead chip there, none of 400,000 did.
+
+### For the owner to decide
+I saw each of these. The documents allow them, or put them down to the desk or the memory.
+1. **Should one worn block stop the desk for good?** Issue three bags, forget the first, and have the memory refuse writes to block 2 alone. Every new bag then fails with `MemoryFault`, and after that so does forgetting another, though the rest of the memory works. A restart doesn't help, and wastes another label. `start` fails too, and ends the record. README.md says that wear isn't evened out, but not what it leads to.
+2. **Should `open` notice that the memory has shrunk?** Issue ten bags, and then have `block_count` give 16 in place of 4,096, as a provider might if its file were cut short. The record opens with no warning and without the last three bags, and one of those then gets a second label. memory.stet says that the count never changes, but nothing checks it.
+3. **Should `forget` ask for another look for each bag in doubt?** Two bags are in doubt, the desk looks, and the second one's label then comes out. `forget` of the first fails with `in_doubt`, but `forget` of the second then succeeds, and it gets a second label. `forget_many` guards against this. It's close to the first review's question 2.
+
+### What else was tried, with no bug found
+- **1.2 million drawn stocks on the bundled simulator,** judged for safety: calibrating in the middle of a roll, a dead chip in every sample, every other chip dead, a sample that's all at one extreme, other wake and maximum powers, chips up to 8 steps out of place with `max_shift` raised, and 6% to 15% of replies missed.
+- **Rule 6,** on some 620,000 of those that had ample room. None was refused. Apart from the dead zone that README.md excepts, four wasted more than one good label in 80 bags. Each wasted two, with 14% or 15% of replies missed.
+- **Edges:** a print in doubt on a roll's last label and then a new roll, memories of 2 to 5 blocks, and `stet release` of the package.
+
+As the issue asked, I skipped the check of what README.md calls proved.
