@@ -19,6 +19,7 @@ pub data Model {
   max_power: Power = 30,
   wake_power: Power = 4,      // What an ordinary chip needs when it's right at the antenna.
   steps_per_decibel: u8 = 3,  // How fast the field fades. A larger number reaches further.
+  is_smooth: Bool = false,    // It fades a little at each step, and not in whole decibels.
   dead_zone: DeadZone? = DeadZone { from: -22, to: -18 },
   missed_replies: Percent = 0,
   torn_writes: Percent = 0,  // These leave a random word, and may still be acknowledged.
@@ -193,12 +194,15 @@ fn Simulator.labels_in_reach(self) -> (Size, Size) {
   (first.clamp(0, @labels.size), (last + 1).clamp(0, @labels.size))
 }
 
-// Returns the decibels that are lost on the way from the antenna to a label's chip.
+// Returns what's lost on the way from the antenna to a label's chip, in parts of a decibel. There
+// are `steps_per_decibel` of them to each.
 fn Simulator.loss(self, index: Size) -> Int {
   chip_at = (index - @current) * @model.pitch + @model.chip_offset + @labels[index].shift
   distance = @position - chip_at
   is_in_dead_zone = @model.dead_zone is some(zone) and zone.from <= distance <= zone.to
-  distance.abs() / @model.steps_per_decibel + if is_in_dead_zone { dead_zone_loss } else { 0 }
+  parts = Int(@model.steps_per_decibel)
+  faded = if @model.is_smooth { distance.abs() } else { distance.abs() / parts * parts }
+  faded + if is_in_dead_zone { dead_zone_loss * parts } else { 0 }
 }
 
 fn Simulator.is_awake(self, index: Size, power: Int) -> Bool {
@@ -209,11 +213,13 @@ fn Simulator.is_awake(self, index: Size, power: Int) -> Bool {
     some(:locked) | some(:stuck_word(_)) | none => true
   }
 
-  is_alive and min(power, @model.max_power) + label.sensitivity >= @model.wake_power + @loss(index)
+  to_spare = min(power, @model.max_power) + label.sensitivity - @model.wake_power
+  is_alive and to_spare * @model.steps_per_decibel >= @loss(index)
 }
 
 // A reply makes the trip twice, and is measured to within a decibel by a meter that ends at -128.
 fn Simulator.strength(edit self, index: Size) -> Strength {
-  noise = @rng.between(-1, 1)
-  i8(max(-20 - 2 * @loss(index) + noise, -128))
+  (lost, parts) = (2 * @loss(index), Int(@model.steps_per_decibel))
+  measured = @rng.between(-21 - lost.floor_div(parts), -19 - lost.ceil_div(parts))
+  i8(max(measured, -128))
 }

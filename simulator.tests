@@ -43,6 +43,20 @@ test "a chip in the dead zone is silent" {
   }
 }
 
+test "a smooth field fades between whole decibels, and the meter stays within one" {
+  // Four steps lose 0.8 dB each way, so the true strength is -21.6.
+  with Printer = Simulator.new(good_labels(1), Model { steps_per_decibel: 5, is_smooth: true }) {
+    _ = Printer.move_to(42)
+    expect Printer.listen(4) == :nothing
+    var readings = Set<Strength>()
+    for _ in 0..50 {
+      if Printer.listen(5) is :one(reply) { readings.add(reply.strength) }
+    }
+
+    expect readings.keys().sorted() == [-22, -21]
+  }
+}
+
 test "a write to a neighbor lands, and is counted as stray" {
   var printer = printer_with(good_labels(2))
   with Printer = edit printer {
