@@ -452,3 +452,36 @@ test "where the field fades fast, a chip that's out of place the other way isn't
     for at in 0..labels.size { expect driver.issue(first_bag + at).voided == [] }
   }
 }
+
+// Calibrates a roll that starts with these labels, and issues this many bags. Returns the faces of
+// the labels that came out, or none if calibration refuses the roll.
+fn issue_safely(count: Size, first: [Label], model: Model, seed: Int = 0) -> List<Face>? {
+  with Printer = Simulator.new(first + List.filled(40, Label {}), model, seed) {
+    var driver = Driver.new(calibrate().spot catch UnusableRoll(_) { return none })
+    var issued = List<Int>()
+    for bag in first_bag..first_bag + count {
+      _ = driver.issue(bag) catch NotIssued(:too_many_voids(_)) { continue }
+      issued.push(bag)
+    }
+
+    expect Printer.stray_writes == 0
+    expect_rules_hold(Printer.labels, Printer.current, issued)
+    Printer.labels[..Printer.current].map(label => label.face)
+  }
+}
+
+const good = Label {}
+const dead = Label { defect: :dead }
+const sixth_is_dead: List<Label> = [good, good, good, good, good, dead, Label { shift: 1 }]
+
+test "where the field fades smoothly, a neighbor doesn't pass for a dead chip" {
+  dead_zone = DeadZone { from: -25, to: -21 }
+  model = Model { pitch: 36, chip_offset: 18, steps_per_decibel: 5, is_smooth: true, dead_zone }
+  for seed in 0..1_000 { _ = issue_safely(7, sixth_is_dead, model, seed) }
+}
+
+test "on the usual stock, a smooth field costs only the dead label" {
+  printed = List.filled_by(7, at => Face.printed(first_bag + at))
+  expect issue_safely(7, sixth_is_dead, Model { is_smooth: true }, seed: each(0..20))
+    == printed[..5] + [Face.crossed_out] + printed[5..]
+}
