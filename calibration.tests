@@ -178,11 +178,12 @@ fn expect_neighbors_are_too_faint(spot: Spot, model: Model) {
 }
 
 test "no neighbor reaches the least strength, wherever the columns and the dead zone fall" {
-  (pitch, fade): (u16, u8) = each((20, 1), (27, 1), (31, 2))
-  stride = each(1..=9)
+  (pitch, fade): (u16, u8) = each((20, 1), (27, 1), (31, 2), (44, 5))
+  (stride, is_smooth) = (each(1..=9), each(false, true))
   for near in 6..=Int(pitch) {
     for from in [near, -near - 4] {
-      expect_columns_exclude_neighbors(tight_stock(pitch, pitch / 2, fade, from), stride)
+      model = Model { ..tight_stock(pitch, pitch / 2, fade, from), is_smooth }
+      expect_columns_exclude_neighbors(model, stride)
     }
   }
 }

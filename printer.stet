@@ -13,7 +13,8 @@ pub type Power = Int where 0 <= it <= 63
 
 // How loud a chip's reply is, in decibels against the power that was sent. So it depends on how far
 // away the chip is, and not on the power, or on how easily the chip wakes. It falls by 2 dB for
-// each decibel more that the same chip takes to wake, and has to be measured to within 1 dB.
+// each decibel more that the same chip takes to wake, which needn't be a whole number of them. It
+// has to be measured to within 1 dB.
 pub type Strength = i8
 
 // A length of paper, in steps of the printer's motor.

@@ -208,14 +208,15 @@ spec fn is_neighbor_limit(
 }
 
 // This is the port's rule for `Strength`, written out again. The chip was heard at one place, and
-// sleeps through some power between these positions. For each decibel more that it takes to wake
-// there, it's 2 dB fainter, and each of the two measurements may be 1 dB out.
+// sleeps through some power between these positions. So it takes more than that to wake there, if
+// only by a fraction. For each decibel more than where it was heard, it's 2 dB fainter, and each of
+// the two measurements may be 1 dB out. A reading is a whole number that's below that bound.
 spec fn is_limit_between(most: Int, chip: ChipId, from: Int, to: Int, sample: [Column]) -> Bool {
   any power in 0..=63 {
     sleeps_between(chip, power, from, to, sample) and any column in sample {
       column.lone is some(lone)
         and lone.reply.chip == chip
-        and (lone.reply.strength + 1) - 2 * (power + 1 - lone.powers.low) + 1 <= most
+        and (lone.reply.strength + 1) - 2 * (power - lone.powers.low) + 1 <= most + 1
     }
   }
 }

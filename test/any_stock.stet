@@ -1,4 +1,4 @@
-// Draws 43,000 stocks, with chips that vary as much as README.md allows. On each one that
+// Draws 53,000 stocks, with chips that vary as much as README.md allows. On each one that
 // calibration accepts, no bag's number may go anywhere but into its own label's chip. Refusing or
 // voiding everything would meet that, so it also checks the refusals, the waste and the delay.
 import cores
@@ -22,6 +22,7 @@ table Kind | stock_count: Int | min_accepted: Int | max_wasted: Int | max_delay:
   noisy    | 15_000           | 12_280            | 200             | 53_600us
   tight    | 5_000            | 3_600             | 200             | 53_900us
   patchy   | 3_000            | 2_160             | 200             | 55_700us
+  smooth   | 10_000           | 8_200             | 600             | 53_900us
 }
 
 data Tally {
@@ -39,6 +40,7 @@ fn Kind.draw_stock(self, edit rng: random.Rng) -> Model {
     :noisy => draw_noisy_stock(edit rng)
     :tight => draw_tight_stock(edit rng)
     :patchy => draw_patchy_stock(edit rng)
+    :smooth => draw_smooth_stock(edit rng)
   }
 }
 
@@ -86,6 +88,12 @@ fn draw_tight_stock(edit rng: random.Rng) -> Model {
 fn draw_patchy_stock(edit rng: random.Rng) -> Model {
   model = draw_tight_stock(edit rng)
   Model { ..model, marginal_misses: rng.between(30, 80), longest_miss: u8(rng.between(2, 7)) }
+}
+
+// Any stock or tight stock, in a field that doesn't fade in whole decibels.
+fn draw_smooth_stock(edit rng: random.Rng) -> Model {
+  model = if rng.below(3) == 0 { draw_noisy_stock(edit rng) } else { draw_tight_stock(edit rng) }
+  Model { ..model, is_smooth: true }
 }
 
 // It's 1 to 5 steps wide, on either side of the antenna.

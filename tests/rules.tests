@@ -127,6 +127,7 @@ data Stock {
   pitch: Pitch,
   chip_percent: ChipPercent,
   fade: Fade,
+  is_smooth: Bool,
   zone_distance: ZoneDistance,
   zone_width: ZoneWidth,
   is_zone_behind: Bool,
@@ -141,6 +142,7 @@ fn Stock.model(self) -> Model {
     pitch: @pitch,
     chip_offset: u16(@pitch * @chip_percent / 100),
     steps_per_decibel: @fade,
+    is_smooth: @is_smooth,
     dead_zone: if @zone_width == 0 { none } else { DeadZone { from, to: from + @zone_width - 1 } },
     missed_replies: @missed_replies,
     marginal_misses: @marginal_misses,
