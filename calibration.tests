@@ -233,7 +233,7 @@ test "if a neighbor could pass in the widest region, a narrower one is used" {
 test "if a neighbor could come within the tolerance, a louder reply is asked for" {
   model = tight_stock(39, 19, 6, 26)
   spot = calibrate_on(roll(10), model).spot
-  expect spot.position == 9 and spot.min_strength == -26
+  expect spot.position == 9 and spot.min_strength == -25
   expect_neighbors_are_too_faint(spot, model)
 }
 
@@ -264,10 +264,11 @@ test "a dead label doesn't adopt a neighbor that the dead zone hides at the labe
 }
 
 test "if chips may be further out of place, a louder reply is asked for" {
-  with Printer = Simulator.new(roll(10), tight_stock(39, 19, 6, 26)) {
-    // The previous chip is 29 steps away. From 8 steps closer, it could be measured at -25.
-    spot = calibrate(Options { max_shift: 4 }).spot
-    expect spot.position == 9 and spot.min_strength == -24
+  // Two steps closer, the previous chip could be 2 dB louder.
+  (max_shift, min_strength): (u8, Int) = each((2, -27), (3, -25))
+  with Printer = Simulator.new(roll(10), tight_stock(41, 19, 6, 26)) {
+    spot = calibrate(Options { max_shift }).spot
+    expect spot.position == 8 and spot.min_strength == min_strength
   }
 }
 
@@ -323,13 +324,14 @@ test "of several bad samples, the last one's reason is given" {
 
 test "stock with no decibel to spare gets the same spot when a reply has been missed" {
   with Printer = Simulator.new(roll(3), tight_stock(39, 19, 6, 26)) {
-    (setup, options) = (ask_setup(), Options { max_shift: 4 })
+    (setup, options) = (ask_setup(), Options { max_shift: 3 })
     var sweeps = sweep_sample(0, setup, 1)
     spot = choose_checked_spot(sweeps, setup, 1, options).spot
-    expect spot.position == 8
+    expect spot.position == 10
 
     // The chip wakes at power 4 here, so this is how a miss would look.
     sweeps[1][19].silent = Band { low: 0, high: 4 }
+    expect choose_spot(sweeps, setup, 1, options, misses: 1) fails UnusableRoll.no_safe_region
     expect choose_checked_spot(sweeps, setup, 1, options).spot == spot
   }
 }

@@ -255,8 +255,10 @@ fn loudest(chip: ChipId, from: Int, to: Int, sample: [Column]) -> i16? {
 
   baseline = try sample.filter_map(column => column.baseline(chip)).min()
 
-  // The meter may have read the baseline low, and may read a neighbor high.
-  i16(baseline - fade_per_decibel * (asleep + 1) + 2 * meter_error)
+  // The chip may need only a fraction of a decibel more than it slept through. The meter may have
+  // read the baseline low, and may read a neighbor high, but any reading is below this.
+  too_loud = baseline - fade_per_decibel * asleep + 2 * meter_error
+  i16(too_loud - 1)
 }
 
 // Returns the most power that's known to leave this chip asleep.

@@ -22,7 +22,7 @@ table Kind | stock_count: Int | min_accepted: Int | max_wasted: Int | max_delay:
   noisy    | 15_000           | 12_280            | 200             | 53_600us
   tight    | 5_000            | 3_600             | 200             | 53_900us
   patchy   | 3_000            | 2_160             | 200             | 55_700us
-  smooth   | 10_000           | 8_200             | 600             | 53_900us
+  smooth   | 10_000           | 8_260             | 450             | 53_900us
 }
 
 data Tally {
