@@ -487,3 +487,21 @@ test "on the usual stock, a smooth field costs only the dead label" {
   expect issue_safely(7, sixth_is_dead, Model { is_smooth: true }, seed: each(0..20))
     == printed[..5] + [Face.crossed_out] + printed[5..]
 }
+
+test "after two dead chips in a row, the one before them doesn't pass for a label's own" {
+  dead_zone = DeadZone { from: 6, to: 10 }
+  model = Model { pitch: 26, chip_offset: 18, steps_per_decibel: 4, dead_zone }
+  first = [good, good, Label { shift: 2 }, dead, dead, Label { shift: -2 }]
+  for seed in 0..1_000 { _ = issue_safely(4, first, model, seed) }
+}
+
+test "nor does the one after them" {
+  model = Model { pitch: 20, chip_offset: 7, dead_zone: DeadZone { from: -10, to: -6 } }
+  first = [Label { sensitivity: -2, shift: 2 }, dead, dead, Label { sensitivity: 2, shift: -2 }]
+  for seed in 0..1_000 { _ = issue_safely(4, first, model, seed) }
+}
+
+test "on the usual stock, two dead chips in a row cost only their own labels" {
+  expected: List<Face> = [:printed(first_bag), :crossed_out, :crossed_out, :printed(first_bag + 1)]
+  expect issue_safely(2, [good, dead, dead], Model {}, seed: each(0..20)) == expected
+}
