@@ -1,4 +1,4 @@
-// Draws 53,000 stocks, with chips that vary as much as README.md allows. On each one that
+// Draws 58,000 stocks, with chips that vary as much as README.md allows. On each one that
 // calibration accepts, no bag's number may go anywhere but into its own label's chip. Refusing or
 // voiding everything would meet that, so it also checks the refusals, the waste and the delay.
 import cores
@@ -23,6 +23,7 @@ table Kind | stock_count: Int | min_accepted: Int | max_wasted: Int | max_delay:
   tight    | 5_000            | 3_600             | 200             | 53_900us
   patchy   | 3_000            | 2_160             | 200             | 55_700us
   smooth   | 10_000           | 8_260             | 450             | 53_900us
+  gappy    | 5_000            | 4_200             | 200             | 54_600us
 }
 
 data Tally {
@@ -41,6 +42,7 @@ fn Kind.draw_stock(self, edit rng: random.Rng) -> Model {
     :tight => draw_tight_stock(edit rng)
     :patchy => draw_patchy_stock(edit rng)
     :smooth => draw_smooth_stock(edit rng)
+    :gappy => Model { ..draw_noisy_stock(edit rng), is_smooth: rng.chance(0.5) }
   }
 }
 
@@ -121,6 +123,18 @@ fn draw_roll(edit rng: random.Rng) -> List<Label> {
       sensitivity: i8(rng.between(-2, 2)),
       shift: i8(rng.between(-2, 2)),
     })
+  }
+
+  labels
+}
+
+// Half the chips that calibration could sample are dead, but some sample has only one dead chip.
+fn draw_gappy_roll(edit rng: random.Rng) -> List<Label> {
+  var labels = draw_roll(edit rng)
+  (best_sample, its_dead) = (rng.below(3), rng.below(3))
+  for at in 0..9 {
+    is_dead = if at / 3 == best_sample { at % 3 == its_dead } else { rng.chance(0.5) }
+    labels[at].defect = if is_dead { :dead } else { none }
   }
 
   labels
@@ -222,7 +236,9 @@ fn Tally.try_stock(edit self, model: Model, take roll: List<Label>, seed: Int) {
 fn try_stocks(kind: Kind) -> Tally {
   var rng = random.new(Int(kind) + 1), tally = Tally {}
   for seed in 0..kind.stock_count {
-    tally.try_stock(kind.draw_stock(edit rng), draw_roll(edit rng), seed)
+    model = kind.draw_stock(edit rng)
+    roll = if kind == :gappy { draw_gappy_roll(edit rng) } else { draw_roll(edit rng) }
+    tally.try_stock(model, roll, seed)
   }
 
   tally
