@@ -8,7 +8,7 @@ None.
 3. A partly written label is crossed out, and never issued, even after a restart.
 4. No bag gets two issued labels, however often the driver or the desk tries again. With a memory, that holds across restarts, until a new record is started.
 5. The driver writes from the middle of the widest region where exactly one chip answered at each position that calibration tried, and doesn't write at all if there's no such region. A place where a neighbor could pass for the label's own chip is no part of one.
-6. Stock that has ample room to write isn't refused, and its good labels aren't wasted, except beside a dead zone that calibration stepped over. Tight stock may be refused, or waste labels. A bad roll can't make one bag use up labels or time without end.
+6. Stock that has ample room to write isn't refused, unless dead chips leave no sample that can be judged, and its good labels aren't wasted, except beside a dead zone that calibration stepped over. Tight stock may be refused, or waste labels. A bad roll can't make one bag use up labels or time without end.
 7. No label is written, printed or crossed out unless the printer reports the label length that was calibrated.
 8. Wherever the power is cut, and however often, a bag whose label may have come out is still on record, unless the desk asked to forget it or to start a new record.
 9. Power cuts alone never stop a record from opening, once it has been started and until the desk starts another. Starting replaces any record.
@@ -28,6 +28,7 @@ None.
 - If `positions` puts the map's columns over 2 steps apart, neighbors are taken to come closer, since a dead zone could hide one. More stock is then refused.
 - If the roll runs out during calibration, the paper is wound back. After a jam, or if the printer doesn't answer, it's left where it is.
 - One dead chip among the three sample labels is allowed. If a sample gives no spot, the next three labels are tried, up to nine labels in all, and the last sample's reason is reported.
+- A chip shows how loud a neighbor could be only if it fades toward both ends of its label, over more steps than a dead zone could cover. A sample with no such chip for one side is refused as having no safe region.
 - Stock whose chips lie right at the labels' ends is refused, since nothing says which label owns one.
 - A weak chip gets more power, but never more than the top of the safe region. If a neighbor answers too, the power is lowered until only one chip does.
 - A printer that doesn't answer stops the call. That wastes one label if writing had begun, and otherwise none.

@@ -119,13 +119,14 @@ Each entry is kept in two blocks of 32 bytes, with a checksum in each, so `open`
 
 ## Limits
 The driver tells a label's own chip from a neighbor's only by how loud it is. Within these limits, calibration either refuses the roll or finds a spot where no neighbor is loud enough, even if the labels that it sampled were perfect. **Beyond them the driver can't tell,** and may issue a label whose number went into a neighbor's chip.
-- **Chips** are up to 2 steps out of place, up to 2 dB more or less sensitive, or dead. For stock whose chips stray further, raise `max_shift` in `calibration.Options`.
+- **Chips** are up to 2 steps out of place, up to 2 dB more or less sensitive, or dead, in any number and anywhere on the roll. For stock whose chips stray further, raise `max_shift` in `calibration.Options`.
 - **Labels** are 20 to 110 steps long, with the chip 30% to 70% of the way along.
-- **The field** fades by a decibel every 1 to 6 steps. It has at most one dead zone, which is up to 5 steps wide and at least 6 steps from the antenna.
+- **The field** fades by a decibel every 1 to 6 steps, smoothly or in whole decibels. It has at most one dead zone, which is up to 5 steps wide and at least 6 steps from the antenna.
 - **The radio** measures strength to within 1 dB. Calibration allows for missed replies, but not for a neighbor's being missed eight times running.
 
 Some costs remain within those limits. The settings are in `calibration.Options`.
 - **Tight stock is refused.** Calibration wants 3 dB of power to spare each way, and a chip that's clearly fainter at its label's ends. About one drawn stock in twelve is refused as `chip_at_edge` for lack of the second, though it could be written safely. `strength_tolerance: 2` accepts those, but is a weaker check that a dead label hasn't adopted a neighbor. Stock that's safe only while the dead zone covers a neighbor exactly is refused too. About one accepted stock in 8,000 has so little room that a tenth to a third of its good labels are voided.
+- **A roll with too many dead chips at its start is refused,** however much room its stock has. Calibration samples the first three labels, then the next three, and then three more, and needs two live chips in one of those samples. If the middle one is dead, it also needs each of the others to lie more than 5 steps from its label's ends. Take those labels off the roll, and calibrate again.
 - **Labels over 64 steps are tried at every other step,** so calibration can step over a dead zone that's one step wide. If the spot is beside it, about one good label in five is voided. `positions: 128` avoids that, but doubles the time and may move the spot.
 - **A crossed-out label's chip may name its bag,** as it does after a print that jammed or wasn't confirmed, and can after a power cut or a memory fault. Two chips then answer for the bag. No setting helps, so throw those labels away.
 
@@ -178,13 +179,13 @@ The memory keeps two copies of each bag, and of the calibration. **It isn't prov
 - The map comes from three labels in a row. It has a position and a power only if, on each label, the chip that was taken for its own answered alone there, or it was taken to be dead and nothing answered. It has all of those, except at a position where a neighbor could pass for the label's own chip.
 - Those measurements are what the printer answered. A check for missed replies may then lower the range of powers at a position, but never raises it, and leaves its top where eight tries heard no other chip.
 - The spot is the middle of a safe rectangle on that map, and no safe rectangle with the power margin is wider.
-- The spot's `min_strength`, which a reply has to reach, is louder than the sample shows that either neighbor could be. That allows for chips that are `max_shift` steps out of place, and for seven missed replies in a row unless the sample was checked for them. It relies on the rule for `Strength` in printer.stet, and on having taken the right chip for each label's own.
+- The spot's `min_strength`, which a reply has to reach, is louder than the sample shows that either neighbor could be. That allows for chips that are `max_shift` steps out of place, and for seven missed replies in a row unless the sample was checked for them. It holds whether or not the field fades in whole decibels. It relies on the rule for `Strength` in printer.stet, and on the check that a chip really lies in its label, which is only tested.
 - The chips that were taken for the labels' own all reached `min_strength`. It's at most `strength_tolerance` below the faintest of them, or a decibel below what one gave within about twice `max_shift` steps of the spot.
 
 ## What's only tested
 Tests run the driver on generated rolls and stock, with defective chips, jams, torn writes, lost commands and late writes and prints, and then look at the simulator's paper and chips.
-- That calibration takes the right chip for each label's own, that its check finds missed replies, and so that a chip which answers alone and loudly is in the current label. This rests on the simulator's physics. test/any_stock.stet checks it on 43,000 stocks drawn from within the limits above, over half of them with missed replies and with dead zones of any width that's allowed. **It doesn't always hold:** REVIEWS.md has short labels within those limits where, after two dead chips in a row, a neighbor is written.
-- That stock with a safe place is accepted, and good labels do get issued, with little waste and delay. The script works out from each stock's shape whether it has ample room, and none that has may be refused, or waste more than one good label in 200 bags. That leaves out the waste from a dead zone that calibration stepped over (see Limits). For tighter stock it only counts the refusals and the waste.
+- That calibration takes the right chip for each label's own, that its check finds missed replies, and so that a chip which answers alone and loudly is in the current label. This rests on the simulator's physics. test/any_stock.stet checks it on 58,000 stocks drawn from within the limits above, over half of them with missed replies and with dead zones of any width that's allowed, and a fifth with smooth fields. test/dead_chips.stet checks it on 300,000 rolls of very tight stock, where half the chips are dead.
+- That stock with a safe place is accepted, and good labels do get issued, with little waste and delay. The script works out from each stock's shape whether it has ample room, and none that has may be refused while some sample has two live chips, or waste more than one good label in 200 bags. That leaves out the waste from a dead zone that calibration stepped over (see Limits). For tighter stock it only counts the refusals and the waste.
 - That opening brings back what was saved, and so that no cut loses a bag, undoes a call or stops a record from opening. That a confirmed print is saved as issued, and that a damaged record is refused. Tests cut the power at each command and write of three bags, try every outcome of the first four writes of two changes, and mix cuts, faults and bad labels at random.
 - That a restart doesn't bring back a bag that `forget_many` forgot. That it does forget a bag in doubt whose label can be crossed out, and which reason it gives for one that it can't.
 - That a scrambled block is noticed and repaired. test/full_record.stet scrambles each block of a full record, and checks its room and the delay.

@@ -360,3 +360,38 @@ test "the tightest limit on a neighbor is used, whichever chip gives it" {
     expect loudest_neighbor(30, sweeps, only_middle, -60, 1, 2) is some(most) and most > tightest
   }
 }
+
+type Variation = i8 where -2 <= it <= 2
+type ShortPitch = u16 where 20 <= it <= 44
+type ChipPercent = Int where 30 <= it <= 70
+type SlowFade = u8 where 1 <= it <= 6
+type Near = Int where 6 <= it <= 16
+
+data Chip { is_dead: Bool, sensitivity: Variation, shift: Variation }
+
+test "whichever chip is taken for a label's own, only the right one is certain" (
+  pitch: ShortPitch,
+  chip_percent: ChipPercent,
+  fade: SlowFade,
+  near: Near,
+  chips: [Chip; 5],
+) {
+  stock = tight_stock(pitch, u16(pitch * chip_percent / 100), fade, each(near, -near - 4))
+  labels = chips.map((Chip { is_dead, sensitivity, shift }) => Label {
+    defect: if is_dead { :dead } else { none },
+    sensitivity,
+    shift,
+  })
+
+  // The sample is the middle three labels.
+  with Printer = Simulator.new(labels, Model { ..stock, is_smooth: each(false, true) }) {
+    _ = Printer.cross_out(LabelId(0))
+    sweeps = sweep_sample(0, ask_setup(), 1)
+    for index in 0..5 {
+      taken: List<ChipId?> = List.filled(3, some(chip_in(index)))
+      for label, owner in certain_owners(sweeps, taken, pitch, 0, 2) {
+        expect owner is none or index == label + 1
+      }
+    }
+  }
+}

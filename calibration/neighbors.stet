@@ -28,10 +28,12 @@ fn min_strength_at(
 ) -> Int? {
   proved require owners.size == sweeps.size and every columns in sweeps { at < columns.size }
 
+  spec sure = certain_owners(sweeps, owners, pitch, allowance, options.max_shift)
+
   // Neither neighbor can reach it, and each of the sample's own chips did.
   claim if result is some(least) {
     every offset in [i32(pitch), -i32(pitch)] {
-      loudest_neighbor(at, sweeps, owners, offset, stride, options.max_shift) is some(most)
+      loudest_neighbor(at, sweeps, sure, offset, stride, options.max_shift) is some(most)
         and most + 2 * allowance < least
     }
   }
@@ -48,7 +50,7 @@ fn min_strength_at(
       least < strength
     })
       or any offset in [i32(pitch), -i32(pitch)] {
-        loudest_neighbor(at, sweeps, owners, offset, stride, options.max_shift) is some(most)
+        loudest_neighbor(at, sweeps, sure, offset, stride, options.max_shift) is some(most)
           and least == most + 2 * allowance + 1
       }
   }
@@ -66,15 +68,17 @@ fn min_strength_at(
   // There's a result whenever the sample's own chips are over 2 dB louder than both those limits.
   claim if result is none {
     any offset in [i32(pitch), -i32(pitch)] {
-      if loudest_neighbor(at, sweeps, owners, offset, stride, options.max_shift) is some(most) {
+      if loudest_neighbor(at, sweeps, sure, offset, stride, options.max_shift) is some(most) {
         any strength in own_strengths(at, sweeps, owners) { strength <= most + 2 * allowance + 2 }
       }
     }
   }
 
-  // With the paper a pitch either way, a label's chip is the neighbor of the one being written.
-  next = try loudest_neighbor(at, sweeps, owners, -i32(pitch), stride, options.max_shift)
-  previous = try loudest_neighbor(at, sweeps, owners, pitch, stride, options.max_shift)
+  // With the paper a pitch either way, a label's chip is the neighbor of the one being written. A
+  // chip that was wrongly taken for the label's own would be further off, and give too low a limit.
+  certain = certain_owners(sweeps, owners, pitch, allowance, options.max_shift)
+  next = try loudest_neighbor(at, sweeps, certain, -i32(pitch), stride, options.max_shift)
+  previous = try loudest_neighbor(at, sweeps, certain, pitch, stride, options.max_shift)
   neighbor = max(next, previous) + fade_per_decibel * allowance
 
   own = own_strengths(at, sweeps, owners)

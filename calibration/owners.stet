@@ -2,6 +2,9 @@
 
 part of calibration
 
+// How far a chip's proper place is from either end of its label, at the least.
+const min_chip_percent = 30
+
 // The loudest reply along a label, and the column where it was heard.
 data Peak { reply: Reply, column: Size }
 
@@ -78,4 +81,63 @@ fn is_loud_near(columns: [Column], middle: Size, chip: ChipId, strength: Int) ->
 fn is_loud_at_an_end(columns: [Column], strength: Int) -> Bool {
   columns.first()?.lone is some(first) and first.reply.strength >= strength
     or columns.last()?.lone is some(last) and last.reply.strength >= strength
+}
+
+// Returns the owners, without any that could be a neighbor's chip. Loudness alone can't rule that
+// out, since a dead zone may hide a neighbor just where it comes closest.
+fn certain_owners(
+  sweeps: [List<Column>],
+  owners: [ChipId?],
+  pitch: u16,
+  allowance: Power,  // How many decibels sooner a chip may wake than it seemed to.
+  max_shift: u8,
+) -> List<ChipId?> {
+  proved require owners.size == sweeps.size
+  claim result.size == owners.size
+    and every label, owner in result { owner is none or owner == owners[label] }
+
+  // A neighbor's chip is at least this far past the label's end.
+  clearance = Int(pitch) * min_chip_percent / 100 - max_shift
+  sample = sweeps.flat_map(columns => columns)
+  List.filled_by(owners.size, label => {
+    chip = try owners[label]
+    start = (try sweeps[label].first()).position
+    around =
+      sample.filter(column => start - clearance <= column.position <= start + pitch + clearance)
+    if passes_antenna(chip, around, allowance) { chip } else { none }
+  })
+}
+
+// A chip that lies beyond these columns only gets louder toward one end of them, except in a dead
+// zone. So this looks for a fade toward both ends, over more steps than a dead zone could cover.
+fn passes_antenna(chip: ChipId, columns: [Column], allowance: Power) -> Bool {
+  heard = columns.filter_map(column => {
+    if column.lone is some(lone) and lone.reply.chip == chip {
+      (column.position, lone)
+    } else {
+      none
+    }
+  })
+
+  (middle, nearest) = heard.min_by(((_, lone)) => lone.powers.low) else return false
+  fainter = columns.filter(column => column.is_fainter_than(nearest, allowance))
+  outspans_dead_zone(fainter.filter(column => column.position < middle))
+    and outspans_dead_zone(fainter.filter(column => column.position > middle))
+}
+
+// Here the chip took more power to wake than it did there, or its reply was weaker.
+fn Column.is_fainter_than(self, there: Lone, allowance: Power) -> Bool {
+  chip = there.reply.chip
+  if @most_power_asleep(chip) is some(power) and power - allowance >= there.powers.low {
+    return true
+  }
+
+  reply = @lone?.reply else return false
+  reply.chip == chip and reply.strength < Int(there.reply.strength) - 2 * meter_error
+}
+
+fn outspans_dead_zone(columns: [Column]) -> Bool {
+  columns.first() is some(first)
+    and columns.last() is some(last)
+    and last.position - first.position >= max_dead_zone
 }

@@ -479,7 +479,7 @@ const sixth_is_dead: List<Label> = [good, good, good, good, good, dead, Label { 
 test "where the field fades smoothly, a neighbor doesn't pass for a dead chip" {
   dead_zone = DeadZone { from: -25, to: -21 }
   model = Model { pitch: 36, chip_offset: 18, steps_per_decibel: 5, is_smooth: true, dead_zone }
-  for seed in 0..1_000 { _ = issue_safely(7, sixth_is_dead, model, seed) }
+  for seed in 0..1_000 { expect issue_safely(7, sixth_is_dead, model, seed) succeeds }
 }
 
 test "on the usual stock, a smooth field costs only the dead label" {
@@ -492,13 +492,13 @@ test "after two dead chips in a row, the one before them doesn't pass for a labe
   dead_zone = DeadZone { from: 6, to: 10 }
   model = Model { pitch: 26, chip_offset: 18, steps_per_decibel: 4, dead_zone }
   first = [good, good, Label { shift: 2 }, dead, dead, Label { shift: -2 }]
-  for seed in 0..1_000 { _ = issue_safely(4, first, model, seed) }
+  for seed in 0..1_000 { expect issue_safely(4, first, model, seed) succeeds }
 }
 
 test "nor does the one after them" {
   model = Model { pitch: 20, chip_offset: 7, dead_zone: DeadZone { from: -10, to: -6 } }
   first = [Label { sensitivity: -2, shift: 2 }, dead, dead, Label { sensitivity: 2, shift: -2 }]
-  for seed in 0..1_000 { _ = issue_safely(4, first, model, seed) }
+  for seed in 0..1_000 { expect issue_safely(4, first, model, seed) succeeds }
 }
 
 test "on the usual stock, two dead chips in a row cost only their own labels" {
