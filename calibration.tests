@@ -395,3 +395,12 @@ test "whichever chip is taken for a label's own, only the right one is certain" 
     }
   }
 }
+
+test "a label that's fed out stops calibration, where it would have spoiled the spot" {
+  labels = [Label {}, Label { defect: :dead }, Label { sensitivity: 2, shift: -2 }] + roll(20)
+  with Printer = Simulator.new(labels, tight_stock(84, 57, 6, 44), seed: each(0..20)) {
+    Printer.press_feed(after: 21)
+    expect calibrate() fails PrinterFault.label_moved
+    expect Printer.current == 1 and Printer.position == 0 and Printer.labels == labels
+  }
+}

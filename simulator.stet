@@ -56,6 +56,7 @@ pub shared type Simulator {
   model: Model,
   rng: random.Rng,
   misses: Map<Size, Int> = Map(),  // How many `marginal_misses` in a row each label has just had.
+  moves_until_feed: Size? = none,
   pub readonly labels: List<Label>,
   pub readonly current: Size = 0,
   pub readonly position: Steps = 0,
@@ -87,12 +88,21 @@ pub fn chip_in(index: Size) -> ChipId uses nothing {
   ChipId { model: chip_model, serial: u64(index) }
 }
 
+// Lets `after` more moves of the paper through. Just before the next, someone presses the feed
+// button, and the current label comes out blank.
+pub fn Simulator.press_feed(edit self, after: Size = 0) uses nothing { @moves_until_feed = after }
+
 pub Simulator is Printer {
   fn setup(self) -> Printer.setup {
     :ok(Setup { pitch: @model.pitch, max_power: @model.max_power })
   }
 
   fn move_to(edit self, position: Steps) -> Printer.move_to {
+    if @moves_until_feed is some(moves) {
+      @moves_until_feed = Size.of(moves - 1)
+      if moves == 0 and @current < @labels.size { _ = @mark(:blank) }
+    }
+
     if position / @model.pitch >= @labels.size - @current { return :out_of_paper }
     @elapsed += step_time * (position - @position).abs()
     @position = position
