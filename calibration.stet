@@ -87,8 +87,12 @@ pub fn calibrate(options: Options = Options {}) -> Calibration fails PrinterFaul
       and (sweeps == measured or recheck_sample(measured) returned sweeps)
   }
 
-  // The paper is wound back, whether the roll is accepted, is refused or runs out.
-  claim if succeeds or fails UnusableRoll(_) {
+  // A roll is only judged if it kept its place from the first move to the last.
+  claim if succeeds or fails UnusableRoll(_) { not has_label_moved() }
+  claim if fails PrinterFault.label_moved { has_label_moved() }
+
+  // The paper is wound back, whether the roll is accepted, is refused, has moved or runs out.
+  claim if succeeds or fails UnusableRoll(_) or fails PrinterFault.label_moved {
     last Printer.move_to(position) returned :at(_) and position == 0
   }
 
@@ -103,6 +107,12 @@ pub fn calibrate(options: Options = Options {}) -> Calibration fails PrinterFaul
 
   _ = move_paper(0)
   calibration
+}
+
+spec fn has_label_moved() -> Bool {
+  any Printer.move_to returned :at(one) {
+    any Printer.move_to returned :at(other) { one != other }
+  }
 }
 
 // Returns the calibration from the first sample that gives one.

@@ -404,3 +404,27 @@ test "a label that's fed out stops calibration, where it would have spoiled the 
     expect Printer.current == 1 and Printer.position == 0 and Printer.labels == labels
   }
 }
+
+test "so does a feed before any move but the first, however calibration would have ended" {
+  dead = List.filled(3, Label { defect: :dead })
+  (labels, model) = each(
+    (roll(12), Model {}),
+    (roll(12), tight_stock(39, 19, 6, 26)),  // Its sample is checked for missed replies.
+    (dead + roll(9), Model {}),
+    (roll(12), Model { max_power: 9 }),  // It's refused.
+    (roll(2), Model {}),                 // It runs out.
+  )
+
+  moves = with Printer = Simulator.new(labels, model) {
+    _ = calibrate() catch _ {}
+    Printer.move_to.calls.size
+  }
+
+  for after in 1..moves {
+    with Printer = Simulator.new(labels, model) {
+      Printer.press_feed(after)
+      expect calibrate() fails PrinterFault.label_moved
+      expect Printer.current == 1 and Printer.position == 0 and Printer.labels == labels
+    }
+  }
+}

@@ -4,7 +4,7 @@
 import random
 import ../bagtag { Driver, NotIssued }
 import ../calibration { Options, Spot, UnusableRoll, calibrate }
-import ../printer { ChipId, LabelId, Power, Printer, Steps }
+import ../printer { ChipId, LabelId, Power, Printer, PrinterFault, Steps }
 import ../record { Address, BagNumber }
 import ../simulator { DeadZone, Defect, Face, Label, Model, Simulator }
 
@@ -504,4 +504,15 @@ test "nor does the one after them" {
 test "on the usual stock, two dead chips in a row cost only their own labels" {
   expected: List<Face> = [:printed(first_bag), :crossed_out, :crossed_out, :printed(first_bag + 1)]
   expect issue_safely(2, [good, dead, dead], Model {}, seed: each(0..20)) == expected
+}
+
+test "after a feed has stopped calibration, it can be done again" {
+  with Printer = Simulator.new(List.filled(12, good)) {
+    Printer.press_feed(after: each(1..=114))
+    expect calibrate() fails PrinterFault.label_moved
+
+    var driver = Driver.new(calibrate().spot)
+    expect driver.spot.position == 44 and driver.issue(first_bag).voided == []
+    expect Printer.labels[1].face == :printed(first_bag) and holds(Printer.labels[1], first_bag)
+  }
 }
