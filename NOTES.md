@@ -26,7 +26,7 @@ None.
 - A reply may be 6 dB fainter than the sample's faintest chip, or a decibel fainter than that chip was 4 steps from the spot if that allows more. Where a neighbor could be that loud, as little as 2 dB is allowed.
 - If allowing for seven missed replies in a row would change the spot, calibration checks the sample for them, with eight tries at the top of each band. A tight stock may still be accepted one time, and refused or given another spot the next.
 - If `positions` puts the map's columns over 2 steps apart, neighbors are taken to come closer, since a dead zone could hide one. More stock is then refused.
-- If the roll runs out during calibration, the paper is wound back. After a jam, or if the printer doesn't answer, it's left where it is.
+- If the roll runs out or a label is fed out during calibration, the paper is wound back. After a jam, or if the printer doesn't answer, it's left where it is. If winding back fails, that fault is the one reported.
 - One dead chip among the three sample labels is allowed. If a sample gives no spot, the next three labels are tried, up to nine labels in all, and the last sample's reason is reported.
 - A chip shows how loud a neighbor could be only if it fades toward both ends of its label, over more steps than a dead zone could cover. A sample with no such chip for one side is refused as having no safe region.
 - Stock whose chips lie right at the labels' ends is refused, since nothing says which label owns one.

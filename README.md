@@ -26,7 +26,7 @@ The demo draws the calibration map, checks in some bags, and shows the labels th
     tmp/desk 0125000001 0125000002
 
 ## How it works
-**Once for each stock,** `calibrate()` steps along three labels, raising the radio's power at each position, and maps where only a label's own chip answers. It takes the middle of the widest region that has 3 dB of power to spare each way, passing over any place where a neighbor could be as loud as the label's own chip, and winds the paper back. It fails with `UnusableRoll` if there's no such region. Where missed replies could change the spot, it listens again on the way back, and corrects the map. `calibration.Options` has its settings.
+**Once for each stock,** `calibrate()` steps along three labels, raising the radio's power at each position, and maps where only a label's own chip answers. It takes the middle of the widest region that has 3 dB of power to spare each way, passing over any place where a neighbor could be as loud as the label's own chip, and winds the paper back. It fails with `UnusableRoll` if there's no such region, and with `PrinterFault.label_moved` if a label is fed out meanwhile: calibrate again. Where missed replies could change the spot, it listens again on the way back, and corrects the map. `calibration.Options` has its settings.
 
 **For each bag,** `driver.issue(bag)` checks that the labels are still the length that was calibrated, moves the label to that spot, and listens until exactly one chip answers, loudly enough to be the label's own. It writes four words to that chip by its factory identity, reading back after each. The last is a seal, without which `record.decode` finds no bag in a chip. A label that fails is crossed out, and the next is tried, up to `max_labels` (5).
 
@@ -175,7 +175,8 @@ The memory keeps two copies of each bag, and of the calibration. **It isn't prov
 - A bag or a calibration that's encoded for the memory decodes as itself.
 
 **Calibrating**
-- It never writes or marks a label, or asks for more power than the printer has. It winds the paper back when it accepts or refuses a roll, and tries to when the roll runs out.
+- It never writes or marks a label, or asks for more power than the printer has. It winds the paper back when it accepts or refuses a roll or fails because a label moved, and tries to when the roll runs out.
+- It accepts or refuses a roll only if every move reported the same label, and fails with `label_moved` only if one didn't.
 - The map comes from three labels in a row. It has a position and a power only if, on each label, the chip that was taken for its own answered alone there, or it was taken to be dead and nothing answered. It has all of those, except at a position where a neighbor could pass for the label's own chip.
 - Those measurements are what the printer answered. A check for missed replies may then lower the range of powers at a position, but never raises it, and leaves its top where eight tries heard no other chip.
 - The spot is the middle of a safe rectangle on that map, and no safe rectangle with the power margin is wider.

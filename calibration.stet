@@ -8,8 +8,8 @@ must only panic explicitly
 part calibration/sweeps, calibration/owners, calibration/neighbors
 
 import ./printer {
-  ChipId, Heard, Power, Printer, PrinterFault, Reply, Setup, Steps, Strength, ask_setup, listen,
-  move_paper,
+  ChipId, Heard, LabelId, Power, Printer, PrinterFault, Reply, Setup, Steps, Strength, ask_setup,
+  listen, move_paper,
 }
 import ./safe_map { Band, Region }
 
@@ -100,12 +100,13 @@ pub fn calibrate(options: Options = Options {}) -> Calibration fails PrinterFaul
     last Printer.move_to(position) returned _ and position == 0
   }
 
-  calibration = try_samples(ask_setup(), options) catch e {
-    if e is UnusableRoll(_) | PrinterFault(:out_of_paper) { _ = move_paper(0) }
+  var paper = Paper {}
+  calibration = try_samples(ask_setup(), options, edit paper) catch e {
+    if e is UnusableRoll(_) | PrinterFault(:out_of_paper | :label_moved) { paper.move_to(0) }
     fail e
   }
 
-  _ = move_paper(0)
+  paper.move_to(0)
   calibration
 }
 
@@ -116,18 +117,20 @@ spec fn has_label_moved() -> Bool {
 }
 
 // Returns the calibration from the first sample that gives one.
-fn try_samples(setup: Setup, options: Options) -> Calibration {
+fn try_samples(setup: Setup, options: Options, edit paper: Paper) -> Calibration {
+  claim paper.has_kept_track(old paper, fails PrinterFault.label_moved)
+
   stride = Int(setup.pitch).ceil_div(options.positions)
   var problem = UnusableRoll.too_few_chips
   for sample in 0..options.max_samples {
-    sweeps = sweep_sample(sample, setup, stride)
+    sweeps = sweep_sample(sample, setup, stride, edit paper)
 
     // So the check for missed replies stays within the printer's power too.
     prove every columns in sweeps {
       every column in columns { column.is_within(setup.max_power) }
     }
 
-    return choose_checked_spot(sweeps, setup, stride, options) catch UnusableRoll(e) {
+    return choose_checked_spot(sweeps, setup, stride, options, edit paper) catch UnusableRoll(e) {
       problem = e
       continue
     }
@@ -144,6 +147,7 @@ fn choose_checked_spot(
   setup: Setup,
   stride: Steps,
   options: Options,
+  edit paper: Paper,
 ) -> Calibration {
   proved require stride >= 1
   proved require every columns in sweeps { columns.size == Int(setup.pitch).ceil_div(stride) }
@@ -160,7 +164,7 @@ fn choose_checked_spot(
   misses = tries_in_silence - 1
   cautious: Calibration? = choose_spot(sweeps, setup, stride, options, misses) catch _ { none }
   if cautious?.spot == as_heard.spot { return as_heard }
-  choose_spot(recheck_sample(sweeps), setup, stride, options, misses: 0)
+  choose_spot(recheck_sample(sweeps, edit paper), setup, stride, options, misses: 0)
 }
 
 // Draws the sample's map, and takes the middle of its widest region that no neighbor can pass in.

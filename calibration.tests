@@ -7,6 +7,11 @@ fn calibrate_on(labels: [Label], model: Model = Model {}, seed: Int = 0) -> Cali
   with Printer = Simulator.new(copy labels, model, seed) { calibrate() }
 }
 
+fn first_sample(stride: Steps) -> List<List<Column>> {
+  var paper = Paper {}
+  sweep_sample(0, ask_setup(), stride, edit paper)
+}
+
 test "in an even field, the spot is where the chip meets the antenna" {
   chip_offset: u16 = each(34, 38, 42)
   spot = calibrate_on(roll(3), Model { chip_offset, dead_zone: none, max_power: 13 }).spot
@@ -190,7 +195,7 @@ test "no neighbor reaches the least strength, wherever the columns and the dead 
 
 // The spot itself seldom comes close to a limit, so this tries every column that could be chosen.
 fn expect_columns_exclude_neighbors(model: Model, stride: Steps) {
-  sweeps = with Printer = Simulator.new(roll(3), model) { sweep_sample(0, ask_setup(), stride) }
+  sweeps = with Printer = Simulator.new(roll(3), model) { first_sample(stride) }
   owners = find_owners(sweeps, 6) catch _ { return }
   options = Options { strength_tolerance: 255 }
   allowance = if stride > 1 { 1 } else { 0 }
@@ -281,8 +286,9 @@ test "where a missed reply wouldn't change the spot, no time is spent looking fo
 
 test "where it would, missed replies anywhere in the sample are put right" {
   with Printer = Simulator.new(roll(3), tight_stock(39, 19, 6, 26)) {
-    sweeps = sweep_sample(0, ask_setup(), 1)
-    expect recheck_sample(sweeps) == sweeps
+    sweeps = first_sample(1)
+    var paper = Paper {}
+    expect recheck_sample(sweeps, edit paper) == sweeps
 
     // These make it look as if the first chip to wake, or the second, had been missed.
     var misheard = copy sweeps
@@ -291,7 +297,7 @@ test "where it would, missed replies anywhere in the sample are put right" {
     low = lone.powers.low + each(0, 1, 2)
     column.silent = Band { low: 0, high: low - 1 }
     column.lone = Lone { ..lone, powers: Band { low, high: lone.powers.high + each(0, 1, 7) } }
-    expect recheck_sample(misheard) == sweeps
+    expect recheck_sample(misheard, edit paper) == sweeps
   }
 }
 
@@ -309,7 +315,8 @@ test "a chip's band ends only once it has been silent eight times running" {
     Printer.listen.answer_next(:one(Reply { chip: chip_in(0), strength: -20 }))
     for _ in 0..silences { Printer.listen.answer_next(:nothing) }
 
-    column = measure(38, 30)
+    var paper = Paper {}
+    column = measure(38, 30, edit paper)
     expect column.silent == Band { low: 0, high: 3 }
     expect column.lone?.powers == Band { low: 4, high: if silences == 8 { 4 } else { 28 } }
   }
@@ -325,14 +332,14 @@ test "of several bad samples, the last one's reason is given" {
 test "stock with no decibel to spare gets the same spot when a reply has been missed" {
   with Printer = Simulator.new(roll(3), tight_stock(39, 19, 6, 26)) {
     (setup, options) = (ask_setup(), Options { max_shift: 3 })
-    var sweeps = sweep_sample(0, setup, 1)
-    spot = choose_checked_spot(sweeps, setup, 1, options).spot
+    var sweeps = first_sample(1), paper = Paper {}
+    spot = choose_checked_spot(sweeps, setup, 1, options, edit paper).spot
     expect spot.position == 10
 
     // The chip wakes at power 4 here, so this is how a miss would look.
     sweeps[1][19].silent = Band { low: 0, high: 4 }
     expect choose_spot(sweeps, setup, 1, options, misses: 1) fails UnusableRoll.no_safe_region
-    expect choose_checked_spot(sweeps, setup, 1, options).spot == spot
+    expect choose_checked_spot(sweeps, setup, 1, options, edit paper).spot == spot
   }
 }
 
@@ -340,7 +347,7 @@ test "chips that are out of place are still their labels' own" {
   shifts: [i8; 3] = [-4, 4, 4]
   model = Model { pitch: 64, chip_offset: 32, steps_per_decibel: 1, dead_zone: none }
   with Printer = Simulator.new(shifts.map(shift => Label { shift }), model) {
-    sweeps = sweep_sample(0, ask_setup(), 1)
+    sweeps = first_sample(1)
     expect find_owners(sweeps, 6) == [some(chip_in(0)), chip_in(1), chip_in(2)]
 
     // Another chip's being loud in the right place says nothing for this one.
@@ -353,7 +360,7 @@ test "the tightest limit on a neighbor is used, whichever chip gives it" {
   // A chip that's 6 steps early is 2 dB nearer than the others are, when it's the next label's.
   labels = [Label {}, Label { shift: -6 }, Label {}]
   with Printer = Simulator.new(labels, Model { pitch: 60, chip_offset: 30, dead_zone: none }) {
-    sweeps = sweep_sample(0, ask_setup(), 1)
+    sweeps = first_sample(1)
     all: List<ChipId?> = [chip_in(0), chip_in(1), chip_in(2)]
     only_middle: List<ChipId?> = [none, chip_in(1), none]
     tightest = loudest_neighbor(30, sweeps, all, -60, 1, 2) else panic("the sample shows a limit")
@@ -386,7 +393,7 @@ test "whichever chip is taken for a label's own, only the right one is certain" 
   // The sample is the middle three labels.
   with Printer = Simulator.new(labels, Model { ..stock, is_smooth: each(false, true) }) {
     _ = Printer.cross_out(LabelId(0))
-    sweeps = sweep_sample(0, ask_setup(), 1)
+    sweeps = first_sample(1)
     for index in 0..5 {
       taken: List<ChipId?> = List.filled(3, some(chip_in(index)))
       for label, owner in certain_owners(sweeps, taken, pitch, 0, 2) {

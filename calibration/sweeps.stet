@@ -6,6 +6,23 @@ part of calibration
 // a thousand cells, so a chip gets many tries before it counts as silent.
 const tries_in_silence = 8
 
+// Positions count from the current label. So if that changes, they no longer mean the same places.
+type Paper { label: LabelId? = none }  // It's the one that the first move reported.
+
+fn Paper.move_to(edit self, position: Steps) {
+  label = move_paper(position)
+  if @label is none { @label = label }
+  if @label != label { fail PrinterFault.label_moved }
+}
+
+// It has the first label that was reported, and `has_moved` says whether any other has been.
+spec fn Paper.has_kept_track(self, before: Paper, has_moved: Bool) -> Bool {
+  (@label == before.label
+      or before.label is none and any Printer.move_to returned :at(label) { label == @label })
+    and (@label is not none or not has_moved)
+    and has_moved == any Printer.move_to returned :at(label) { label != @label }
+}
+
 // What was heard at one position, from the lowest power up. `silent` has the powers at which
 // nothing answered, and `lone` is the first chip to wake, unless several woke at once.
 data Column { position: Steps, silent: Band?, lone: Lone? }
@@ -47,8 +64,9 @@ spec fn has_power(powers: Band?, power: Int) -> Bool {
 }
 
 // Measures each label of one sample. The first sample is number 0.
-fn sweep_sample(sample: u8, setup: Setup, stride: Steps) -> List<List<Column>> {
+fn sweep_sample(sample: u8, setup: Setup, stride: Steps, edit paper: Paper) -> List<List<Column>> {
   require stride >= 1
+  claim paper.has_kept_track(old paper, fails PrinterFault.label_moved)
   claim if succeeds {
     result.size == 3 and every label, columns in result {
       is_sweep(columns, (3 * sample + label) * setup.pitch, setup, stride)
@@ -57,7 +75,9 @@ fn sweep_sample(sample: u8, setup: Setup, stride: Steps) -> List<List<Column>> {
 
   first = Int(sample) * sample_size
   var sweeps = List<List<Column>>()
-  for label in first..first + sample_size { sweeps.push(sweep(label * setup.pitch, setup, stride)) }
+  for label in first..first + sample_size {
+    sweeps.push(sweep(label * setup.pitch, setup, stride, edit paper))
+  }
 
   sweeps
 }
@@ -74,27 +94,29 @@ spec fn is_sweep(columns: [Column], start: Int, setup: Setup, stride: Int) -> Bo
 }
 
 // Measures the length of one label.
-fn sweep(start: Steps, setup: Setup, stride: Steps) -> List<Column> {
+fn sweep(start: Steps, setup: Setup, stride: Steps, edit paper: Paper) -> List<Column> {
   require start <= 0xFFFF_0000 and stride >= 1
+  claim paper.has_kept_track(old paper, fails PrinterFault.label_moved)
   claim if succeeds { is_sweep(result, start, setup, stride) }
 
   var columns = List<Column>()
   for at in 0..Int(setup.pitch).ceil_div(stride) {
-    columns.push(measure(start + at * stride, setup.max_power))
+    columns.push(measure(start + at * stride, setup.max_power, edit paper))
   }
 
   columns
 }
 
 // Raises the power until a second chip wakes.
-fn measure(position: Steps, max_power: Power) -> Column {
+fn measure(position: Steps, max_power: Power, edit paper: Paper) -> Column {
+  claim paper.has_kept_track(old paper, fails PrinterFault.label_moved)
   claim if succeeds { result.is_within(max_power) }
 
   // The column has only what the printer answered, with the paper at its position.
   claim before Printer.listen { last Printer.move_to(position) returned :at(_) }
   claim if succeeds { result.position == position and result.was_heard() }
 
-  _ = move_paper(position)
+  paper.move_to(position)
   var silent: Band? = none, lone: Lone? = none
   for power in 0..=max_power {
     invariant Column { position, silent, lone }.was_heard()
@@ -135,7 +157,8 @@ fn listen_again(power: Power) -> Heard {
 // Listens again at the highest powers that seemed to leave a chip asleep, and returns the sample
 // as it would have been with no reply missed. It starts from the far end, since the paper has to be
 // wound back anyway.
-fn recheck_sample(sweeps: [List<Column>]) -> List<List<Column>> {
+fn recheck_sample(sweeps: [List<Column>], edit paper: Paper) -> List<List<Column>> {
+  claim paper.has_kept_track(old paper, fails PrinterFault.label_moved)
   claim if succeeds {
     result.size == sweeps.size and every label, columns in result {
       columns.size == sweeps[label].size
@@ -145,13 +168,16 @@ fn recheck_sample(sweeps: [List<Column>]) -> List<List<Column>> {
 
   var checked = copy sweeps
   for label in reverse 0..sweeps.size {
-    for at in reverse 0..sweeps[label].size { checked[label][at] = recheck(sweeps[label][at]) }
+    for at in reverse 0..sweeps[label].size {
+      checked[label][at] = recheck(sweeps[label][at], edit paper)
+    }
   }
 
   checked
 }
 
-fn recheck(column: Column) -> Column {
+fn recheck(column: Column, edit paper: Paper) -> Column {
+  claim paper.has_kept_track(old paper, fails PrinterFault.label_moved)
   claim before Printer.listen {
     last Printer.move_to(position) returned :at(_) and position == column.position
   }
@@ -181,7 +207,7 @@ fn recheck(column: Column) -> Column {
     }
   }
 
-  _ = move_paper(column.position)
+  paper.move_to(column.position)
   var checked = Column { position: column.position, silent: none, lone: none }
   if column.silent is some(band) { checked.silent = trim(band, none) }
   lone = column.lone else return checked
