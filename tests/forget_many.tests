@@ -1,14 +1,14 @@
 // Forgets several bags in one call. A restart is a call of `open`, which keeps only the memory, and
 // the printer with its paper.
 
-import ../bagtag { Driver, Issued, NotForgotten, NotIssued, Status }
-import ../calibration { calibrate }
+import ../bagtag { Issued, NotForgotten, NotIssued, Status }
 import ../memory { Memory, MemoryFault }
 import ../printer { LabelId, Printer }
 import ../record { BagNumber }
 import ../saving { RecordFull, SavingDriver }
 import ../simulated_memory { Leftover, SimulatedMemory }
 import ../simulator { Face, Label, Model, Simulator, chip_in }
+import ./drivers { AnyDriver, any_driver, started }
 
 const bag_1 = 125_000_001
 const bag_2 = 125_000_002
@@ -21,46 +21,6 @@ const jams = Label { jams: true }
 fn roll_starting(first: [Label]) -> Simulator { Simulator.new(first + List.filled(9, good)) }
 
 with Printer = roll_starting([]), Memory = SimulatedMemory.new()
-
-fn started() -> SavingDriver { SavingDriver.start(calibrate().spot) }
-
-type AnyDriver = plain(Driver) | saving(SavingDriver)
-
-// A test that calls this runs once with each kind.
-fn any_driver() -> AnyDriver {
-  if each(false, true) { :saving(started()) } else { :plain(Driver.new(calibrate().spot)) }
-}
-
-fn AnyDriver.issue(edit self, bag: BagNumber) -> Issued {
-  match edit self {
-    :plain(driver) => driver.issue(bag)
-    :saving(driver) => driver.issue(bag)
-  }
-}
-
-fn AnyDriver.remember(edit self, bag: BagNumber, status: Status) {
-  match edit self {
-    :plain(driver) => driver.remember(bag, status)
-    :saving(driver) => driver.remember(bag, status)
-  }
-}
-
-fn AnyDriver.forget_many(edit self, bags: [BagNumber]) -> List<(BagNumber, NotForgotten)> {
-  match edit self {
-    :plain(driver) => driver.forget_many(bags)
-    :saving(driver) => driver.forget_many(bags)
-  }
-}
-
-fn AnyDriver.list(self) -> List<(BagNumber, Status)> {
-  match self {
-    :plain(driver) => driver.list()
-    :saving(driver) => {
-      expect SavingDriver.open().list() == driver.list()
-      driver.list()
-    }
-  }
-}
 
 fn commands_sent() -> Int {
   Printer.setup.calls.size
