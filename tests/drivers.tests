@@ -1,7 +1,7 @@
 // Lets one test run with either kind of driver.
 
 import ../bagtag { Driver, Issued, NotForgotten, Status }
-import ../calibration { calibrate }
+import ../calibration { Spot, calibrate }
 import ../record { BagNumber }
 import ../saving { SavingDriver }
 
@@ -28,6 +28,13 @@ pub fn AnyDriver.remember(edit self, bag: BagNumber, status: Status) {
   }
 }
 
+pub fn AnyDriver.forget(edit self, bag: BagNumber) {
+  match edit self {
+    :plain(driver) => driver.forget(bag)
+    :saving(driver) => driver.forget(bag)
+  }
+}
+
 pub fn AnyDriver.forget_many(edit self, bags: [BagNumber]) -> List<(BagNumber, NotForgotten)> {
   match edit self {
     :plain(driver) => driver.forget_many(bags)
@@ -42,5 +49,24 @@ pub fn AnyDriver.list(self) -> List<(BagNumber, Status)> {
       expect SavingDriver.open().list() == driver.list()
       driver.list()
     }
+  }
+}
+
+// Gives the driver the calibration that it already has.
+pub fn AnyDriver.set_same_spot(edit self) {
+  match edit self {
+    :plain(driver) => driver.spot = Spot { ..driver.spot }
+    :saving(driver) => driver.set_spot(driver.spot())
+  }
+}
+
+// A desk with no memory tells its new driver about each bag.
+pub fn AnyDriver.restart(edit self) {
+  match edit self {
+    :plain(driver) => {
+      before = replace(edit driver, Driver.new(driver.spot))
+      for (bag, status) in before.list() { driver.remember(bag, status) }
+    }
+    :saving(driver) => driver = SavingDriver.open()
   }
 }
