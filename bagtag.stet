@@ -214,6 +214,10 @@ internal fn NotForgotten.of_refusal(refusal: NotIssued) -> NotForgotten {
   }
 }
 
+internal spec fn Driver.is_same_but_for_spot(self, before: Driver) -> Bool {
+  identical(self, Driver { ..before, spot: @spot })
+}
+
 internal spec fn Driver.awaits_print(self) -> Bool { @may_yet_print }
 
 // The bag is in doubt, and its label may yet come out.

@@ -80,6 +80,8 @@ pub fn SavingDriver.set_spot(edit self, spot: Spot) fails MemoryFault uses Memor
     @spot() == (old self).spot()
   }
 
+  // Nothing else changes, including what's known of an unfinished label or an unconfirmed print.
+  claim @driver.is_same_but_for_spot(old @driver)
   claim every bag: BagNumber { @status(bag) == (old self).status(bag) }
 
   @ledger.set_spot(spot)

@@ -42,6 +42,13 @@ pub fn AnyDriver.forget_many(edit self, bags: [BagNumber]) -> List<(BagNumber, N
   }
 }
 
+pub fn AnyDriver.status(self, bag: BagNumber) -> Status? {
+  match self {
+    :plain(driver) => driver.status(bag)
+    :saving(driver) => driver.status(bag)
+  }
+}
+
 pub fn AnyDriver.list(self) -> List<(BagNumber, Status)> {
   match self {
     :plain(driver) => driver.list()

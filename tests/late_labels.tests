@@ -1,10 +1,11 @@
 // A print that isn't confirmed may come out after the desk has looked. These tests run with both
 // kinds of driver, and forget bags singly and together.
 
+import random
 import ../bagtag { Issued, NotIssued }
 import ../memory { Memory }
-import ../printer { LabelId, Printer }
-import ../record { BagNumber }
+import ../printer { ChipId, LabelId, Power, Printer }
+import ../record { Address, BagNumber }
 import ../simulated_memory { SimulatedMemory }
 import ../simulator { Label, Simulator, chip_in }
 import ./drivers { AnyDriver, any_driver }
@@ -29,7 +30,7 @@ fn forget(edit driver: AnyDriver, bag: BagNumber) -> Answer {
     driver.forget(bag) catch NotIssued(:in_doubt) {}
   }
 
-  (_, status) = driver.list().first_where(((listed, _)) => listed == bag) else return :forgotten
+  status = driver.status(bag) else return :forgotten
   expect status == :in_doubt
   :look_again
 }
@@ -107,4 +108,104 @@ test "a change of calibration doesn't lose track of a print that's held up" {
     expect Printer.print(LabelId(0), bag_1) == :done
     expect forget(edit driver, bag_1) == :look_again
   }
+}
+
+// It looks for a bag's label only when it's told to, and destroys any that it finds.
+type Desk {
+  driver: AnyDriver,
+  destroyed: Set<Size> = Set(),  // By their places on the roll.
+  held_up: HeldUp? = none,
+}
+
+// The port lets this print happen until the printer has answered a later command.
+data HeldUp { label: LabelId, bag: BagNumber, moves: Size }
+
+type Step = issue | issue_late | lose_write | come_out | forget | forget_many | set_spot | restart
+
+const few_bags: List<BagNumber> = [0, bag_1, bag_2]
+
+fn Desk.labels_for(self, bag: BagNumber) -> List<Size> {
+  List
+    .filled_by(Printer.current, at => Size(at))
+    .filter(at => Printer.labels[at].face == :printed(bag) and not @destroyed.has(at))
+}
+
+fn Desk.look(edit self, bag: BagNumber) { @destroyed.extend(@labels_for(bag)) }
+
+// Its label is destroyed even if it's confirmed, since the bag may be forgotten at any time.
+fn Desk.issue(edit self, bag: BagNumber, step: Step) {
+  var link = Link { loses_print: step == :issue_late, loses_write: step == :lose_write }
+  with Printer = edit link {
+    _ = @driver.issue(bag) catch _ {}
+  }
+
+  if link.lost_print is some(label) {
+    @held_up = HeldUp { label, bag, moves: Printer.move_to.calls.size }
+  }
+
+  expect @labels_for(bag).size <= 1
+  if @driver.status(bag) is not none { @look(bag) }
+}
+
+type Link { loses_print: Bool, loses_write: Bool, lost_print: LabelId? = none }
+
+Link is Printer {
+  forward setup, move_to, listen, read, cross_out
+
+  fn write(
+    self,
+    label: LabelId,
+    chip: ChipId,
+    power: Power,
+    address: Address,
+    word: u16,
+  ) -> Printer.write {
+    if @loses_write { :malformed } else { Printer.write(label, chip, power, address, word) }
+  }
+
+  fn print(edit self, label: LabelId, bag: BagNumber) -> Printer.print {
+    if not @loses_print { return Printer.print(label, bag) }
+    @lost_print = label
+    :malformed
+  }
+}
+
+fn Desk.take_step(edit self, step: Step, bag: BagNumber, other: BagNumber) {
+  match step {
+    :issue | :issue_late | :lose_write => @issue(bag, step)
+    :come_out => if @held_up is some(held) and held.moves == Printer.move_to.calls.size {
+      _ = Printer.print(held.label, held.bag)
+    }
+    :forget => @driver.forget(bag) catch e {
+      if e is NotIssued(:in_doubt) { @look(bag) }
+    }
+    :forget_many => for (kept, reason) in @driver.forget_many([bag, other]) {
+      if reason == :in_doubt { @look(kept) }
+    }
+    :set_spot => @driver.set_same_spot() catch _ {}
+    :restart => @driver.restart()
+  }
+}
+
+test "a desk that looks whenever it's told to never gets two labels for a bag" (seed: Int) {
+  var rng = random.new(seed)
+  labels = List.filled_by(200, _ => Label { jams: rng.chance(0.2) })
+  var desk = Desk { driver: any_driver() }
+  with Printer = Simulator.new(labels) {
+    for _ in 0..80 {
+      if rng.chance(0.1) { Memory.fail_writes(after: rng.below(3)) }
+      step = Step.all[rng.below(Step.all.size)]
+      desk.take_step(step, few_bags[rng.below(3)], few_bags[rng.below(3)])
+      Memory.restore()
+
+      // A bag with no status may be given a label, so it mustn't have one already.
+      for bag in few_bags {
+        if desk.driver.status(bag) is none { expect desk.labels_for(bag) == [] }
+      }
+    }
+  }
+
+  // Once the faults have stopped, one more look is always enough.
+  _ = desk.driver.forget_many(few_bags)
+  expect desk.driver.forget_many(few_bags) == []
 }
