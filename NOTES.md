@@ -6,7 +6,7 @@ None.
 1. Writing my label never changes the chip in another label. Each write goes to one chip, which was singled out by its factory identity.
 2. A label is issued only when its own chip holds exactly the number that's printed on it.
 3. A partly written label is crossed out, and never issued, even after a restart.
-4. No bag gets two issued labels, however often the driver or the desk tries again. With a memory, that holds across restarts, until a new record is started.
+4. No bag gets two issued labels, however often the driver or the desk tries again, so long as the desk looks whenever it's told to. With a memory, that holds across restarts, until a new record is started.
 5. The driver writes from the middle of the widest region where exactly one chip answered at each position that calibration tried, and doesn't write at all if there's no such region. A place where a neighbor could pass for the label's own chip is no part of one.
 6. Stock that has ample room to write isn't refused, unless dead chips leave no sample that can be judged, and its good labels aren't wasted, except beside a dead zone that calibration stepped over. Tight stock may be refused, or waste labels. A bad roll can't make one bag use up labels or time without end.
 7. No label is written, printed or crossed out unless the printer reports the label length that was calibrated.
@@ -18,6 +18,7 @@ None.
 13. No bag is dropped to make room. A full record refuses a new bag before any label is touched, and forgetting a bag frees its room for good.
 14. When several bags are forgotten in one call, a bag that wasn't named keeps its status, and so does one that's given back. Rules 10 and 11 hold for each bag by itself, so a cut or a failing memory may leave only some forgotten.
 15. A bag that was named in that call and isn't given back has no status, and a restart doesn't bring it back.
+16. Unless the driver knows that its label was crossed out, a bag in doubt is forgotten only after the desk has been told to look again for that very bag, when its label could no longer come out. No other call counts as that look.
 
 ## Other rules
 - A bag's number is ten digits, and any ten will do. Leading zeros are printed.
@@ -39,8 +40,8 @@ None.
 - Opening succeeds even if the memory refuses its repairs. The next call that saves makes them.
 - Forgetting a bag in doubt may cross out its label and then fail to save. The bag is still in doubt.
 - A call that forgets several bags takes them in order of number. A printer that fails for one bag in doubt is tried again for the next.
-- Once that call has given back a bag as in doubt, it does the same with each later one that's in doubt. The desk hasn't yet looked again, so rule 4 needs this.
-- Once the memory has failed, that call gives back every later number, even one with no status, since an unanswered write could bring that bag back. With no numbers, it doesn't use the memory at all.
+- Forgetting any bag in doubt first deals with a print that may be held up, even another bag's. If it's too late to cross that out, the call fails as in doubt, even for a bag that needed no look.
+- Once the memory has failed, a call that forgets several bags gives back every later number, even one with no status, since an unanswered write could bring that bag back. With no numbers, it doesn't use the memory at all.
 - Remembering a new bag is refused when the record is full.
 - If starting is cut short or fails, the memory holds its old record whole, no record, or the new one.
 - A record doesn't include `max_labels`, which is given each time that it's opened.

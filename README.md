@@ -35,10 +35,10 @@ The demo draws the calibration map, checks in some bags, and shows the labels th
 | `PrinterFault` | Nothing was printed for the bag. See to the printer, and call again. |
 | `NotIssued.needs_calibration` | The labels are another length, and none was touched. Calibrate, set `driver.spot`, and call again. |
 | `NotIssued.too_many_voids` | The roll may be bad or have changed. Calibrate, set `driver.spot`, and call again. |
-| `NotIssued.in_doubt` | The print wasn't confirmed. Look at the printer. If no label came out, or once it's destroyed, call `driver.forget(bag)` straight away, and then `issue`. |
+| `NotIssued.in_doubt` | The print wasn't confirmed. Look at the printer. If no label came out, or once it's destroyed, call `driver.forget(bag)`, and then `issue`. |
 | `NotIssued.already_issued` | The bag has its label. To replace it, destroy it and call `forget`. |
 
-A print that wasn't confirmed may only be held up. So unless the driver has printed or crossed out a label since, `forget` crosses that label out first. If it has already left the printer, or the driver has been restarted, `forget` fails once with `in_doubt`: look again, and call it again. It can also fail with `PrinterFault` or `needs_calibration`. Whenever it fails, the bag is still in doubt.
+A print that wasn't confirmed may only be held up. So if its label is still in the printer, `forget` crosses that out first. Unless the driver knows that the bag's label was crossed out, `forget` fails once with `in_doubt`: look again for that bag's label, and call it again. No other call counts as that look, and a restart asks for a new one. It can also fail with `PrinterFault` or `needs_calibration`. Whenever it fails, the bag is still in doubt.
 
 A new roll of the same stock needs no calibration. **A change of stock that keeps the label length isn't noticed, and needs calibrating.** Until that's done, a number may go into a neighbor's chip.
 
@@ -57,7 +57,7 @@ for (bag, reason) in driver.forget_many([125_000_003, 125_000_001]) {
 
 | If the reason is | Then |
 |-|-|
-| `:in_doubt` | A label may have come out since you looked. Look again, for every bag that's in doubt, before you call again. Each later bag in doubt is given back for this reason too. |
+| `:in_doubt` | A label may have come out since you looked. Look again for this bag's label before you call again. |
 | `:needs_calibration` | The bag is in doubt, and its label can't be crossed out. Calibrate, and call again. |
 | `:printer(fault)` | The bag is in doubt. See to the printer, look for its label, and call again. |
 | `:memory(fault)` | A `SavingDriver` couldn't save, so it stopped. Every later number is given back too, even one with no status. See to the memory, and call again. |
@@ -146,21 +146,22 @@ These hold whatever the printer and the memory answer. They don't say where a ch
 
 **Issuing a label**
 
-These are proved of a `Driver`. A `SavingDriver` has one inside it, and sends the printer nothing else. But it isn't proved to pass on that driver's list, `max_labels`, results and reasons unchanged, or to keep track of an unfinished label or an unconfirmed print between calls.
+These are proved of a `Driver`. A `SavingDriver` has one inside it, and sends the printer nothing else. But it isn't proved to pass on that driver's list, `max_labels`, results and reasons unchanged, or to keep track of an unfinished label or an unconfirmed print between calls, except across `set_spot`.
 - No label is written, printed or crossed out unless the printer has reported, in that call, the length that was calibrated. A bag is refused as needing calibration exactly when it reports another, unless the bag is already issued or in doubt, which is then the reason given.
 - Each write names the one chip that has just answered alone at the calibrated spot, loudly enough, and that was read as blank.
 - Every listen, read and write is made with the paper at the spot, and with no more power than the top of its safe region. That includes retries, and clearing a seal.
 - A label is printed only if that chip's last reading was exactly the number to be printed, with no write since. The seal is written only after the chip has been read as the whole number, with no write since. That goes for bag 0 too.
 - Within a call, a label that was written is crossed out before another is begun. If it may have been sealed, the driver first tries to clear the seal. If a fault comes first, the driver remembers the label until it's crossed out or has left the printer, and a later call can't print on it as it stands.
 - A call prints at most once, and succeeds exactly when the printer confirms that. The bag is then issued, and after any other print it's in doubt. A driver never prints for a bag again until it's told to forget it.
-- While a print may be held up, no bag in doubt is forgotten. That begins with an unconfirmed print, or `remember` of a bag in doubt. It ends when the printer confirms printing or crossing out a label, or when `forget` or `forget_many` reports `in_doubt`, so that the desk looks again.
+- A bag in doubt is forgotten only if, since it was last printed or remembered, the printer has confirmed crossing out its label, or `forget` or `forget_many` has reported `in_doubt` for that very bag.
+- While a print may be held up, no bag in doubt is forgotten. That begins with an unconfirmed print, or `remember` of a bag in doubt. It ends when the printer confirms printing or crossing out a label, or answers a move that shows it's too late for that. `forget` reports `in_doubt` only once it has ended.
 - A call uses at most `max_labels` labels, and sends at most 95 radio commands for each of those it's allowed. It fails with `too_many_voids` only after that many.
 - The list has every bag with its status, and no others, in order of number.
 - A number that's encoded decodes as itself, and a chip with no seal decodes as no bag.
 
 **Forgetting several bags,** with either kind of driver
 - A bag that wasn't named, or is given back, keeps its status, and the other named bags have none. The answer has only bags that were named, once each and in order of number.
-- A bag is given back only if the memory has failed, or if it's in doubt and a print may still be held up. While one may, no bag in doubt is forgotten unless the printer confirms crossing out a label in that call.
+- A bag is given back only if the memory has failed, or if it's in doubt and either needs another look or a print may still be held up. A bag in doubt is forgotten only if its label was crossed out, or the desk was told to look for it in an earlier call.
 - With a memory, each bag that isn't given back has been through a `forget` that succeeded. Once the memory has failed, no other bag is tried, and all the rest are given back with that reason.
 
 **Saving**
@@ -190,7 +191,7 @@ Tests run the driver on generated rolls and stock, with defective chips, jams, t
 - That opening brings back what was saved, and so that no cut loses a bag, undoes a call or stops a record from opening. That a confirmed print is saved as issued, and that a damaged record is refused. Tests cut the power at each command and write of three bags, try every outcome of the first four writes of two changes, and mix cuts, faults and bad labels at random.
 - That a restart doesn't bring back a bag that `forget_many` forgot. That it does forget a bag in doubt whose label can be crossed out, and which reason it gives for one that it can't.
 - That a scrambled block is noticed and repaired. test/full_record.stet scrambles each block of a full record, and checks its room and the delay.
-- That a desk which follows the steps for `in_doubt` never gets two labels for a bag, whether it forgets bags singly or together.
+- That a desk which follows the steps for `in_doubt` never gets two labels for a bag, whatever it does in between, and whether it forgets bags singly or together. That one more look is always enough.
 - That a remembered label is crossed out, and that one left partly written by an earlier driver is too. That clearing a seal works.
 - Which of two regions as wide is taken, which power a retry uses, and which reason a refused roll is given.
 

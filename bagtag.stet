@@ -38,6 +38,8 @@ pub type Status = issued | in_doubt
 
 pub type LabelLimit = u16 where it >= 1
 
+data Print { label: LabelId, bag: BagNumber }
+
 // It can't be copied, since two copies could each issue a label for the same bag.
 pub unique type Driver {
   pub spot: Spot,                       // Replace this after calibrating new stock.
@@ -45,6 +47,11 @@ pub unique type Driver {
   bags: Map<BagNumber, Status>,
   unfinished: LabelId? = none,  // A label that was begun, and isn't known to have left.
   may_yet_print: Bool = false,  // The printer may still carry out a print that it didn't confirm.
+  unconfirmed: Print? = none,   // That print, if this driver sent it.
+
+  // The bags in doubt that have no label which the desk could have missed. It was crossed out, or
+  // the desk was told to look again for that bag when it could no longer come out.
+  settled: Set<BagNumber> = Set(),
 }
 
 pub fn Driver.new(spot: Spot, max_labels: LabelLimit = 5) -> Driver uses nothing {
@@ -70,20 +77,37 @@ pub fn Driver.list(self) -> List<(BagNumber, Status)> uses nothing {
 // come out, or once the flight is long gone and the number may be used again.
 //
 // For a bag that's in doubt, look at the printer just before each call. Its print may only have
-// been held up, so the label is crossed out first. If it's too late for that, this fails with
-// `in_doubt`, since the label may have come out after you looked.
+// been held up, so the label is crossed out first. Unless it's known to have been crossed out, this
+// fails once with `in_doubt`, since the label may have come out after you looked.
 pub fn Driver.forget(edit self, bag: BagNumber) fails NotIssued | PrinterFault uses Printer {
   claim every other: BagNumber {
     @status(other) == if other == bag and succeeds { none } else { (old self).status(other) }
   }
 
-  // A bag whose label may yet come out is forgotten exactly when that label has been crossed out.
-  // Any other is always forgotten, without asking the printer.
+  // A bag in doubt is forgotten exactly when it's settled, and any label that may yet come out has
+  // been crossed out. The printer is only asked if there may be one.
   claim if (old self).status(bag) == :in_doubt and old @may_yet_print {
-    succeeds == (old @unfinished is some(label) and Printer.cross_out(label) returned :done)
+    succeeds
+      == ((old self).is_cleared(bag)
+        and old @unfinished is some(label)
+        and Printer.cross_out(label) returned :done)
   } else {
-    succeeds and Printer.setup never called and Printer.move_to never called
+    fails == (old self).may_have_label(bag)
+      and Printer.setup never called
+      and Printer.move_to never called
   }
+
+  // Nothing settles a bag but a cross on its own label, or telling the desk to look for that bag.
+  claim every other: BagNumber {
+    @is_settled(other)
+      == if other == bag and succeeds {
+        false
+      } else {
+        (old self).is_cleared(other) or other == bag and fails NotIssued.in_doubt
+      }
+  }
+
+  claim @unconfirmed == old @unconfirmed or @unconfirmed is none and not @may_yet_print
 
   // Until then the print is remembered, unless the printer has moved on and the desk is told so.
   claim if old @may_yet_print {
@@ -95,7 +119,10 @@ pub fn Driver.forget(edit self, bag: BagNumber) fails NotIssued | PrinterFault u
   }
 
   claim if fails NotIssued.in_doubt {
-    not @may_yet_print and last Printer.move_to returned :at(label) and label != old @unfinished
+    not @may_yet_print
+      and (not old @may_yet_print
+        or Printer.cross_out returned :done
+        or last Printer.move_to returned :at(label) and label != old @unfinished)
   }
 
   claim if fails NotIssued(refusal) { refusal is :in_doubt | :needs_calibration }
@@ -108,14 +135,22 @@ pub fn Driver.forget(edit self, bag: BagNumber) fails NotIssued | PrinterFault u
 
   claim @unfinished == old @unfinished or @unfinished is none and Printer.cross_out returned :done
 
-  if @status(bag) == :in_doubt and @may_yet_print { @withdraw_print() }
+  if @status(bag) == :in_doubt {
+    is_withdrawn = not @may_yet_print or @withdraw_print()
+    if not is_withdrawn or not @settled.has(bag) {
+      @settled.add(bag)  // No label can come out now, so the desk's next look is final.
+      fail NotIssued.in_doubt
+    }
+  }
+
   _ = @bags.swap_remove(bag)
+  _ = @settled.swap_remove(bag)
 }
 
 // Forgets each of these bags that can be forgotten, as `forget` does. Returns the rest, in order of
 // number, and they keep their statuses.
 //
-// If any is given back as `in_doubt`, look at the printer again, for all that are in doubt.
+// Look at the printer again for each one that's given back as `in_doubt`.
 pub fn Driver.forget_many(edit self, bags: [BagNumber]) -> List<(BagNumber, NotForgotten)>
     uses Printer {
   claim every bag: BagNumber {
@@ -130,16 +165,14 @@ pub fn Driver.forget_many(edit self, bags: [BagNumber]) -> List<(BagNumber, NotF
   claim is_in_order(result) and every (bag, _) in result { bags.has(bag) }
   claim @spot == old @spot and @max_labels == old @max_labels
 
-  // Only a bag whose label may yet come out is given back, and none of those is forgotten unless
-  // the printer has confirmed crossing out that label.
-  claim every (bag, reason) in result { (old self).may_yet_label(bag) and reason is not :memory(_) }
-  claim every bag: BagNumber {
-    if (old self).may_yet_label(bag) {
-      @status(bag) == :in_doubt or Printer.cross_out returned :done
-    }
+  // Only a bag that may have a label is given back. One in doubt is forgotten only if it's settled.
+  claim every (bag, reason) in result {
+    (old self).may_have_label(bag) and reason is not :memory(_)
   }
 
-  // Until then the print is remembered, unless the desk is told to look again.
+  claim @settles_only_by_cross_or_look(old self, result)
+
+  // A print that may be held up is remembered until it's crossed out, or the desk is told to look.
   claim if old @may_yet_print {
     @may_yet_print or Printer.cross_out returned :done or asks_for_look(result)
   }
@@ -151,7 +184,7 @@ pub fn Driver.forget_many(edit self, bags: [BagNumber]) -> List<(BagNumber, NotF
 
   claim @unfinished == old @unfinished or Printer.cross_out returned :done
 
-  var kept = List<(BagNumber, NotForgotten)>(), needs_look = false
+  var kept = List<(BagNumber, NotForgotten)>()
   numbers = in_order_once(bags)
   for at, bag in numbers {
     invariant every other: BagNumber {
@@ -165,29 +198,18 @@ pub fn Driver.forget_many(edit self, bags: [BagNumber]) -> List<(BagNumber, NotF
 
     invariant is_in_order(kept) and every (other, _) in kept { numbers[..at].has(other) }
     invariant every (other, reason) in kept {
-      (old self).may_yet_label(other) and reason is not :memory(_)
+      (old self).may_have_label(other) and reason is not :memory(_)
     }
 
-    invariant if @may_yet_print or needs_look { old @may_yet_print }
-    invariant if needs_look { asks_for_look(kept) }
+    invariant if @may_yet_print { old @may_yet_print }
     invariant if old @may_yet_print {
-      @may_yet_print or needs_look or Printer.cross_out returned :done
+      @may_yet_print or asks_for_look(kept) or Printer.cross_out returned :done
     }
 
-    invariant every other: BagNumber {
-      if (old self).may_yet_label(other) {
-        @status(other) == :in_doubt or Printer.cross_out returned :done
-      }
-    }
-
+    invariant @settles_only_by_cross_or_look(old self, kept)
+    invariant @has_kept_doubts(old self)
     invariant @unfinished == old @unfinished
       or @unfinished is none and Printer.cross_out returned :done
-
-    // `forget` asks for another look only once, and takes its next call to mean that there was one.
-    if needs_look and @status(bag) == :in_doubt {
-      kept.push((bag, :in_doubt))
-      continue
-    }
 
     @forget(bag) catch e {
       reason: NotForgotten = match e {
@@ -195,7 +217,6 @@ pub fn Driver.forget_many(edit self, bags: [BagNumber]) -> List<(BagNumber, NotF
         PrinterFault(fault) => :printer(fault)
       }
 
-      if reason == :in_doubt { needs_look = true }
       kept.push((bag, reason))
     }
   }
@@ -220,9 +241,40 @@ internal spec fn Driver.is_same_but_for_spot(self, before: Driver) -> Bool {
 
 internal spec fn Driver.awaits_print(self) -> Bool { @may_yet_print }
 
-// The bag is in doubt, and its label may yet come out.
-internal spec fn Driver.may_yet_label(self, bag: BagNumber) -> Bool {
-  @status(bag) == :in_doubt and @may_yet_print
+internal spec fn Driver.is_settled(self, bag: BagNumber) -> Bool { @settled.has(bag) }
+
+// The bag is in doubt, and a label may have come out unseen, or may yet.
+internal spec fn Driver.may_have_label(self, bag: BagNumber) -> Bool {
+  @status(bag) == :in_doubt and (@may_yet_print or not @is_settled(bag))
+}
+
+// The bag was settled before this call, or the printer has since confirmed crossing out its label.
+internal spec fn Driver.is_cleared(self, bag: BagNumber) -> Bool {
+  @is_settled(bag)
+    or @unconfirmed is some(print)
+      and print.bag == bag
+      and Printer.cross_out(print.label) returned :done
+}
+
+// A bag in doubt is gone only if it was cleared, and not while another print could still come out.
+// One that's left is settled only if it was cleared, or has been given back for another look.
+internal spec fn Driver.settles_only_by_cross_or_look(
+  self,
+  before: Driver,
+  kept: [(BagNumber, NotForgotten)],
+) -> Bool {
+  every bag: BagNumber {
+    (if before.status(bag) == :in_doubt and @status(bag) is none {
+      before.is_cleared(bag) and not @may_yet_print
+    }) and if @is_settled(bag) { before.is_cleared(bag) or kept.has((bag, :in_doubt)) }
+  }
+}
+
+// No bag has come to be less settled, and no other print has taken the unconfirmed one's place.
+internal spec fn Driver.has_kept_doubts(self, before: Driver) -> Bool {
+  (@unconfirmed == before.unconfirmed or @unconfirmed is none) and every bag: BagNumber {
+    if @may_have_label(bag) { before.may_have_label(bag) }
+  }
 }
 
 internal spec fn is_given_back(kept: [(BagNumber, NotForgotten)], bag: BagNumber) -> Bool {
@@ -256,13 +308,20 @@ pub fn Driver.remember(edit self, bag: BagNumber, status: Status) uses nothing {
 
   claim @unfinished == old @unfinished
   claim @may_yet_print == (old @may_yet_print or status == :in_doubt)
+  claim every other: BagNumber {
+    @is_settled(other) == (other != bag and (old self).is_settled(other))
+  }
 
   @bags[bag] = status
+  _ = @settled.swap_remove(bag)
   if status == :in_doubt { @may_yet_print = true }
 }
 
-// Takes back a `forget` that couldn't be saved. Unlike `remember`, it leaves no print to withdraw.
-internal fn Driver.reinstate(edit self, bag: BagNumber, status: Status) { @bags[bag] = status }
+// Takes back a `forget` that couldn't be saved. Unlike `remember`, it leaves nothing to settle.
+internal fn Driver.reinstate(edit self, bag: BagNumber, status: Status) {
+  @bags[bag] = status
+  if status == :in_doubt { @settled.add(bag) }
+}
 
 // Makes the bag's one label. It's always safe to call again after a failure. A bag that's in doubt
 // stays refused until someone has looked at the printer and called `forget`.
@@ -397,6 +456,18 @@ internal fn Driver.issue_with<E>(edit self, bag: BagNumber, on_stage: fn(Stage) 
     @may_yet_print == (old @may_yet_print and Printer.cross_out never returned :done)
   }
 
+  // Issuing settles a bag only by crossing out its label, and never one that it has just printed.
+  claim every other: BagNumber {
+    if @is_settled(other) {
+      (old self).is_cleared(other) and (other != bag or Printer.print never called)
+    }
+  }
+
+  claim if @unconfirmed is some(print) {
+    Printer.print(print.label, print.bag) called
+      or Printer.print never called and print == old @unconfirmed
+  }
+
   claim (fails NotIssued.in_doubt) == (@status(bag) == :in_doubt)
   claim succeeds == (Printer.print returned :done)
   claim every other: BagNumber {
@@ -483,37 +554,47 @@ fn Driver.try_label(edit self, label: LabelId, bag: BagNumber) -> ChipId {
 // Even a print that jams or times out may leave a label that someone could put on the bag.
 fn Driver.print(edit self, label: LabelId, bag: BagNumber) {
   @bags[bag] = :in_doubt
+  _ = @settled.swap_remove(bag)
   @may_yet_print = true
+  @unconfirmed = Print { label, bag }
   if Printer.print(label, bag) is not :done { fail NotIssued.in_doubt }
   @bags[bag] = :issued
   @finish_label()
 }
 
-// Succeeds only if no label has come out since the last call, and none now can.
-fn Driver.withdraw_print(edit self) {
+// Makes sure that no print is still held up. Returns false if it was too late to cross out its
+// label.
+fn Driver.withdraw_print(edit self) -> Bool {
   @check_length()
   label = move_paper(@spot.position)
   if @unfinished != label {
-    // It has left, or a restart has lost track of it. Either way, the next look will be final.
+    // It has left, or a restart has lost track of it. Either way, a later command has been
+    // answered.
     @may_yet_print = false
-    fail NotIssued.in_doubt
+    @unconfirmed = none
+    return false
   }
 
   @cross_out(label)
+  true
 }
 
 fn Driver.cross_out(edit self, label: LabelId) {
   @unfinished = label
   match Printer.cross_out(label) {
-    :done => @finish_label()
+    :done => {}
     :not_current => fail PrinterFault.label_moved
     :jammed => fail PrinterFault.jammed
     :timed_out | :canceled | :malformed | :cut_short(_) => fail PrinterFault.no_answer
   }
+
+  if @unconfirmed is some(print) and print.label == label { @settled.add(print.bag) }
+  @finish_label()
 }
 
 // The printer has confirmed that the current label has left, so no earlier command can take effect.
 fn Driver.finish_label(edit self) {
   @unfinished = none
   @may_yet_print = false
+  @unconfirmed = none
 }

@@ -136,9 +136,20 @@ pub fn SavingDriver.forget(edit self, bag: BagNumber) fails NotIssued | PrinterF
   }
 
   // Saving changes nothing in how a print that may still come out is settled.
-  claim if fails NotIssued(_) | PrinterFault(_) { (old @driver).may_yet_label(bag) }
+  claim if fails NotIssued(_) | PrinterFault(_) { (old @driver).may_have_label(bag) }
   claim if fails NotIssued(refusal) { refusal is :in_doubt | :needs_calibration }
-  claim if succeeds and (old @driver).may_yet_label(bag) { Printer.cross_out returned :done }
+  claim if succeeds and (old self).status(bag) == :in_doubt {
+    (old @driver).is_cleared(bag)
+      and (not (old @driver).awaits_print() or Printer.cross_out returned :done)
+  }
+
+  claim every other: BagNumber {
+    if @driver.is_settled(other) {
+      (old @driver).is_cleared(other) or other == bag and fails NotIssued.in_doubt
+    }
+  }
+
+  claim @driver.has_kept_doubts(old @driver)
   claim @driver.awaits_print()
     == ((old @driver).awaits_print()
       and Printer.cross_out never returned :done
@@ -177,22 +188,17 @@ pub fn SavingDriver.forget_many(edit self, bags: [BagNumber]) -> List<(BagNumber
     is_given_back(result, bag) or SavingDriver.forget(_, bag) returned _
   }
 
-  // A bag is given back only if the memory has failed, or its label may yet come out. None of those
-  // is forgotten unless the printer has confirmed crossing out that label.
+  // A bag is given back only if the memory has failed, or it may have a label. One in doubt is
+  // forgotten only if it's settled.
   claim every (bag, reason) in result {
     if reason is :memory(fault) {
       SavingDriver.forget failed MemoryFault(fault)
     } else {
-      (old @driver).may_yet_label(bag)
+      (old @driver).may_have_label(bag)
     }
   }
 
-  claim every bag: BagNumber {
-    if (old @driver).may_yet_label(bag) {
-      @status(bag) == :in_doubt or Printer.cross_out returned :done
-    }
-  }
-
+  claim @driver.settles_only_by_cross_or_look(old @driver, result)
   claim if (old @driver).awaits_print() {
     @driver.awaits_print() or Printer.cross_out returned :done or asks_for_look(result)
   }
@@ -203,7 +209,7 @@ pub fn SavingDriver.forget_many(edit self, bags: [BagNumber]) -> List<(BagNumber
     if result[at - 1].1 is :memory(_) { result[at].1 == result[at - 1].1 }
   }
 
-  var kept = List<(BagNumber, NotForgotten)>(), needs_look = false
+  var kept = List<(BagNumber, NotForgotten)>()
   var memory_fault: MemoryFault? = none
   numbers = in_order_once(bags)
   for at, bag in numbers {
@@ -226,7 +232,7 @@ pub fn SavingDriver.forget_many(edit self, bags: [BagNumber]) -> List<(BagNumber
       if reason is :memory(fault) {
         memory_fault == fault
       } else {
-        (old @driver).may_yet_label(other)
+        (old @driver).may_have_label(other)
       }
     }
 
@@ -240,22 +246,16 @@ pub fn SavingDriver.forget_many(edit self, bags: [BagNumber]) -> List<(BagNumber
       if kept[k - 1].1 is :memory(_) { kept[k].1 == kept[k - 1].1 }
     }
 
-    invariant if @driver.awaits_print() or needs_look { (old @driver).awaits_print() }
-    invariant if needs_look { asks_for_look(kept) }
+    invariant if @driver.awaits_print() { (old @driver).awaits_print() }
     invariant if (old @driver).awaits_print() {
-      @driver.awaits_print() or needs_look or Printer.cross_out returned :done
+      @driver.awaits_print() or asks_for_look(kept) or Printer.cross_out returned :done
     }
 
-    invariant every other: BagNumber {
-      if (old @driver).may_yet_label(other) {
-        @status(other) == :in_doubt or Printer.cross_out returned :done
-      }
-    }
+    invariant @driver.settles_only_by_cross_or_look(old @driver, kept)
+    invariant @driver.has_kept_doubts(old @driver)
 
     if memory_fault is some(fault) {
       kept.push((bag, :memory(fault)))
-    } else if needs_look and @status(bag) == :in_doubt {
-      kept.push((bag, :in_doubt))  // `Driver.forget_many` says why.
     } else {
       @forget(bag) catch e {
         reason: NotForgotten = match e {
@@ -264,7 +264,6 @@ pub fn SavingDriver.forget_many(edit self, bags: [BagNumber]) -> List<(BagNumber
           MemoryFault(fault) => :memory(fault)
         }
 
-        if reason == :in_doubt { needs_look = true }
         if reason is :memory(fault) { memory_fault = fault }
         kept.push((bag, reason))
       }
