@@ -1,6 +1,7 @@
 // A restart is a call of `open`, which keeps only the memory, and the printer with its paper.
 
 import ./calibration { calibrate }
+import ./printer { LabelId }
 import ./simulated_memory { SimulatedMemory, WriteFailure }
 import ./simulator { Face, Label, Model, Simulator, chip_in }
 
@@ -134,5 +135,36 @@ test "a full record refuses a new bag, but only after the other reasons" {
     expect driver.issue(bag_3) fails NotIssued.needs_calibration
     expect Printer.move_to.calls.size == moves
     expect driver.list() == [(bag_1, :issued), (bag_2, :in_doubt)]
+  }
+}
+
+test "a label that jammed as it was crossed out isn't issued after a restart" {
+  var driver = started()
+  if each(false, true) {
+    Printer.write.answer_next(:timed_out)
+    expect driver.issue(bag_1) fails PrinterFault.no_answer
+  } else {
+    for _ in 0..12 { Printer.listen.answer_next(:nothing) }
+  }
+
+  // The label stays in the printer with its chip blank, and may have been marked.
+  Printer.cross_out.answer_next(:jammed)
+  expect driver.issue(bag_1) fails PrinterFault.jammed
+  if each(false, true) { driver.set_spot(driver.spot()) }
+
+  for _ in 0..each(1, 2) { driver = SavingDriver.open() }
+  expect driver.issue(bag_1) == Issued { chip: chip_in(1), voided: [:interrupted] }
+  expect Printer.print(LabelId(0)) never called
+  expect faces(Printer.labels) == [:crossed_out, :printed(bag_1)]
+}
+
+test "a restart costs no label after one that was crossed out with no fault" {
+  with Printer = Simulator.new([Label {}, Label { defect: :dead }] + List.filled(9, Label {})) {
+    var driver = started()
+    for bag in [bag_1, bag_2] { _ = driver.issue(bag) }
+    driver = SavingDriver.open()
+    _ = driver.issue(bag_3)
+    expect faces(Printer.labels)
+      == [:printed(bag_1), :crossed_out, :printed(bag_2), :printed(bag_3)]
   }
 }
