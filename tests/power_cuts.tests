@@ -334,3 +334,79 @@ test "a call that forgets several bags tells the truth, however cuts and faults 
     }
   }
 }
+
+type Mishap = silent_chip | lost_write | lost_print | jammed_cross | lost_cross_answer
+
+// Notes each label that the printer is told to cross out, since any of them may have been marked.
+type Shaky { mishaps: List<Mishap> = [], crossed: List<LabelId> = [], overprints: Size = 0 }
+
+Shaky is Printer {
+  forward setup, move_to, read
+
+  fn listen(self, power: Power) -> Printer.listen {
+    if @mishaps.has(:silent_chip) { :nothing } else { Printer.listen(power) }
+  }
+
+  fn write(
+    self,
+    label: LabelId,
+    chip: ChipId,
+    power: Power,
+    address: Address,
+    word: u16,
+  ) -> Printer.write {
+    if @mishaps.has(:lost_write) { return :malformed }
+    Printer.write(label, chip, power, address, word)
+  }
+
+  fn print(edit self, label: LabelId, bag: BagNumber) -> Printer.print {
+    if @crossed.has(label) { @overprints += 1 }
+    if @mishaps.has(:lost_print) { :malformed } else { Printer.print(label, bag) }
+  }
+
+  fn cross_out(edit self, label: LabelId) -> Printer.cross_out {
+    @crossed.push(label)
+    if @mishaps.has(:jammed_cross) { return :jammed }
+    answer = Printer.cross_out(label)
+    if @mishaps.has(:lost_cross_answer) { :malformed } else { answer }
+  }
+}
+
+test "no crossed-out label is issued, and a restart costs a label only after a failure" (
+  seed: Int,
+) {
+  with Printer = Simulator.new(List.filled(400, Label {})), Memory = SimulatedMemory.new(10, seed) {
+    var rng = random.new(seed), driver = SavingDriver.start(usual_spot(), max_labels: 2)
+    var printer = Shaky {}
+    var has_failed = false  // Some call has, since a bag was last issued.
+    for _ in 0..120 {
+      (bag, is_forgetting) = (few_bags[rng.below(4)], rng.chance(0.4))
+      is_calm = rng.chance(0.3)
+      printer.mishaps = Mishap.all.filter(_ => not is_calm and rng.chance(0.35))
+      var mains = Mains { left: if is_calm { 99 } else { rng.below(60) } }
+      mains.leaves = Leftover.all[rng.below(3)]
+      if not is_calm and rng.chance(0.2) {
+        count: Size? = if rng.chance(0.5) { none } else { 1 }
+        Memory.fail_writes(WriteFailure.all[rng.below(3)], after: rng.below(6), count: count)
+      }
+
+      first_label = Printer.current
+      outcome = with Printer, Memory = edit mains {
+        with Printer = edit printer { ask(edit driver, bag, is_forgetting) }
+      }
+
+      Memory.restore()
+      expect printer.overprints == 0
+      if outcome == :succeeded and not is_forgetting {
+        if is_calm {
+          expect Printer.current - first_label <= if has_failed { 2 } else { 1 }
+        }
+
+        has_failed = false
+      }
+
+      if outcome != :succeeded { has_failed = true }
+      if mains.is_cut() or rng.chance(0.3) { driver = SavingDriver.open(max_labels: 2) }
+    }
+  }
+}
