@@ -19,6 +19,7 @@ None.
 14. When several bags are forgotten in one call, a bag that wasn't named keeps its status, and so does one that's given back. Rules 10 and 11 hold for each bag by itself, so a cut or a failing memory may leave only some forgotten.
 15. A bag that was named in that call and isn't given back has no status, and a restart doesn't bring it back.
 16. Unless the driver knows that its label was crossed out, a bag in doubt is forgotten only after the desk has been told to look again for that very bag, when its label could no longer come out. No other call counts as that look.
+17. With a memory, a label that the printer was told to cross out is never issued, even after a restart, until a new record is started. A restart after a failed or interrupted call may cost one good label, and any other costs none.
 
 ## Other rules
 - A bag's number is ten digits, and any ten will do. Leading zeros are printed.
@@ -35,7 +36,8 @@ None.
 - A printer that doesn't answer stops the call. That wastes one label if writing had begun, and otherwise none.
 - Before it crosses out a label that it may have sealed, the driver tries to clear the seal. It can't if the chip has died, and doesn't after a printer fault, a memory fault, a power cut or an unconfirmed print.
 - A bag is saved as in doubt once its chip is written, just before the printer is told to print. So a cut between those two brings it back in doubt, though nothing was printed.
-- A memory that fails during a bag wastes that one label. Until it works again, or the desk restarts, no other label is touched.
+- A memory that fails during a bag may waste that one label, and a bad label isn't crossed out unless that can be saved first. Until the memory works again, or the desk restarts, no other label is touched.
+- If a cross wasn't confirmed, a restart may cost a good label until the next bag has been issued, even if other calls have succeeded since.
 - After a save has failed, every call that saves first repairs what that one left, and fails if it can't. That includes forgetting a bag that has no status.
 - Opening succeeds even if the memory refuses its repairs. The next call that saves makes them.
 - Forgetting a bag in doubt may cross out its label and then fail to save. The bag is still in doubt.

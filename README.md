@@ -97,6 +97,8 @@ fn main() {
 
 After a cut, a bag whose chip was being written has no status, and the next `issue` crosses out its label. One that the printer had been told to print is in doubt, or issued if the confirmation had been saved. A print that's confirmed succeeds even if the memory then fails. The next call that can save makes up for it, but a restart before then may bring the bag back in doubt.
 
+A cross is saved before the printer is told to make it. If it wasn't known to have left the printer, the first `issue` after a restart crosses out the current label, whichever that is. So a restart after a failed or interrupted call may cost one good label, and any other restart costs none.
+
 For a real memory, provide the port `Memory` in memory.stet, and use one driver for each memory. Like a printer, **it has to keep commands in order.** It may answer `done` only once the bytes would survive a cut, and `refused` only if nothing changed. This one shows the shape, though its list wouldn't survive:
 
 ```stet
@@ -129,6 +131,7 @@ Some costs remain within those limits. The settings are in `calibration.Options`
 - **A roll with too many dead chips at its start is refused,** however much room its stock has. Calibration samples the first three labels, then the next three, and then three more, and needs two live chips in one of those samples. If the middle one is dead, it also needs each of the others to lie more than 5 steps from its label's ends. Take those labels off the roll, and calibrate again.
 - **Labels over 64 steps are tried at every other step,** so calibration can step over a dead zone that's one step wide. If the spot is beside it, about one good label in five is voided. `positions: 128` avoids that, but doubles the time and may move the spot.
 - **A crossed-out label's chip may name its bag,** as it does after a print that jammed or wasn't confirmed, and can after a power cut or a memory fault. Two chips then answer for the bag. No setting helps, so throw those labels away.
+- **A driver with no memory can print a bag over a cross.** That happens if the printer marks a label and jams while its chip is still blank, and the desk then restarts. So after a jam, take that label out before you use a new `Driver`. The same goes for `SavingDriver.start`, which replaces the record of the cross.
 
 A saved record has two limits of its own.
 - **Starting replaces any record,** since that's the only way on from a damaged one. A desk that calls `start` where it should have called `open` loses its bags, and can then give one a second label.
@@ -139,7 +142,7 @@ The printer's commands and the chip's layout are this package's own. The chip ho
 ## Speed
 In the simulator, with three-inch labels at 200 mm/s, calibration takes 14 s. Tight stock, which has to be checked for missed replies, can take two or three times as long. A bag takes about 0.45 s, of which 0.38 s is moving paper. In a shift of 100,000 bags, with one bad label in fifty and a noisy radio, no good label was wasted. Simulating that whole shift takes about 25 ms.
 
-With a memory that takes 5 ms for a write, saving adds 20 ms to issuing a bag, and 10 ms to forgetting one, whether alone or with others. Starting a record writes every block, which takes 20 s for 128 KB. Opening reads every block.
+With a memory that takes 5 ms for a write, saving adds 20 ms to issuing a bag, another 20 ms for each label that it voids, and 10 ms to forgetting one, whether alone or with others. Starting a record writes every block, which takes 20 s for 128 KB. Opening reads every block.
 
 ## What's proved
 These hold whatever the printer and the memory answer. They don't say where a chip really is, so **it isn't proved that the chip which gets written is the label's own.** Nor is it proved that any work gets done: a driver that voided every label or refused every record, or a calibration that refused every roll, would meet them all. `issue` takes its `spot` as given.
@@ -168,6 +171,7 @@ These are proved of a `Driver`. A `SavingDriver` has one inside it, and sends th
 
 The memory keeps two copies of each bag, and of the calibration. **It isn't proved that a restart brings back what was saved.**
 - The printer is told to print a bag only once the memory has confirmed both copies of it, in doubt. Starting, changing the calibration, remembering a bag, and forgetting one that has a status, succeed only once both copies are confirmed.
+- In issuing, the printer is told to cross out a label only once the memory has confirmed both copies of that, and a change of calibration keeps it. A driver that's opened with a cross on record has an unfinished label. Forgetting crosses out only a label that the printer was told to print.
 - A call that fails because of the memory has sent no print, and has changed no status or calibration in the driver. A confirmed print always succeeds.
 - A new bag is refused as `RecordFull` exactly when the record has no room and no other reason came first, and the paper isn't moved. Forgetting a bag that has a status makes room for another.
 - A change to one bag leaves the others and the calibration as they were, in the running driver.
@@ -190,6 +194,7 @@ Tests run the driver on generated rolls and stock, with defective chips, jams, t
 - That stock with a safe place is accepted, and good labels do get issued, with little waste and delay. The script works out from each stock's shape whether it has ample room, and none that has may be refused while some sample has two live chips, or waste more than one good label in 200 bags. That leaves out the waste from a dead zone that calibration stepped over (see Limits). For tighter stock it only counts the refusals and the waste.
 - That opening brings back what was saved, and so that no cut loses a bag, undoes a call or stops a record from opening. That a confirmed print is saved as issued, and that a damaged record is refused. Tests cut the power at each command and write of three bags, try every outcome of the first four writes of two changes, and mix cuts, faults and bad labels at random.
 - That a restart doesn't bring back a bag that `forget_many` forgot. That it does forget a bag in doubt whose label can be crossed out, and which reason it gives for one that it can't.
+- That a cross stays on record until its label has left, and so that a `SavingDriver` never issues a label that it told the printer to cross out. That a restart costs at most one good label, and only after a failure.
 - That a scrambled block is noticed and repaired. test/full_record.stet scrambles each block of a full record, and checks its room and the delay.
 - That a desk which follows the steps for `in_doubt` never gets two labels for a bag, whatever it does in between, and whether it forgets bags singly or together. That one more look is always enough.
 - That a remembered label is crossed out, and that one left partly written by an earlier driver is too. That clearing a seal works.

@@ -45,9 +45,10 @@ pub unique type Driver {
   pub spot: Spot,                       // Replace this after calibrating new stock.
   pub readonly max_labels: LabelLimit,  // The most labels that one call of `issue` may use.
   bags: Map<BagNumber, Status>,
-  unfinished: LabelId? = none,  // A label that was begun, and isn't known to have left.
-  may_yet_print: Bool = false,  // The printer may still carry out a print that it didn't confirm.
-  unconfirmed: Print? = none,   // That print, if this driver sent it.
+  unfinished: LabelId? = none,   // A label that was begun, and isn't known to have left.
+  has_lost_label: Bool = false,  // A restart lost track of one, so it may be the current label.
+  may_yet_print: Bool = false,   // The printer may still carry out a print that it didn't confirm.
+  unconfirmed: Print? = none,    // That print, if this driver sent it.
 
   // The bags in doubt that have no label which the desk could have missed. It was crossed out, or
   // the desk was told to look again for that bag when it could no longer come out.
@@ -122,18 +123,23 @@ pub fn Driver.forget(edit self, bag: BagNumber) fails NotIssued | PrinterFault u
     not @may_yet_print
       and (not old @may_yet_print
         or Printer.cross_out returned :done
-        or last Printer.move_to returned :at(label) and label != old @unfinished)
+        or last Printer.move_to returned :at(label)
+          and (label != old @unfinished or label != (old @unconfirmed)?.label))
   }
 
   claim if fails NotIssued(refusal) { refusal is :in_doubt | :needs_calibration }
 
-  // Only an unfinished label is marked, and it stays remembered until it has been.
+  // Only a label whose print wasn't confirmed is marked, and it stays remembered until it has been.
+  // Its chip is sealed, so even a restart can't take it for a fresh one.
   claim never uses Printer except [Printer.setup, Printer.move_to, Printer.cross_out]
   claim before Printer.cross_out(label) {
-    label == old @unfinished and has_calibrated_length(old @spot)
+    label == old @unfinished
+      and label == (old @unconfirmed)?.label
+      and has_calibrated_length(old @spot)
   }
 
   claim @unfinished == old @unfinished or @unfinished is none and Printer.cross_out returned :done
+  claim @has_lost_label == old @has_lost_label
 
   if @status(bag) == :in_doubt {
     is_withdrawn = not @may_yet_print or @withdraw_print()
@@ -179,7 +185,9 @@ pub fn Driver.forget_many(edit self, bags: [BagNumber]) -> List<(BagNumber, NotF
 
   claim never uses Printer except [Driver.forget]
   claim before Printer.cross_out(label) {
-    label == old @unfinished and has_calibrated_length(old @spot)
+    label == old @unfinished
+      and label == (old @unconfirmed)?.label
+      and has_calibrated_length(old @spot)
   }
 
   claim @unfinished == old @unfinished or Printer.cross_out returned :done
@@ -317,6 +325,11 @@ pub fn Driver.remember(edit self, bag: BagNumber, status: Status) uses nothing {
   if status == :in_doubt { @may_yet_print = true }
 }
 
+// Tells a new driver that the current label may be marked, so that it's crossed out.
+internal fn Driver.distrust_current_label(edit self) { @has_lost_label = true }
+
+internal fn Driver.has_unfinished_label(self) -> Bool { @unfinished is not none or @has_lost_label }
+
 // Takes back a `forget` that couldn't be saved. Unlike `remember`, it leaves nothing to settle.
 internal fn Driver.reinstate(edit self, bag: BagNumber, status: Status) {
   @bags[bag] = status
@@ -357,7 +370,9 @@ pub fn Driver.issue(edit self, bag: BagNumber) -> Issued fails NotIssued | Print
 
 internal type Stage =
   | before_labels  // The bag isn't refused, and no label has been touched.
-  | before_print   // The label's chip has been read back as the bag's number.
+  | before_cross_out
+  | after_cross_out  // The printer has confirmed it.
+  | before_print     // The label's chip has been read back as the bag's number.
 
 // Both kinds of driver issue a bag through this. `on_stage` can stop it by failing.
 internal fn Driver.issue_with<E>(edit self, bag: BagNumber, on_stage: fn(Stage) fails E) -> Issued
@@ -430,7 +445,9 @@ internal fn Driver.issue_with<E>(edit self, bag: BagNumber, on_stage: fn(Stage) 
       or @unfinished == label
   }
 
-  claim before Printer.print(label) { label != old @unfinished or Printer.cross_out returned :done }
+  claim before Printer.print(label) {
+    label != old @unfinished and not old @has_lost_label or Printer.cross_out returned :done
+  }
 
   // It stays remembered, however many calls fail, until it's crossed out or has left the printer.
   claim if old @unfinished is some(label) {
@@ -500,10 +517,16 @@ internal fn Driver.issue_with<E>(edit self, bag: BagNumber, on_stage: fn(Stage) 
     invariant Printer.cross_out.calls.size == used == voided.size and Printer.print never called
     invariant radio.commands_sent() <= 95 * Int(used)
     invariant after Printer.write(written) returned _ { Printer.cross_out(written) returned :done }
+    invariant @unconfirmed == old @unconfirmed or @unconfirmed is none
+    invariant every other: BagNumber {
+      if @is_settled(other) { (old self).is_cleared(other) }
+    }
 
     label = move_paper(@spot.position)
     chip = @try_label(label, bag) catch Flaw(flaw) {
+      on_stage(:before_cross_out)
       @cross_out(label)
+      on_stage(:after_cross_out)
       voided.push(flaw)
       continue
     }
@@ -544,6 +567,7 @@ fn Driver.check_length(self) {
 
 // Returns the label's chip, once that has been read back as the bag's number.
 fn Driver.try_label(edit self, label: LabelId, bag: BagNumber) -> ChipId {
+  if replace(edit @has_lost_label, false) { @unfinished = label }
   if @unfinished == label { fail Flaw.interrupted }
   chip = radio.find_blank_chip(@spot)
   @unfinished = label
@@ -567,7 +591,7 @@ fn Driver.print(edit self, label: LabelId, bag: BagNumber) {
 fn Driver.withdraw_print(edit self) -> Bool {
   @check_length()
   label = move_paper(@spot.position)
-  if @unfinished != label {
+  if @unfinished != label or @unconfirmed?.label != label {
     // It has left, or a restart has lost track of it. Either way, a later command has been
     // answered.
     @may_yet_print = false

@@ -3,6 +3,7 @@
 //
 //     0..4    "BAG1", which names this layout
 //     4       0 if it's empty, 1 for an issued bag, 2 for one in doubt, 3 for the calibration
+//     5       1 in the calibration, while the printer's current label may be crossed out
 //     8..16   the bag's number, or the spot's `min_strength`
 //     16..24  the spot's position (4 bytes), pitch (2), and lowest and highest powers
 //     24..32  a CRC-64 of the rest
@@ -17,7 +18,11 @@ import ./printer { Power }
 import ./record { BagNumber }
 import ./safe_map { Band }
 
-pub type Entry = empty | bag(BagNumber, Status) | calibration(Spot)
+// A cross is kept with the calibration, so that it takes no bag's room.
+pub type Entry = empty | bag(BagNumber, Status) | calibration(Spot, Cross)
+
+// Whether the printer may have been told to cross out a label that's still in it.
+pub type Cross = no_cross | maybe_crossed
 
 const layout_name: u32 = 0x4241_4731
 const checksum_at = 24
@@ -37,8 +42,9 @@ pub fn encode(entry: Entry, block: Size) -> Block {
 
       bytes.store_be64(8, u64(bag))
     }
-    :calibration(spot) => {
+    :calibration(spot, cross) => {
       bytes[4] = 3
+      bytes[5] = if cross == :maybe_crossed { 1 } else { 0 }
       bytes.store_be64(8, u64.wrap(spot.min_strength))
       bytes.store_be32(16, u32(spot.position))
       bytes.store_be16(20, spot.pitch)
@@ -59,7 +65,10 @@ pub fn decode(bytes: Block, block: Size) -> Entry? {
     0 => Entry.empty
     1 => Entry.bag(try BagNumber.of(bytes.load_be64(8)), :issued)
     2 => Entry.bag(try BagNumber.of(bytes.load_be64(8)), :in_doubt)
-    3 => Entry.calibration(try decode_spot(bytes))
+    3 => Entry.calibration(
+      try decode_spot(bytes),
+      if bytes[5] == 0 { :no_cross } else { :maybe_crossed },
+    )
     else => none
   }
 }

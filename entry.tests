@@ -4,8 +4,10 @@ const spot = Spot { pitch: 76, position: 44, powers: Band { low: 13, high: 19 },
 
 // Desks have these bytes in their memories. They were worked out by another program.
 test "the layout stays as it is" {
-  expect codec.hex(encode(:calibration(spot), 0))
+  expect codec.hex(encode(:calibration(spot, :no_cross), 0))
     == "4241473103000000ffffffffffffffe10000002c004c0d13ac3db1be3e99edef"
+  expect codec.hex(encode(:calibration(spot, :maybe_crossed), 0))
+    == "4241473103010000ffffffffffffffe10000002c004c0d13e15ffa004d2224a3"
   expect codec.hex(encode(:bag(125_000_001, :issued), 2))
     == "424147310100000000000000077359410000000000000000089bfbc31ad5ab94"
   expect codec.hex(encode(:bag(9_999_999_999, :in_doubt), 3))

@@ -9,7 +9,7 @@ must only panic explicitly
 
 import ./bagtag { Status }
 import ./calibration { Spot }
-import ./entry { Entry, decode, encode }
+import ./entry { Cross, Entry, decode, encode }
 import ./memory { Memory, MemoryFault, count_blocks, read_block, write_block }
 import ./record { BagNumber }
 
@@ -25,7 +25,7 @@ pub type Ledger {
   // The blocks that may not hold their slot's entry, in the order that it's safe to repair them.
   stale: List<Size> = [],
 }
-  claim @entries.size >= 1 and @entries[0] is :calibration(_)
+  claim @entries.size >= 1 and @entries[0] is :calibration(_, _)
   claim every block in @stale { block / 2 < @entries.size }
   claim has_each_bag_once(@entries)
 
@@ -37,6 +37,10 @@ spec fn has_each_bag_once(entries: [Entry]) -> Bool {
       if entries[a] is :bag(bag, _) and is_for(entries[b], bag) { a == b }
     }
   }
+}
+
+pub spec fn Ledger.has_spot(self, spot: Spot) -> Bool {
+  @entries.first() is some(:calibration(held, _)) and held == spot
 }
 
 pub spec fn Ledger.holds(self, bag: BagNumber, status: Status) -> Bool {
@@ -63,7 +67,7 @@ pub spec fn is_saved(entry: Entry) -> Bool {
 // Replaces whatever the memory holds with a record that has no bags.
 pub fn Ledger.start(spot: Spot) -> Ledger fails MemoryFault {
   claim if succeeds {
-    result.entries[0] == :calibration(spot) and is_saved(:calibration(spot))
+    result.entries[0] == :calibration(spot, :no_cross) and is_saved(:calibration(spot, :no_cross))
   }
 
   claim if succeeds {
@@ -79,8 +83,9 @@ pub fn Ledger.start(spot: Spot) -> Ledger fails MemoryFault {
   write_entry(1 - first, :empty)
 
   for block in 2..2 * slots { write_entry(block, :empty) }
-  for block in 0..2 { write_entry(block, :calibration(spot)) }
-  Ledger { entries: [Entry.calibration(spot)] + List.filled(slots - 1, Entry.empty) }
+  calibration = Entry.calibration(spot, :no_cross)
+  for block in 0..2 { write_entry(block, calibration) }
+  Ledger { entries: [calibration] + List.filled(slots - 1, Entry.empty) }
 }
 
 // It only writes to repair a record that it has accepted.
@@ -107,24 +112,52 @@ pub fn Ledger.open() -> Ledger fails NotOpened | MemoryFault {
 pub fn Ledger.spot(self) -> Spot {
   claim never panics
 
-  :calibration(spot) = @entries[0] else panic("slot 0 has the calibration")
+  :calibration(spot, _) = @entries[0] else panic("slot 0 has the calibration")
   spot
 }
 
+pub fn Ledger.cross(self) -> Cross {
+  if @entries[0] is :calibration(_, :no_cross) { :no_cross } else { :maybe_crossed }
+}
+
 pub fn Ledger.set_spot(edit self, spot: Spot) fails MemoryFault {
-  claim @entries[0] == if succeeds { Entry.calibration(spot) } else { (old @entries)[0] }
-  claim every bag: BagNumber {
-    every status: Status { @holds(bag, status) == (old self).holds(bag, status) }
+  claim @has_spot(if succeeds { spot } else { (old self).spot() })
+  claim @cross() == (old self).cross() and @has_same_bags(old self)
+  claim if succeeds { is_saved(:calibration(spot, @cross())) }
+
+  @save(0, :calibration(spot, @cross()))
+}
+
+// Call this before the printer is told to cross out a label.
+pub fn Ledger.begin_cross(edit self) fails MemoryFault {
+  claim @has_spot((old self).spot()) and @has_same_bags(old self)
+  claim @cross() == if succeeds { Cross.maybe_crossed } else { (old self).cross() }
+  claim if succeeds { is_saved(:calibration(@spot(), :maybe_crossed)) }
+
+  @save(0, :calibration(@spot(), :maybe_crossed))
+}
+
+// Call this once any such label has left the printer. Like `confirm`, it can't fail.
+pub fn Ledger.end_cross(edit self) {
+  claim @has_spot((old self).spot()) and @has_same_bags(old self)
+  claim @cross() == :no_cross
+  claim if (old self).cross() == :no_cross { Memory.write_block never called }
+
+  if @cross() == :no_cross { return }
+  @save_when_possible(0, :calibration(@spot(), :no_cross))
+}
+
+pub spec fn Ledger.has_same_bags(self, before: Ledger) -> Bool {
+  every bag: BagNumber {
+    @has_room_for(bag) == before.has_room_for(bag)
+      and every status: Status { @holds(bag, status) == before.holds(bag, status) }
   }
-
-  claim if succeeds { is_saved(:calibration(spot)) }
-
-  @save(0, :calibration(spot))
 }
 
 // Fails if it's already known that the bag couldn't be saved.
 pub fn Ledger.prepare_for(edit self, bag: BagNumber) fails RecordFull | MemoryFault {
   claim @entries == old @entries
+  claim if succeeds { @has_room_for(bag) }
   claim (fails RecordFull(_)) == not (old self).has_room_for(bag)
 
   _ = @slot_for(bag)
@@ -142,16 +175,13 @@ pub fn Ledger.put(edit self, bag: BagNumber, status: Status) fails RecordFull | 
   @save(@slot_for(bag), :bag(bag, status))
 }
 
-// Marks a bag that's on record as issued. Its label is out, so this can't fail. If the memory does,
-// the next change saves this one first.
+// Marks a bag that's on record as issued. Its label is out, so this can't fail.
 pub fn Ledger.confirm(edit self, bag: BagNumber) {
   proved require @holds(bag, :in_doubt)
   claim @is_changed(old self, bag, :issued)
 
   slot = @slot_of(bag) else panic("a bag is saved before it's printed")
-  @entries[slot] = :bag(bag, :issued)
-  @stale += [2 * slot, 2 * slot + 1]
-  @try_to_repair()
+  @save_when_possible(slot, :bag(bag, :issued))
 }
 
 // Even a bag that isn't on record may be in the memory, if a write for it went unanswered.
@@ -183,11 +213,7 @@ fn Ledger.slot_for(self, bag: BagNumber) -> Size {
 
 // If this fails, the entry stays as it was, and the memory is put back as soon as it allows.
 fn Ledger.save(edit self, slot: Size, entry: Entry) {
-  proved require slot < @entries.size and (slot == 0) == (entry is :calibration(_))
-  proved require every other in 0..@entries.size {
-    if entry is :bag(bag, _) and is_for(@entries[other], bag) { other == slot }
-  }
-
+  proved require @has_place_for(slot, entry)
   claim @entries.size == (old @entries).size
   claim every other in 0..@entries.size {
     @entries[other] == if succeeds and other == slot { entry } else { (old @entries)[other] }
@@ -231,6 +257,27 @@ fn Ledger.save(edit self, slot: Size, entry: Entry) {
   @entries[slot] = entry
 }
 
+// The entry changes whatever the memory does. If that fails, the next change saves this one first.
+fn Ledger.save_when_possible(edit self, slot: Size, entry: Entry) {
+  proved require @has_place_for(slot, entry)
+  claim @entries.size == (old @entries).size
+  claim every other in 0..@entries.size {
+    @entries[other] == if other == slot { entry } else { (old @entries)[other] }
+  }
+
+  @entries[slot] = entry
+  @stale += [2 * slot, 2 * slot + 1]
+  @try_to_repair()
+}
+
+spec fn Ledger.has_place_for(self, slot: Size, entry: Entry) -> Bool {
+  slot < @entries.size
+    and (slot == 0) == (entry is :calibration(_, _))
+    and every other in 0..@entries.size {
+      if entry is :bag(bag, _) and is_for(@entries[other], bag) { other == slot }
+    }
+}
+
 spec fn is_next_if_unanswered(next: Size?) -> Bool {
   after Memory.write_block(block) returned answer {
     answer is :done | :refused or Memory.write_block(block) returned :done or next == block
@@ -246,13 +293,13 @@ fn whole_record(found: [Entry?]) -> List<Entry> {
   proved require found.size >= 1
   claim if succeeds {
     result.size == found.size
-      and result[0] is :calibration(_)
+      and result[0] is :calibration(_, _)
       and has_each_bag_once(result)
       and every slot in 0..found.size { found[slot] == result[slot] }
   }
 
   if found.all(held => held is none) or found[0] == Entry.empty { fail NotOpened.no_record }
-  if found[0] is not some(:calibration(_)) { fail NotOpened.damaged }
+  if found[0] is not some(:calibration(_, _)) { fail NotOpened.damaged }
 
   var entries = List<Entry>(), bags = Set<BagNumber>()
   for held in found {

@@ -6,8 +6,13 @@ import ./simulated_memory { Leftover, SimulatedMemory }
 const spot = Spot { pitch: 76, position: 44, powers: Band { low: 13, high: 19 }, min_strength: -31 }
 const short_spot = Spot { ..spot, pitch: 38, position: 19 }
 
-const no_bags: List<Entry> = [:calibration(spot), :empty, :empty]
-const two_bags: List<Entry> = [:calibration(short_spot), :bag(7, :issued), :bag(8, :in_doubt)]
+const no_bags: List<Entry> = [:calibration(spot, :no_cross), :empty, :empty]
+
+const two_bags: List<Entry> = [
+  :calibration(short_spot, :no_cross),
+  :bag(7, :issued),
+  :bag(8, :in_doubt),
+]
 
 fn memory_with(entries: [Entry]) -> SimulatedMemory {
   var memory = SimulatedMemory.new(2 * entries.size)
@@ -106,7 +111,8 @@ test "a full record refuses only a new bag, until one is removed" {
     ledger.remove(7)
     ledger.put(9, :in_doubt)
     ledger.set_spot(spot)
-    expect Ledger.open().entries == [:calibration(spot), :bag(9, :in_doubt), :bag(8, :issued)]
+    expect Ledger.open().entries
+      == [:calibration(spot, :no_cross), :bag(9, :in_doubt), :bag(8, :issued)]
   }
 }
 
@@ -200,7 +206,7 @@ fn make(change: Change, edit ledger: Ledger) -> Bool {
 
 // After each change, this checks what a restart would bring back.
 fn expect_changes_are_safe(changes: [Change], take fates: List<Fate>) {
-  start: List<Entry> = [:calibration(spot), :bag(7, :in_doubt), :empty]
+  start: List<Entry> = [:calibration(spot, :no_cross), :bag(7, :in_doubt), :empty]
   var memory = Fickle { blocks: List.filled_by(6, block => encode(start[block / 2], block)), fates }
   var ledger = Ledger { entries: start }
   var may_show = List<Contents>()  // What a restart may give, apart from what the ledger has.

@@ -25,7 +25,7 @@ pub type RecordFull = ledger.RecordFull
 
 // Use one for each memory. Two would write over each other's bags.
 pub unique type SavingDriver { driver: Driver, ledger: Ledger }
-  claim @ledger.entries[0] == :calibration(@driver.spot)
+  claim @ledger.has_spot(@driver.spot)
   claim every bag: BagNumber {
     every status: Status {
       (@driver.status(bag) == status) == @ledger.holds(bag, status)
@@ -35,7 +35,10 @@ pub unique type SavingDriver { driver: Driver, ledger: Ledger }
 // Starts a record with no bags, in place of whatever the memory holds. It writes every block.
 pub fn SavingDriver.start(spot: Spot, max_labels: LabelLimit = 5) -> SavingDriver fails MemoryFault
     uses Memory {
-  claim if succeeds { result.spot() == spot and is_saved(:calibration(spot)) }
+  claim if succeeds {
+    result.spot() == spot and is_saved(:calibration(spot, :no_cross))
+  }
+
   claim if succeeds {
     every bag: BagNumber { result.status(bag) is none }
   }
@@ -49,6 +52,9 @@ pub fn SavingDriver.open(max_labels: LabelLimit = 5) -> SavingDriver fails NotOp
   claim never uses Ledger.start
   claim never uses Driver.reinstate  // A print from before the restart may still be held up.
   claim if fails { Memory.write_block never called }
+  claim if succeeds and result.ledger.cross() == :maybe_crossed {
+    result.driver.has_unfinished_label()
+  }
 
   opened = Ledger.open()
   var driver = Driver.new(opened.spot(), max_labels)
@@ -63,6 +69,7 @@ pub fn SavingDriver.open(max_labels: LabelLimit = 5) -> SavingDriver fails NotOp
     if entry is :bag(bag, status) { driver.remember(bag, status) }
   }
 
+  if opened.cross() == :maybe_crossed { driver.distrust_current_label() }
   SavingDriver { driver, ledger: opened }
 }
 
@@ -75,7 +82,7 @@ pub fn SavingDriver.list(self) -> List<(BagNumber, Status)> uses nothing { @driv
 // Call this after calibrating new stock.
 pub fn SavingDriver.set_spot(edit self, spot: Spot) fails MemoryFault uses Memory {
   claim if succeeds {
-    @spot() == spot and is_saved(:calibration(spot))
+    @spot() == spot and is_saved(:calibration(spot, (old @ledger).cross()))
   } else {
     @spot() == (old self).spot()
   }
@@ -89,7 +96,8 @@ pub fn SavingDriver.set_spot(edit self, spot: Spot) fails MemoryFault uses Memor
 }
 
 // Nothing is saved while the chip is being written, since a label that's left partly written shows
-// that in its chip. The bag is saved as in doubt before it's printed, and as issued afterward.
+// that in its chip. A cross may not, so it's saved first. The bag is saved as in doubt before it's
+// printed, and as issued afterward.
 pub fn SavingDriver.issue(edit self, bag: BagNumber) -> Issued
     fails NotIssued | PrinterFault | RecordFull | MemoryFault uses Printer, Memory {
   claim never uses Printer except [Driver.issue_with]
@@ -99,6 +107,12 @@ pub fn SavingDriver.issue(edit self, bag: BagNumber) -> Issued
   claim before Printer.print(_, number) { is_saved(:bag(number, :in_doubt)) }
   claim if Printer.print called {
     @status(bag) == if succeeds { Status.issued } else { Status.in_doubt }
+  }
+
+  // A cross is in the memory before it can be on a label.
+  claim before Printer.cross_out {
+    last Ledger.begin_cross returned _
+      and after Ledger.end_cross returned _ { Ledger.begin_cross called }
   }
 
   claim succeeds == (Printer.print returned :done)
@@ -116,7 +130,14 @@ pub fn SavingDriver.issue(edit self, bag: BagNumber) -> Issued
 
   issued = @driver.issue_with(bag, stage => match stage {
     :before_labels => @ledger.prepare_for(bag)
-    :before_print => @ledger.put(bag, :in_doubt)
+    :before_cross_out => @ledger.begin_cross()
+    :after_cross_out => @ledger.end_cross()
+    :before_print => {
+      // In case an earlier call's cross went unconfirmed, and its label has left.
+      @ledger.end_cross()
+      prove @ledger.has_room_for(bag)
+      @ledger.put(bag, :in_doubt)
+    }
   })
 
   @ledger.confirm(bag)
@@ -158,6 +179,7 @@ pub fn SavingDriver.forget(edit self, bag: BagNumber) fails NotIssued | PrinterF
   // The bag stays in the memory until the driver has made sure that its label can't yet come out.
   before = @driver.status(bag)
   @driver.forget(bag)
+  if not @driver.has_unfinished_label() { @ledger.end_cross() }
   @ledger.remove(bag) catch e {
     if before is some(status) { @driver.reinstate(bag, status) }
     fail e

@@ -168,3 +168,45 @@ test "a restart costs no label after one that was crossed out with no fault" {
       == [:printed(bag_1), :crossed_out, :printed(bag_2), :printed(bag_3)]
   }
 }
+
+test "nor after a call has succeeded, once a label that jammed has been dealt with" {
+  var driver = started()
+  Printer.print.answer_next(:jammed)
+  expect driver.issue(bag_1) fails NotIssued.in_doubt
+  Printer.cross_out.answer_next(:timed_out)
+  expect driver.issue(bag_2) fails PrinterFault.no_answer
+  match each(0..3) {
+    0 => driver.forget(bag_1)
+    1 => _ = driver.issue(bag_2)
+    else => {
+      expect Printer.cross_out(LabelId(0)) == :done
+      expect driver.issue(bag_2).voided == []
+    }
+  }
+
+  driver = SavingDriver.open()
+  expect driver.issue(bag_3).voided == []
+}
+
+test "a cross that can't be saved isn't made" {
+  with Printer = Simulator.new([Label { defect: :dead }, Label {}, Label {}, Label {}]) {
+    var driver = started()
+    Memory.fail_writes(each(WriteFailure.all), after: each(0, 1))
+    expect driver.issue(bag_1) fails MemoryFault(_)
+    expect Printer.cross_out never called
+
+    Memory.restore()
+    expect driver.issue(bag_1) == Issued { chip: chip_in(1), voided: [:no_chip] }
+  }
+}
+
+test "a bag on a good label takes four writes to the memory, and a voided label four more" {
+  with Printer = Simulator.new([Label {}, Label { defect: :dead }, Label {}, Label {}]) {
+    var driver = started()
+    for (bag, expected) in [(bag_1, 4), (bag_2, 8), (bag_3, 4)] {
+      writes = Memory.writes
+      _ = driver.issue(bag)
+      expect Memory.writes - writes == expected
+    }
+  }
+}

@@ -209,6 +209,7 @@ test "no bag is lost or gets two labels, however cuts, faults and bad labels are
     var rng = random.new(seed), driver = SavingDriver.start(usual_spot())
     var destroyed = Set<Int>()  // The labels that the desk has torn up, by their place on the roll.
     var unsure = Set<BagNumber>()  // The bags whose latest change may not be what was saved.
+    var has_failed = false  // Some call has, since a bag was last issued.
     for _ in 0..120 {
       bag = few_bags[rng.below(4)]
       is_forgetting = rng.below(3) == 0
@@ -234,6 +235,7 @@ test "no bag is lost or gets two labels, however cuts, faults and bad labels are
         expect faces(Printer.labels[first_label..]).all(face => face == :crossed_out)
       }
 
+      has_failed = outcome != :succeeded or has_failed and is_forgetting
       if is_failing or mains.is_cut() {
         unsure.add(bag)
       } else if outcome == :succeeded {
@@ -263,13 +265,15 @@ test "no bag is lost or gets two labels, however cuts, faults and bad labels are
 
     // Once the faults have stopped and the roll is good, the record holds up no bag.
     expect Printer.stray_writes == 0
-    with Printer = Simulator.new(List.filled(3, Label {})) {
+    with Printer = Simulator.new(List.filled(4, Label {})) {
       driver = SavingDriver.open()
       for bag in few_bags {
         driver.forget(bag) catch NotIssued(:in_doubt) { driver.forget(bag) }
       }
 
-      for bag in few_bags[..3] { expect driver.issue(bag).voided == [] }
+      voided = driver.issue(few_bags[0]).voided
+      expect voided == [] or has_failed and voided == [:interrupted]
+      for bag in few_bags[1..3] { expect driver.issue(bag).voided == [] }
     }
   }
 }
