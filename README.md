@@ -92,7 +92,7 @@ fn main() {
 |-|-|
 | `NotOpened.no_record` | No record has been started, or starting didn't finish. `open` never starts one. |
 | `NotOpened.damaged` | Part of the record is lost. Find out which bags have labels, call `start`, and `remember` them. |
-| `MemoryFault` | No bag's label was printed, and no status changed, though an unanswered write may show after a restart, as may a change that was refused halfway (see Limits). See to the memory, and call again. |
+| `MemoryFault` | No bag's label was printed, and no status changed, though an unanswered write may show after a restart, as may a change that was refused halfway (see Limits). See to the memory, and call again. If it was `start` that failed, don't use an earlier driver (see Limits). |
 | `RecordFull` | No label was touched. `forget` bags whose flights are gone, and call again. 128 KB holds 2,047. |
 
 After a cut, a bag whose chip was being written has no status, and the next `issue` crosses out its label. One that the printer had been told to print is in doubt, or issued if the confirmation had been saved. A print that's confirmed succeeds even if the memory then fails. The next call that can save makes up for it, but a restart before then may bring the bag back in doubt.
@@ -131,10 +131,14 @@ Some costs remain within those limits. The settings are in `calibration.Options`
 - **A roll with too many dead chips at its start is refused,** however much room its stock has. Calibration samples the first three labels, then the next three, and then three more, and needs two live chips in one of those samples. If the middle one is dead, it also needs each of the others to lie more than 5 steps from its label's ends. Take those labels off the roll, and calibrate again.
 - **Labels over 64 steps are tried at every other step,** so calibration can step over a dead zone that's one step wide. If the spot is beside it, about one good label in five is voided. `positions: 128` avoids that, but doubles the time and may move the spot.
 - **A crossed-out label's chip may name its bag,** as it does after a print that jammed or wasn't confirmed, and can after a power cut or a memory fault. Two chips then answer for the bag. No setting helps, so throw those labels away.
+- **After a restart, the driver can't tell whether a label in doubt is still in the printer.** So `forget` asks for another look, and leaves it for the next `issue` to cross out. A print that jammed may be on it, so if you feed that label out by hand, destroy it.
 - **A driver with no memory can print a bag over a cross.** That happens if the printer marks a label and jams while its chip is still blank, and the desk then restarts. So after a jam, take that label out before you use a new `Driver`. The same goes for `SavingDriver.start`, which replaces the record of the cross.
 
-A saved record has two limits of its own.
+A saved record has limits of its own.
 - **Starting replaces any record,** since that's the only way on from a damaged one. A desk that calls `start` where it should have called `open` loses its bags, and can then give one a second label.
+- **Once starting a record has failed, the earlier driver mustn't be used.** Its record may be partly erased, so its bags could be lost at the next restart, and get second labels. Drop that driver, and call `open` or `start` again.
+- **One block that refuses writes can stop the desk.** Issuing and forgetting then fail with `MemoryFault`, a restart doesn't help, and `start` fails and may end the record. Keep the driver's `list()`, replace the memory, call `start`, and `remember` those bags.
+- **A memory that has shrunk isn't noticed.** The record opens without the bags that were in the lost blocks, and they can get second labels. So never change a memory's size under a record. If it has changed, find out which bags have labels, call `start`, and `remember` them.
 - **A change that was refused halfway may show after a scramble.** That happens if the memory takes the change's first write, refuses every write from then on, and then has the block with the old value scrambled. It looks just like a cut, so the record opens with the change made. The other bags are as they were, and no bag is lost that the desk didn't ask to forget.
 
 The printer's commands and the chip's layout are this package's own. The chip holds a seal word and the bag's number, which isn't IATA's RP 1740c encoding. Stock has to arrive blank, with all four words zero, since a label whose chip holds anything else is voided as partly written.

@@ -1,4 +1,6 @@
 # Reviews
+The three bugs below have been fixed, and `forget` now asks for a look for each bag. README.md's limits give the other questions' answers.
+
 ## 2027-01-09, at 9e65cab
 One bug was found.
 

@@ -32,7 +32,8 @@ pub unique type SavingDriver { driver: Driver, ledger: Ledger }
     }
   }
 
-// Starts a record with no bags, in place of whatever the memory holds. It writes every block.
+// Starts a record with no bags, in place of whatever the memory holds. It writes every block. If it
+// fails, don't go on with an earlier driver, whose record may be partly erased.
 pub fn SavingDriver.start(spot: Spot, max_labels: LabelLimit = 5) -> SavingDriver fails MemoryFault
     uses Memory {
   claim if succeeds {
