@@ -204,4 +204,4 @@ Tests run the driver on generated rolls and stock, with defective chips, jams, t
 - That a remembered label is crossed out, and that one left partly written by an earlier driver is too. That clearing a seal works.
 - Which of two regions as wide is taken, which power a retry uses, and which reason a refused roll is given.
 
-The driver trusts the printer and the memory to keep to their ports, a chip to keep what it was last read as holding, and a scrambled block to fail its 64-bit checksum. It has never driven real hardware. It panics only if one of two checks on its own map fails, or one of two on its record, though the simulators also have run-time checks on their indexes and sums.
+The driver trusts the printer and the memory to keep to their ports, a chip to keep what it was last read as holding, and a scrambled block to fail its 64-bit checksum. It has never driven real hardware. It panics only if one of two checks on its own map fails, or one of three on its record, though the simulators also have run-time checks on their indexes and sums.

@@ -136,8 +136,9 @@ pub fn SavingDriver.issue(edit self, bag: BagNumber) -> Issued
     :before_print => {
       // In case an earlier call's cross went unconfirmed, and its label has left.
       @ledger.end_cross()
-      prove @ledger.has_room_for(bag)
-      @ledger.put(bag, :in_doubt)
+
+      prove @ledger.has_room_for(bag)  // So this can't panic.
+      @ledger.put(bag, :in_doubt) catch RecordFull(_) { panic("a cross takes no bag's room") }
     }
   })
 
