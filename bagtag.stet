@@ -518,6 +518,8 @@ internal fn Driver.issue_with<E>(edit self, bag: BagNumber, on_stage: fn(Stage) 
     invariant radio.commands_sent() <= 95 * Int(used)
     invariant after Printer.write(written) returned _ { Printer.cross_out(written) returned :done }
     invariant @unconfirmed == old @unconfirmed or @unconfirmed is none
+
+    // So a cross can settle only the bag whose print was unconfirmed when the call began.
     invariant every other: BagNumber {
       if @is_settled(other) { (old self).is_cleared(other) }
     }
