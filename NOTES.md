@@ -30,7 +30,7 @@ None.
 - If `positions` puts the map's columns over 2 steps apart, neighbors are taken to come closer, since a dead zone could hide one. More stock is then refused.
 - If the roll runs out or a label is fed out during calibration, the paper is wound back. After a jam, or if the printer doesn't answer, it's left where it is. If winding back fails, that fault is the one reported.
 - One dead chip among the three sample labels is allowed. If a sample gives no spot, the next three labels are tried, up to nine labels in all, and the last sample's reason is reported.
-- A chip shows how loud a neighbor could be only if it fades toward both ends of its label, over more steps than a dead zone could cover. A sample with no such chip for one side is refused as having no safe region.
+- A chip shows how loud a neighbor could be only if it fades toward both ends of its label, over more steps than a dead zone could cover, or if one that does shows that no neighbor is as loud. A sample with no such chip for one side is refused as having no safe region.
 - Stock whose chips lie right at the labels' ends is refused, since nothing says which label owns one.
 - A weak chip gets more power, but never more than the top of the safe region. If a neighbor answers too, the power is lowered until only one chip does.
 - A printer that doesn't answer stops the call. That wastes one label if writing had begun, and otherwise none.

@@ -128,7 +128,7 @@ The driver tells a label's own chip from a neighbor's only by how loud it is. Wi
 
 Some costs remain within those limits. The settings are in `calibration.Options`.
 - **Tight stock is refused.** Calibration wants 3 dB of power to spare each way, and a chip that's clearly fainter at its label's ends. About one drawn stock in twelve is refused as `chip_at_edge` for lack of the second, though it could be written safely. `strength_tolerance: 2` accepts those, but is a weaker check that a dead label hasn't adopted a neighbor. Stock that's safe only while the dead zone covers a neighbor exactly is refused too. About one accepted stock in 8,000 has so little room that a tenth to a third of its good labels are voided.
-- **A roll with too many dead chips at its start is refused,** however much room its stock has. Calibration samples the first three labels, then the next three, and then three more, and needs two live chips in one of those samples. If the middle one is dead, it also needs each of the others to lie more than 5 steps from its label's ends. Take those labels off the roll, and calibrate again.
+- **A roll with too many dead chips at its start is refused,** however much room its stock has. Calibration samples the first three labels, then the next three, and then three more, and needs two live chips in one of those samples. Take the dead labels off the roll, and calibrate again.
 - **Labels over 64 steps are tried at every other step,** so calibration can step over a dead zone that's one step wide. If the spot is beside it, about one good label in five is voided. `positions: 128` avoids that, but doubles the time and may move the spot.
 - **A crossed-out label's chip may name its bag,** as it does after a print that jammed or wasn't confirmed, and can after a power cut or a memory fault. Two chips then answer for the bag. No setting helps, so throw those labels away.
 - **After a restart, the driver can't tell whether a label in doubt is still in the printer.** So `forget` asks for another look, and leaves it for the next `issue` to cross out. A print that jammed may be on it, so if you feed that label out by hand, destroy it.

@@ -394,10 +394,10 @@ test "whichever chip is taken for a label's own, only the right one is certain" 
   with Printer = Simulator.new(labels, Model { ..stock, is_smooth: each(false, true) }) {
     _ = Printer.cross_out(LabelId(0))
     sweeps = first_sample(1)
-    for index in 0..5 {
-      taken: List<ChipId?> = List.filled(3, some(chip_in(index)))
+    for choice in 0..5 * 5 * 5 {
+      taken: List<ChipId?> = [chip_in(choice % 5), chip_in(choice / 5 % 5), chip_in(choice / 25)]
       for label, owner in certain_owners(sweeps, taken, pitch, 0, 2) {
-        expect owner is none or index == label + 1
+        expect owner is none or owner == chip_in(label + 1)
       }
     }
   }
@@ -434,4 +434,12 @@ test "so does a feed before any move but the first, however calibration would ha
       expect Printer.current == 1 and Printer.position == 0 and Printer.labels == labels
     }
   }
+}
+
+test "a chip too near the sample's end to show its fade is judged by another's" {
+  (chip_offset, shift): (u16, i8) = each((7, -2), (14, 2))
+  three = [Label { shift }, Label { defect: :dead }, Label { shift }]
+  model = Model { pitch: 23, chip_offset, steps_per_decibel: 1, is_smooth: each(false, true) }
+  noisy = Model { ..model, marginal_misses: each(0, 80) }
+  expect_neighbors_are_too_faint(calibrate_on(three, noisy, seed: each(0..4)).spot, model)
 }

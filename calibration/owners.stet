@@ -99,18 +99,57 @@ fn certain_owners(
   // A neighbor's chip is at least this far past the label's end.
   clearance = Int(pitch) * min_chip_percent / 100 - max_shift
   sample = sweeps.flat_map(columns => columns)
-  List.filled_by(owners.size, label => {
+  passing: List<ChipId?> = List.filled_by(owners.size, label => {
     chip = try owners[label]
     start = (try sweeps[label].first()).position
     around =
       sample.filter(column => start - clearance <= column.position <= start + pitch + clearance)
-    if passes_antenna(chip, around, allowance) { chip } else { none }
+    if passes_antenna(chip, around, allowance, _ => true) { chip } else { none }
   })
+
+  // A chip may be too near the sample's end to show its own fade, so another's can stand in for it.
+  reach = pitch - 2 * Int(max_shift)
+  List.filled_by(owners.size, label => {
+    if passing[label] is not none { return passing[label] }
+    peak = try peak_of(sweeps[label])
+    is_certain = peak.reply.chip == owners[label]
+      and is_louder_than_neighbors(peak, sweeps, passing, reach, allowance)
+    if is_certain { owners[label] } else { none }
+  })
+}
+
+// Some chip that's known to be in its label fades to less than this peak, both ways from the same
+// column, within the least distance from one chip to the next.
+fn is_louder_than_neighbors(
+  peak: Peak,
+  sweeps: [List<Column>],
+  known: [ChipId?],
+  reach: Int,
+  allowance: Power,
+) -> Bool {
+  proved require known.size == sweeps.size
+
+  sample = sweeps.flat_map(columns => columns)
+  for label, owner in known {
+    chip = owner else continue
+    middle = sweeps[label].get(peak.column)?.position else continue
+    around = sample.filter(column => (column.position - middle).abs() <= reach)
+    if passes_antenna(chip, around, allowance, column => column.is_weaker(chip, peak.reply)) {
+      return true
+    }
+  }
+
+  false
 }
 
 // A chip that lies beyond these columns only gets louder toward one end of them, except in a dead
 // zone. So this looks for a fade toward both ends, over more steps than a dead zone could cover.
-fn passes_antenna(chip: ChipId, columns: [Column], allowance: Power) -> Bool {
+fn passes_antenna(
+  chip: ChipId,
+  columns: [Column],
+  allowance: Power,
+  is_faint_enough: pure fn(Column) -> Bool,
+) -> Bool {
   heard = columns.filter_map(column => {
     if column.lone is some(lone) and lone.reply.chip == chip {
       (column.position, lone)
@@ -120,20 +159,22 @@ fn passes_antenna(chip: ChipId, columns: [Column], allowance: Power) -> Bool {
   })
 
   (middle, nearest) = heard.min_by(((_, lone)) => lone.powers.low) else return false
-  fainter = columns.filter(column => column.is_fainter_than(nearest, allowance))
-  outspans_dead_zone(fainter.filter(column => column.position < middle))
-    and outspans_dead_zone(fainter.filter(column => column.position > middle))
+  faded = columns.filter(column => column.has_faded(nearest, allowance) and is_faint_enough(column))
+  outspans_dead_zone(faded.filter(column => column.position < middle))
+    and outspans_dead_zone(faded.filter(column => column.position > middle))
 }
 
 // Here the chip took more power to wake than it did there, or its reply was weaker.
-fn Column.is_fainter_than(self, there: Lone, allowance: Power) -> Bool {
+fn Column.has_faded(self, there: Lone, allowance: Power) -> Bool {
   chip = there.reply.chip
-  if @most_power_asleep(chip) is some(power) and power - allowance >= there.powers.low {
-    return true
-  }
+  @most_power_asleep(chip) is some(power) and power - allowance >= there.powers.low
+    or @is_weaker(chip, there.reply)
+}
 
+// This chip answered here, and more weakly than the meter's error could explain.
+fn Column.is_weaker(self, chip: ChipId, than: Reply) -> Bool {
   reply = @lone?.reply else return false
-  reply.chip == chip and reply.strength < Int(there.reply.strength) - 2 * meter_error
+  reply.chip == chip and reply.strength < Int(than.strength) - 2 * meter_error
 }
 
 fn outspans_dead_zone(columns: [Column]) -> Bool {
