@@ -1,6 +1,6 @@
 # Notes
 ## Open questions
-None.
+- After a restart, should `forget` read the current label's chip, and cross the label out if it names the bag? Today it only asks for another look, since the port lets no print happen after a later answer. A label that was printed as it jammed stays in the printer until the next `issue`, and could be fed out by hand. README.md has this among its limits.
 
 ## Rules that must always hold
 1. Writing my label never changes the chip in another label. Each write goes to one chip, which was singled out by its factory identity.

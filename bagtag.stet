@@ -57,6 +57,7 @@ pub unique type Driver {
 
 pub fn Driver.new(spot: Spot, max_labels: LabelLimit = 5) -> Driver uses nothing {
   claim every bag: BagNumber { result.status(bag) is none }
+  claim result.unconfirmed is none
 
   Driver { spot, max_labels, bags: Map() }
 }
@@ -176,7 +177,7 @@ pub fn Driver.forget_many(edit self, bags: [BagNumber]) -> List<(BagNumber, NotF
     (old self).may_have_label(bag) and reason is not :memory(_)
   }
 
-  claim @settles_only_by_cross_or_look(old self, result)
+  claim @settles_only_by_cross_or_look(old self, result) and @has_kept_doubts(old self)
 
   // A print that may be held up is remembered until it's crossed out, or the desk is told to look.
   claim if old @may_yet_print {
@@ -314,7 +315,7 @@ pub fn Driver.remember(edit self, bag: BagNumber, status: Status) uses nothing {
     @status(other) == if other == bag { status } else { (old self).status(other) }
   }
 
-  claim @unfinished == old @unfinished
+  claim @unfinished == old @unfinished and @unconfirmed == old @unconfirmed
   claim @may_yet_print == (old @may_yet_print or status == :in_doubt)
   claim every other: BagNumber {
     @is_settled(other) == (other != bag and (old self).is_settled(other))
