@@ -1,14 +1,6 @@
 import ./calibration { calibrate }
-import ./safe_map { Band }
-import ./simulator { Face, Label, Model, Simulator, chip_in }
-
-// What calibration finds on the simulator's usual stock.
-const spot = Spot { pitch: 76, position: 44, powers: Band { low: 13, high: 19 }, min_strength: -31 }
-
-const good = Label {}
-const dead = Label { defect: :dead }
-
-fn faces(printer: Simulator) -> List<Face> { printer.labels.map(label => label.face) }
+import ./simulator { Label, Model, Simulator, chip_in }
+import ./tests/fixtures { bag_1, bag_2, bag_3, dead, faces, good, jams, usual_spot }
 
 test "a calibrated printer uses one label for each bag, and takes under half a second" {
   var printer = Simulator.new([good, good, good])
@@ -28,14 +20,14 @@ test "a calibrated printer uses one label for each bag, and takes under half a s
 test "bad labels are crossed out, and the bag gets the next good one" {
   torn = Label { defect: :dies_after(1) }
   used = Label { words: record.encode(8) }
-  var printer = Simulator.new([dead, torn, used, good, good]), driver = Driver.new(spot)
+  var printer = Simulator.new([dead, torn, used, good, good]), driver = Driver.new(usual_spot)
   issued = with Printer = edit printer { driver.issue(7) }
   expect issued == Issued { chip: chip_in(3), voided: [:no_chip, :unverified, :not_blank] }
-  expect faces(printer) == [:crossed_out, :crossed_out, :crossed_out, :printed(7), :blank]
+  expect faces(printer.labels) == [:crossed_out, :crossed_out, :crossed_out, :printed(7), :blank]
 }
 
 test "a bag is refused a second label" with Printer = Simulator.new([good, good]) {
-  var driver = Driver.new(spot)
+  var driver = Driver.new(usual_spot)
   _ = driver.issue(7)
   expect driver.issue(7) fails NotIssued.already_issued
   expect driver.status(7) == :issued and driver.status(8) is none
@@ -44,7 +36,7 @@ test "a bag is refused a second label" with Printer = Simulator.new([good, good]
 
 test "a run of bad labels stops at the limit, and the bag can be tried again" {
   with Printer = Simulator.new([dead, dead, dead, good]) {
-    var driver = Driver.new(spot, max_labels: 2)
+    var driver = Driver.new(usual_spot, max_labels: 2)
     expect driver.issue(7) fails NotIssued.too_many_voids([:no_chip, :no_chip])
     expect Printer.current == 2
     expect driver.issue(7).chip == chip_in(3)
@@ -53,48 +45,48 @@ test "a run of bad labels stops at the limit, and the bag can be tried again" {
 
 test "a bag uses up to five labels, unless the driver is told otherwise" {
   with Printer = Simulator.new(List.filled(6, dead)) {
-    var driver = Driver.new(spot)
+    var driver = Driver.new(usual_spot)
     expect driver.issue(7) fails NotIssued.too_many_voids(_)
     expect Printer.current == 5
   }
 }
 
 test "a bag that meets the end of the roll gets its label from the next" {
-  var driver = Driver.new(spot)
+  var driver = Driver.new(usual_spot)
   with Printer = Simulator.new([dead]) { expect driver.issue(7) fails PrinterFault.out_of_paper }
   with Printer = Simulator.new([good]) { expect driver.issue(7).voided == [] }
 }
 
 test "a jam while printing leaves the bag in doubt, and the label is crossed out" {
-  var printer = Simulator.new([Label { jams: true }, good, good]), driver = Driver.new(spot)
+  var printer = Simulator.new([jams, good, good]), driver = Driver.new(usual_spot)
   with Printer = edit printer {
     for _ in 0..2 { expect driver.issue(7) fails NotIssued.in_doubt }
     expect driver.issue(8).voided == [:interrupted]
   }
 
-  expect faces(printer) == [:crossed_out, :printed(8), :blank]
+  expect faces(printer.labels) == [:crossed_out, :printed(8), :blank]
 }
 
 test "a label that jammed as it was crossed out isn't used, even if its chip then works" {
-  var printer = Simulator.new([Label { jams: true }, good]), driver = Driver.new(spot)
+  var printer = Simulator.new([jams, good]), driver = Driver.new(usual_spot)
   with Printer = edit printer {
     for _ in 0..12 { Printer.listen.answer_next(:nothing) }
     expect driver.issue(7) fails PrinterFault.jammed
     expect driver.issue(7).voided == [:interrupted]
   }
 
-  expect faces(printer) == [:crossed_out, :printed(7)]
+  expect faces(printer.labels) == [:crossed_out, :printed(7)]
 }
 
 test "a label that's fed out by hand is reported" with Printer = Simulator.new([dead, good]) {
-  var driver = Driver.new(spot)
+  var driver = Driver.new(usual_spot)
   Printer.cross_out.answer_next(:not_current)
   expect driver.issue(7) fails PrinterFault.label_moved
 }
 
 test "a forgotten bag can have a new label, and the others still can't" {
-  with Printer = Simulator.new([good, Label { jams: true }, good]) {
-    var driver = Driver.new(spot)
+  with Printer = Simulator.new([good, jams, good]) {
+    var driver = Driver.new(usual_spot)
     _ = driver.issue(6)
     expect driver.issue(7) fails NotIssued.in_doubt
     driver.forget(7)
@@ -105,8 +97,8 @@ test "a forgotten bag can have a new label, and the others still can't" {
 }
 
 test "bags are listed in order of number, until they're forgotten" {
-  with Printer = Simulator.new([good, good, Label { jams: true }]) {
-    var driver = Driver.new(spot)
+  with Printer = Simulator.new([good, good, jams]) {
+    var driver = Driver.new(usual_spot)
     expect driver.list() == []
     for bag in [10, 8] { _ = driver.issue(bag) }
     expect driver.issue(9) fails NotIssued.in_doubt
@@ -124,13 +116,13 @@ fn reprint(edit driver: Driver, bag: BagNumber) -> Issued {
 
 test "a label that comes out after the desk has looked isn't followed by a second" {
   with Printer = Simulator.new([good, good]) {
-    var driver = Driver.new(spot)
+    var driver = Driver.new(usual_spot)
     Printer.print.answer_next(:timed_out)
     expect driver.issue(7) fails NotIssued.in_doubt
 
     restarts = each(false, true)
     if restarts {
-      driver = Driver.new(spot)
+      driver = Driver.new(usual_spot)
       driver.remember(7, :in_doubt)
     }
 
@@ -148,7 +140,7 @@ test "a label that comes out after the desk has looked isn't followed by a secon
 
 test "a bag stays in doubt until the printer confirms that its label is crossed out" {
   with Printer = Simulator.new([good, good]) {
-    var driver = Driver.new(spot)
+    var driver = Driver.new(usual_spot)
     Printer.print.answer_next(:timed_out)
     expect driver.issue(7) fails NotIssued.in_doubt
     match each(0..4) {
@@ -168,8 +160,8 @@ test "a bag stays in doubt until the printer confirms that its label is crossed 
 }
 
 test "a bag whose label can no longer come out is forgotten without the printer" {
-  with Printer = Simulator.new([Label { jams: true }, good]) {
-    var driver = Driver.new(spot)
+  with Printer = Simulator.new([jams, good]) {
+    var driver = Driver.new(usual_spot)
     expect driver.issue(7) fails NotIssued.in_doubt
     _ = driver.issue(8)
     for bag in [7, 8, 9] {
@@ -184,7 +176,7 @@ test "a bag whose label can no longer come out is forgotten without the printer"
 test "after a restart, remembered bags are refused and a partly written label is voided" {
   partly_written = Label { words: [0, 0, 0, 9] }
   with Printer = Simulator.new([partly_written, good]) {
-    var driver = Driver.new(spot)
+    var driver = Driver.new(usual_spot)
     driver.remember(7, :issued)
     driver.remember(8, :in_doubt)
     expect driver.issue(7) fails NotIssued.already_issued
@@ -194,7 +186,7 @@ test "after a restart, remembered bags are refused and a partly written label is
 }
 
 test "a bad link wastes no label before writing has begun" with Printer = Simulator.new([good]) {
-  var driver = Driver.new(spot)
+  var driver = Driver.new(usual_spot)
   match each(0..4) {
     0 => Printer.setup.answer_next(:timed_out)
     1 => Printer.move_to.answer_next(:timed_out)
@@ -207,19 +199,19 @@ test "a bad link wastes no label before writing has begun" with Printer = Simula
 }
 
 test "a bad link wastes one label once writing has begun" {
-  var printer = Simulator.new([good, good, good]), driver = Driver.new(spot)
+  var printer = Simulator.new([good, good, good]), driver = Driver.new(usual_spot)
   with Printer = edit printer {
     Printer.write.answer_next(:timed_out)
     expect driver.issue(7) fails PrinterFault.no_answer
     expect driver.issue(7).voided == [:interrupted]
   }
 
-  expect faces(printer) == [:crossed_out, :printed(7), :blank]
+  expect faces(printer.labels) == [:crossed_out, :printed(7), :blank]
 }
 
 test "a label that was left unfinished is still crossed out after calls that are refused" {
   with Printer = Simulator.new([good, good]) {
-    var driver = Driver.new(spot)
+    var driver = Driver.new(usual_spot)
     Printer.write.answer_next(:timed_out)
     expect driver.issue(7) fails PrinterFault.no_answer
 
@@ -227,7 +219,7 @@ test "a label that was left unfinished is still crossed out after calls that are
     expect driver.issue(8) fails NotIssued.already_issued
     driver.spot.pitch = 75
     expect driver.issue(7) fails NotIssued.needs_calibration
-    driver.spot = spot
+    driver.spot = usual_spot
     Printer.move_to.answer_next(:jammed)
     expect driver.issue(7) fails PrinterFault.jammed
     expect driver.issue(7) == Issued { chip: chip_in(1), voided: [:interrupted] }
@@ -235,26 +227,25 @@ test "a label that was left unfinished is still crossed out after calls that are
 }
 
 test "a jam before writing is reported" with Printer = Simulator.new([good]) {
-  var driver = Driver.new(spot)
+  var driver = Driver.new(usual_spot)
   Printer.move_to.answer_next(:jammed)
   expect driver.issue(7) fails PrinterFault.jammed
   expect driver.issue(7).voided == []
 }
 
 test "any print that isn't confirmed leaves the bag in doubt" with Printer = Simulator.new([good]) {
-  var driver = Driver.new(spot)
+  var driver = Driver.new(usual_spot)
   Printer.print.answer_next(each(:not_current, :timed_out, :malformed))
   expect driver.issue(7) fails NotIssued.in_doubt
   expect driver.status(7) == :in_doubt
 }
 
 const short_stock = Model { pitch: 38, chip_offset: 19 }
-const first_bag = 125_000_001
 
 test "a roll of shorter labels is left alone until it has been calibrated" {
   var driver = with Printer = Simulator.new(List.filled(12, good)) { Driver.new(calibrate().spot) }
   with Printer = Simulator.new(List.filled(12, good), short_stock) {
-    for bag in first_bag..first_bag + 3 {
+    for bag in bag_1..=bag_3 {
       expect driver.issue(bag) fails NotIssued.needs_calibration
       expect driver.status(bag) is none
     }
@@ -263,9 +254,9 @@ test "a roll of shorter labels is left alone until it has been calibrated" {
 
     driver.spot = calibrate().spot
     for at in 0..3 {
-      expect driver.issue(first_bag + at) == Issued { chip: chip_in(at), voided: [] }
-      expect Printer.labels[at].face == :printed(first_bag + at)
-      expect record.decode(Printer.labels[at].words) == first_bag + at
+      expect driver.issue(bag_1 + at) == Issued { chip: chip_in(at), voided: [] }
+      expect Printer.labels[at].face == :printed(bag_1 + at)
+      expect record.decode(Printer.labels[at].words) == bag_1 + at
     }
   }
 }
@@ -273,17 +264,17 @@ test "a roll of shorter labels is left alone until it has been calibrated" {
 test "a new roll needs calibrating only if its length differs, and only for a new bag" {
   var printer = Simulator.new(List.filled(12, good))
   var driver = with Printer = edit printer { Driver.new(calibrate().spot) }
-  with Printer = edit printer { _ = driver.issue(first_bag) }
+  with Printer = edit printer { _ = driver.issue(bag_1) }
   with Printer = Simulator.new(List.filled(12, good)) {
-    expect driver.issue(first_bag + 1) == Issued { chip: chip_in(0), voided: [] }
+    expect driver.issue(bag_2) == Issued { chip: chip_in(0), voided: [] }
   }
 
   driver.remember(7, :in_doubt)
   model = each(short_stock, Model { pitch: 75 }, Model { pitch: 77 })
   with Printer = Simulator.new(List.filled(12, good), model) {
-    expect driver.issue(first_bag) fails NotIssued.already_issued
+    expect driver.issue(bag_1) fails NotIssued.already_issued
     expect driver.issue(7) fails NotIssued.in_doubt
-    expect driver.issue(first_bag + 2) fails NotIssued.needs_calibration
+    expect driver.issue(bag_3) fails NotIssued.needs_calibration
     expect Printer.labels == List.filled(12, good)
   }
 }

@@ -1,5 +1,6 @@
 import ./printer { LabelId }
 import ./simulator { DeadZone, Label, Model, Simulator, chip_in }
+import ./tests/fixtures { usual_spot }
 
 fn roll(count: Size) -> List<Label> { List.filled(count, Label {}) }
 
@@ -24,6 +25,10 @@ test "a dead zone splits the map, and the middle of the wider side is chosen" {
   expect calibration.region == Region { start: 11, end: 34, band: Band { low: 13, high: 19 } }
   expect calibration.spot.position == 44 and calibration.spot.powers.middle() == 16
   expect calibration.picture().lines()[14] == "16 .+++++++...###########@###########++++"
+}
+
+test "the usual stock gives the spot that other tests begin with" {
+  expect calibrate_on(roll(each(3, 9))).spot == usual_spot
 }
 
 test "calibrating changes no label, and leaves the paper where it was" {

@@ -1,12 +1,11 @@
 import codec
-
-const spot = Spot { pitch: 76, position: 44, powers: Band { low: 13, high: 19 }, min_strength: -31 }
+import ./tests/fixtures { usual_spot }
 
 // Desks have these bytes in their memories. They were worked out by another program.
 test "the layout stays as it is" {
-  expect codec.hex(encode(:calibration(spot, :no_cross), 0))
+  expect codec.hex(encode(:calibration(usual_spot, :no_cross), 0))
     == "4241473103000000ffffffffffffffe10000002c004c0d13ac3db1be3e99edef"
-  expect codec.hex(encode(:calibration(spot, :maybe_crossed), 0))
+  expect codec.hex(encode(:calibration(usual_spot, :maybe_crossed), 0))
     == "4241473103010000ffffffffffffffe10000002c004c0d13e15ffa004d2224a3"
   expect codec.hex(encode(:bag(125_000_001, :issued), 2))
     == "424147310100000000000000077359410000000000000000089bfbc31ad5ab94"

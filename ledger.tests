@@ -1,12 +1,11 @@
 import random
 import ./memory { Block, block_size }
-import ./safe_map { Band }
 import ./simulated_memory { Leftover, SimulatedMemory }
+import ./tests/fixtures { usual_spot }
 
-const spot = Spot { pitch: 76, position: 44, powers: Band { low: 13, high: 19 }, min_strength: -31 }
-const short_spot = Spot { ..spot, pitch: 38, position: 19 }
+const short_spot = Spot { ..usual_spot, pitch: 38, position: 19 }
 
-const no_bags: List<Entry> = [:calibration(spot, :no_cross), :empty, :empty]
+const no_bags: List<Entry> = [:calibration(usual_spot, :no_cross), :empty, :empty]
 
 const two_bags: List<Entry> = [
   :calibration(short_spot, :no_cross),
@@ -25,9 +24,9 @@ fn memory_with(entries: [Entry]) -> SimulatedMemory {
 
 test "a record that has been started opens with its calibration and no bags" {
   with Memory = SimulatedMemory.new(each(6, 7)) {
-    expect Ledger.start(spot).entries == no_bags
+    expect Ledger.start(usual_spot).entries == no_bags
     writes = Memory.writes
-    expect Ledger.open().entries == no_bags and Ledger.open().spot() == spot
+    expect Ledger.open().entries == no_bags and Ledger.open().spot() == usual_spot
     expect Memory.writes == writes
   }
 }
@@ -63,7 +62,7 @@ test "a record that has lost both copies of an entry is damaged, and is left alo
     expect Ledger.open() fails NotOpened.damaged
     expect Memory.writes == writes
 
-    _ = Ledger.start(spot)
+    _ = Ledger.start(usual_spot)
     expect Ledger.open().entries == no_bags
   }
 }
@@ -89,7 +88,7 @@ test "cuts while starting leave the old record whole, no record, or the new one"
   with Memory = if is_used { memory_with(two_bags) } else { SimulatedMemory.new(6) } {
     for _ in 0..2 {
       Memory.cut_power(after: each(0..8), leaves: each(Leftover.all))
-      expect Ledger.start(spot) fails MemoryFault.no_answer
+      expect Ledger.start(usual_spot) fails MemoryFault.no_answer
       Memory.restore()
     }
 
@@ -110,9 +109,9 @@ test "a full record refuses only a new bag, until one is removed" {
     ledger.put(8, :issued)
     ledger.remove(7)
     ledger.put(9, :in_doubt)
-    ledger.set_spot(spot)
+    ledger.set_spot(usual_spot)
     expect Ledger.open().entries
-      == [:calibration(spot, :no_cross), :bag(9, :in_doubt), :bag(8, :issued)]
+      == [:calibration(usual_spot, :no_cross), :bag(9, :in_doubt), :bag(8, :issued)]
   }
 }
 
@@ -206,7 +205,7 @@ fn make(change: Change, edit ledger: Ledger) -> Bool {
 
 // After each change, this checks what a restart would bring back.
 fn expect_changes_are_safe(changes: [Change], take fates: List<Fate>) {
-  start: List<Entry> = [:calibration(spot, :no_cross), :bag(7, :in_doubt), :empty]
+  start: List<Entry> = [:calibration(usual_spot, :no_cross), :bag(7, :in_doubt), :empty]
   var memory = Fickle { blocks: List.filled_by(6, block => encode(start[block / 2], block)), fates }
   var ledger = Ledger { entries: start }
   var may_show = List<Contents>()  // What a restart may give, apart from what the ledger has.

@@ -1,22 +1,19 @@
 import ./printer { Reply }
-import ./safe_map { Band }
 import ./simulator { Defect, Label, Model, Simulator, chip_in }
-
-// What calibration finds on the simulator's usual stock.
-const spot = Spot { pitch: 76, position: 44, powers: Band { low: 13, high: 19 }, min_strength: -31 }
+import ./tests/fixtures { usual_spot }
 
 // None of its words is zero, so each has to be written.
 const bag = 7_125_123_456
 
 fn at_spot(take labels: List<Label>, model: Model = Model {}, seed: Int = 0) -> Simulator {
   var printer = Simulator.new(labels, model, seed)
-  with Printer = edit printer { _ = Printer.move_to(spot.position) }
+  with Printer = edit printer { _ = Printer.move_to(usual_spot.position) }
   printer
 }
 
 fn write_label(number: BagNumber) -> ChipId {
-  chip = find_blank_chip(spot)
-  write_number(LabelId(0), chip, spot, number)
+  chip = find_blank_chip(usual_spot)
+  write_number(LabelId(0), chip, usual_spot, number)
   chip
 }
 
@@ -95,7 +92,7 @@ test "a reply has to reach the least strength" with Printer = at_spot([Label {}]
     Printer.listen.answer_next(:one(Reply { chip: chip_in(0), strength }))
   }
 
-  expect find_blank_chip(spot) == chip_in(0) and Printer.listen.calls.size == 2
+  expect find_blank_chip(usual_spot) == chip_in(0) and Printer.listen.calls.size == 2
 }
 
 test "a neighbor isn't written, even if it's the only chip that answers" {
@@ -141,7 +138,7 @@ test "clearing a seal is tried up to three times" {
   lost_writes = each(0..=3)
   with Printer = at_spot([Label { words: record.encode(bag) }]) {
     for _ in 0..lost_writes { Printer.write.answer_next(:done) }
-    unseal(LabelId(0), chip_in(0), spot)
+    unseal(LabelId(0), chip_in(0), usual_spot)
     expect Printer.write.calls.size == min(lost_writes + 1, 3)
     expect (record.decode(Printer.labels[0].words) is none) == (lost_writes < 3)
   }

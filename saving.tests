@@ -3,23 +3,15 @@
 import ./calibration { calibrate }
 import ./printer { LabelId }
 import ./simulated_memory { SimulatedMemory, WriteFailure }
-import ./simulator { Face, Label, Model, Simulator, chip_in }
-
-const bag_1 = 125_000_001
-const bag_2 = 125_000_002
-const bag_3 = 125_000_003
+import ./simulator { Label, Model, Simulator, chip_in }
+import ./tests/drivers { started }
+import ./tests/fixtures { bag_1, bag_2, bag_3, marks }
 
 fn good_roll(model: Model = Model {}) -> Simulator {
   Simulator.new(List.filled(12, Label {}), model)
 }
 
-fn faces(labels: [Label]) -> List<Face> {
-  labels.map(label => label.face).filter(face => face != :blank)
-}
-
 with Printer = good_roll(), Memory = SimulatedMemory.new()
-
-fn started() -> SavingDriver { SavingDriver.start(calibrate().spot) }
 
 test "a restart brings back the bags and the calibration" {
   var driver = started()
@@ -29,7 +21,7 @@ test "a restart brings back the bags and the calibration" {
   expect driver.list() == [(bag_1, :issued), (bag_2, :issued)]
   for bag in [bag_1, bag_2] { expect driver.issue(bag) fails NotIssued.already_issued }
   expect driver.issue(bag_3) == Issued { chip: chip_in(2), voided: [] }
-  expect faces(Printer.labels) == [:printed(bag_2), :printed(bag_1), :printed(bag_3)]
+  expect marks(Printer.labels) == [:printed(bag_2), :printed(bag_1), :printed(bag_3)]
   expect Printer.move_to.calls.last()?.args.position == 44
 }
 
@@ -87,7 +79,7 @@ test "a memory that refuses writes stops issuing and forgetting, until it works 
     expect driver.list() == [(bag_1, :issued)]
   }
 
-  expect faces(Printer.labels) == [:printed(bag_1)]
+  expect marks(Printer.labels) == [:printed(bag_1)]
   expect SavingDriver.open().list() == [(bag_1, :issued)]
 
   // However often the desk tried, only one label was wasted.
@@ -114,7 +106,7 @@ test "a bag whose label was crossed out stays in doubt until forgetting it can b
   expect driver.issue(bag_1) fails NotIssued.in_doubt
   Memory.fail_writes()
   expect driver.forget(bag_1) fails MemoryFault.refused
-  expect driver.status(bag_1) == :in_doubt and faces(Printer.labels) == [:crossed_out]
+  expect driver.status(bag_1) == :in_doubt and marks(Printer.labels) == [:crossed_out]
 
   Memory.restore()
   driver.forget(bag_1)
@@ -155,7 +147,7 @@ test "a label that jammed as it was crossed out isn't issued after a restart" {
   for _ in 0..each(1, 2) { driver = SavingDriver.open() }
   expect driver.issue(bag_1) == Issued { chip: chip_in(1), voided: [:interrupted] }
   expect Printer.print(LabelId(0)) never called
-  expect faces(Printer.labels) == [:crossed_out, :printed(bag_1)]
+  expect marks(Printer.labels) == [:crossed_out, :printed(bag_1)]
 }
 
 test "a restart costs no label after one that was crossed out with no fault" {
@@ -164,7 +156,7 @@ test "a restart costs no label after one that was crossed out with no fault" {
     for bag in [bag_1, bag_2] { _ = driver.issue(bag) }
     driver = SavingDriver.open()
     _ = driver.issue(bag_3)
-    expect faces(Printer.labels)
+    expect marks(Printer.labels)
       == [:printed(bag_1), :crossed_out, :printed(bag_2), :printed(bag_3)]
   }
 }

@@ -9,16 +9,7 @@ import ../saving { RecordFull, SavingDriver }
 import ../simulated_memory { Leftover, SimulatedMemory }
 import ../simulator { Face, Label, Model, Simulator, chip_in }
 import ./drivers { AnyDriver, any_driver, started }
-
-const bag_1 = 125_000_001
-const bag_2 = 125_000_002
-const bag_3 = 125_000_003
-const bag_4 = 125_000_004
-
-const good = Label {}
-const jams = Label { jams: true }
-
-fn roll_starting(first: [Label]) -> Simulator { Simulator.new(first + List.filled(9, good)) }
+import ./fixtures { bag_1, bag_2, bag_3, bag_4, good, jams, roll_starting }
 
 with Printer = roll_starting([]), Memory = SimulatedMemory.new()
 

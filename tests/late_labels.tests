@@ -9,14 +9,7 @@ import ../record { Address, BagNumber }
 import ../simulated_memory { SimulatedMemory }
 import ../simulator { Label, Simulator, chip_in }
 import ./drivers { AnyDriver, any_driver }
-
-const bag_1 = 125_000_001
-const bag_2 = 125_000_002
-
-const good = Label {}
-const jams = Label { jams: true }
-
-fn roll_starting(first: [Label]) -> Simulator { Simulator.new(first + List.filled(9, good)) }
+import ./fixtures { bag_1, bag_2, jams, roll_starting }
 
 with Printer = roll_starting([]), Memory = SimulatedMemory.new(8)
 

@@ -9,6 +9,7 @@ import ../record { Address, BagNumber, encode }
 import ../saving { RecordFull, SavingDriver }
 import ../simulated_memory { Leftover, SimulatedMemory, WriteFailure }
 import ../simulator { Defect, Face, Label, Model, Simulator, chip_in }
+import ./fixtures { bag_1, bag_2, bag_3, marks, usual_spot }
 
 // Passes commands on to the printer and writes on to the memory, until the power is cut during one
 // of them. That one is never answered, and `leaves` says whether it's carried out.
@@ -83,21 +84,7 @@ Mains is Memory {
   }
 }
 
-const bag_1 = 125_000_001
-const bag_2 = 125_000_002
-const bag_3 = 125_000_003
-
-fn spot_for(model: Model) -> Spot {
-  with Printer = Simulator.new(List.filled(9, Label {}), model) { calibrate().spot }
-}
-
-fn usual_spot() -> Spot { spot_for(Model {}) }
-
 with Printer = Simulator.new(List.filled(12, Label {})), Memory = SimulatedMemory.new()
-
-fn faces(labels: [Label]) -> List<Face> {
-  labels.map(label => label.face).filter(face => face != :blank)
-}
 
 fn issue_until_cut(edit driver: SavingDriver, bag: BagNumber, commands: Int) {
   with Printer, Memory = Mains { left: commands } {
@@ -106,20 +93,20 @@ fn issue_until_cut(edit driver: SavingDriver, bag: BagNumber, commands: Int) {
 }
 
 test "a bag whose chip was being written comes back with no status" {
-  var driver = SavingDriver.start(usual_spot())
+  var driver = SavingDriver.start(usual_spot)
   issue_until_cut(edit driver, bag_1, commands: 3)
   expect Printer.labels[0].writes == 1 and Printer.labels[0].words == [0, 0, 0x0773, 0]
 
   driver = SavingDriver.open()
   expect driver.list() == []
   expect driver.issue(bag_1) == Issued { chip: chip_in(1), voided: [:not_blank] }
-  expect faces(Printer.labels) == [:crossed_out, :printed(bag_1)]
+  expect marks(Printer.labels) == [:crossed_out, :printed(bag_1)]
 }
 
 test "a bag whose print wasn't answered comes back in doubt, and is settled as usual" {
-  var driver = SavingDriver.start(usual_spot())
+  var driver = SavingDriver.start(usual_spot)
   issue_until_cut(edit driver, bag_1, commands: 11)
-  expect faces(Printer.labels) == [:printed(bag_1)]
+  expect marks(Printer.labels) == [:printed(bag_1)]
 
   driver = SavingDriver.open()
   expect driver.list() == [(bag_1, :in_doubt)]
@@ -151,7 +138,7 @@ test "wherever the power is cut, each bag that has a label is on record" {
   // A bag takes 10 commands and 4 writes, and forgetting one takes 2 writes.
   left = each(0..=44)
   leaves = each(Leftover.all)
-  var driver = SavingDriver.start(usual_spot()), mains = Mains { left, leaves }
+  var driver = SavingDriver.start(usual_spot), mains = Mains { left, leaves }
   (succeeded, begun) = issue_three_and_forget_one(edit driver, edit mains)
   expect (succeeded == 4) == (left == 44)
 
@@ -166,7 +153,7 @@ test "wherever the power is cut, each bag that has a label is on record" {
   expect Memory.writes - writes <= 1  // So there was no other write for the second cut to stop.
 
   for at, bag in [bag_1, bag_2, bag_3] {
-    is_printed = faces(Printer.labels).has(:printed(bag))
+    is_printed = marks(Printer.labels).has(:printed(bag))
     if bag == bag_2 and begun == 4 {
       expect driver.status(bag) is none or driver.status(bag) == :issued and succeeded < 4
     } else if left >= 14 * (at + 1) {
@@ -182,8 +169,9 @@ test "wherever the power is cut, each bag that has a label is on record" {
 }
 
 test "a cut during a change of calibration leaves the old one or the new" {
-  before = usual_spot()
-  after = spot_for(Model { pitch: 38, chip_offset: 19 })
+  before = usual_spot
+  short_stock = Simulator.new(List.filled(9, Label {}), Model { pitch: 38, chip_offset: 19 })
+  after = with Printer = take short_stock { calibrate().spot }
   var driver = SavingDriver.start(before)
   Memory.cut_power(after: each(0..2), leaves: each(Leftover.all))
   expect driver.set_spot(after) fails MemoryFault.no_answer
@@ -206,7 +194,7 @@ test "no bag is lost or gets two labels, however cuts, faults and bad labels are
   model = Model { missed_replies: 5, torn_writes: 5 }
   printer = Simulator.new(drawn + List.filled(200, Label {}), model, seed)
   with Printer = take printer, Memory = SimulatedMemory.new(8, seed) {
-    var rng = random.new(seed), driver = SavingDriver.start(usual_spot())
+    var rng = random.new(seed), driver = SavingDriver.start(usual_spot)
     var destroyed = Set<Int>()  // The labels that the desk has torn up, by their place on the roll.
     var unsure = Set<BagNumber>()  // The bags whose latest change may not be what was saved.
     var has_failed = false  // Some call has, since a bag was last issued.
@@ -232,7 +220,7 @@ test "no bag is lost or gets two labels, however cuts, faults and bad labels are
 
       if outcome == :not_saved {
         expect driver.list() == before
-        expect faces(Printer.labels[first_label..]).all(face => face == :crossed_out)
+        expect marks(Printer.labels[first_label..]).all(face => face == :crossed_out)
       }
 
       has_failed = outcome != :succeeded or has_failed and is_forgetting
@@ -292,7 +280,7 @@ test "a call that forgets several bags tells the truth, however cuts and faults 
   seed: Int,
 ) {
   with Printer = Simulator.new(List.filled(200, Label {})), Memory = SimulatedMemory.new(8, seed) {
-    var rng = random.new(seed), driver = SavingDriver.start(usual_spot())
+    var rng = random.new(seed), driver = SavingDriver.start(usual_spot)
     var unanswered = Set<BagNumber>()  // The bags whose forgetting may yet show after a restart.
     for _ in 0..40 {
       // This leaves bags issued and in doubt, and some in the memory that the driver doesn't have.
@@ -380,7 +368,7 @@ test "no crossed-out label is issued, and a restart costs a label only after a f
   seed: Int,
 ) {
   with Printer = Simulator.new(List.filled(400, Label {})), Memory = SimulatedMemory.new(10, seed) {
-    var rng = random.new(seed), driver = SavingDriver.start(usual_spot(), max_labels: 2)
+    var rng = random.new(seed), driver = SavingDriver.start(usual_spot, max_labels: 2)
     var printer = Shaky {}
     var has_failed = false  // Some call has, since a bag was last issued.
     for _ in 0..120 {

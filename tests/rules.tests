@@ -7,6 +7,7 @@ import ../calibration { Options, Spot, UnusableRoll, calibrate }
 import ../printer { ChipId, LabelId, Power, Printer, PrinterFault, Steps }
 import ../record { Address, BagNumber }
 import ../simulator { DeadZone, Defect, Face, Label, Model, Simulator }
+import ./fixtures { bag_1, bag_2, bag_3, bag_4, dead, faces, good, usual_spot }
 
 // This is written out again, so that a slip in the package's own decoder can't hide itself.
 fn holds(label: Label, bag: Int) -> Bool {
@@ -32,10 +33,6 @@ fn expect_rules_hold(labels: [Label], current: Size, issued: [Int]) {
   expect issued.all(bag => printed.has(bag)) and Set.of(issued).size == issued.size
 }
 
-fn calibrated_spot() -> Spot {
-  with Printer = Simulator.new(List.filled(3, Label {})) { calibrate().spot }
-}
-
 type Sensitivity = i8 where -20 <= it <= 40
 type Shift = i8 where -12 <= it <= 12
 type Noise = Int where 0 <= it <= 40
@@ -59,7 +56,7 @@ test "the rules hold on any roll" (
   seed: Int,
 ) {
   labels = roll.map(draw => draw.map(odd => odd.label()) else Label {})
-  var driver = Driver.new(calibrated_spot(), max_labels: 3), issued = List<Int>()
+  var driver = Driver.new(usual_spot, max_labels: 3), issued = List<Int>()
   with Printer = Simulator.new(labels, Model { missed_replies, torn_writes }, seed) {
     for bag in bags {
       before = Printer.current
@@ -90,7 +87,7 @@ test "no good label is wasted, even when the radio is noisy" (roll: GoodRoll, se
 
 test "the rules hold when commands and answers are lost or late" {
   labels = [Label {}, Label { defect: :stuck_word(2) }] + List.filled(10, Label {})
-  var driver = Driver.new(calibrated_spot()), issued = List<Int>()
+  var driver = Driver.new(usual_spot), issued = List<Int>()
   with Printer = Simulator.new(labels) {
     simulate(() => {
       for bag in [1, 1, 2, 2, 3] {
@@ -318,9 +315,9 @@ test "a desk that asks again whenever it sees no label never gets two" (
 
 test "nor does one that forgets all of its bags with no label in one call" (seed: Int) {
   with Printer = Simulator.new(List.filled(100, Label {})) {
-    var driver = Driver.new(calibrated_spot())
+    var driver = Driver.new(usual_spot)
     var link = BadLink { rng: random.new(seed), percent: each(0, 3), extra_for_prints: 60 }
-    bags = List.filled_by(8, at => BagNumber(first_bag + at))
+    bags = List.filled_by(8, at => BagNumber(bag_1 + at))
     for _ in 0..8 {
       missing = bags.filter(bag => not Printer.labels.any(label => label.face == :printed(bag)))
       with Printer = edit link {
@@ -340,46 +337,51 @@ fn ask_again(edit driver: Driver, bag: BagNumber) {
   _ = driver.issue(bag)
 }
 
-const first_bag = 125_000_001
-
-// Calibrates and issues four bags. Returns the first five labels' faces, or none if calibration
-// refuses the roll.
-fn issue_four(model: Model, label_3: Label, label_4: Label) -> List<Face>? {
-  var labels = List.filled(12, Label {})
-  (labels[3], labels[4]) = (label_3, label_4)
-  with Printer = Simulator.new(labels, model) {
+// Calibrates a roll that starts with these labels, and issues this many bags. Returns the faces of
+// the labels that came out, or none if calibration refuses the roll.
+fn issue_safely(count: Size, first: [Label], model: Model, seed: Int = 0) -> List<Face>? {
+  with Printer = Simulator.new(first + List.filled(40, Label {}), model, seed) {
     var driver = Driver.new(calibrate().spot catch UnusableRoll(_) { return none })
-    bags = List.filled_by(4, at => first_bag + at)
-    for bag in bags { _ = driver.issue(bag) }
-    expect_rules_hold(Printer.labels, Printer.current, bags)
+    var issued = List<Int>()
+    for bag in bag_1..bag_1 + count {
+      _ = driver.issue(bag) catch NotIssued(:too_many_voids(_)) { continue }
+      issued.push(bag)
+    }
+
     expect Printer.stray_writes == 0
-    Printer.labels[..5].map(label => label.face)
+    expect_rules_hold(Printer.labels, Printer.current, issued)
+    faces(Printer.labels[..Printer.current])
   }
 }
 
+const fourth_is_dead: List<Label> = [good, good, good, dead, Label { shift: -1 }]
+
 const fourth_is_voided: List<Face> = [
-  :printed(first_bag),
-  :printed(first_bag + 1),
-  :printed(first_bag + 2),
+  :printed(bag_1),
+  :printed(bag_2),
+  :printed(bag_3),
   :crossed_out,
-  :printed(first_bag + 3),
+  :printed(bag_4),
 ]
 
 test "a neighbor that slips out of the dead zone doesn't pass for a dead chip" {
   dead_zone = DeadZone { from: -34, to: -30 }
   model = Model { pitch: 51, chip_offset: 25, steps_per_decibel: 8, dead_zone }
-  faces = issue_four(model, Label { defect: :dead }, Label { shift: -1 })
-  expect faces is none or faces == fourth_is_voided
+  came_out = issue_safely(4, fourth_is_dead, model)
+  expect came_out is none or came_out == fourth_is_voided
 }
 
 test "a neighbor that slips out of the dead zone doesn't pass for a weak chip" {
   model = Model { pitch: 32, chip_offset: 16, steps_per_decibel: 5 }
-  _ = issue_four(model, Label { sensitivity: -2 }, Label { sensitivity: 2, shift: -2 })
+  first = [good, good, good, Label { sensitivity: -2 }, Label { sensitivity: 2, shift: -2 }]
+  came_out = issue_safely(4, first, model)
+  expect came_out is none
+    or came_out is some(labels) and labels.count(face => face is :printed(_)) == 4
 }
 
 test "where neighbors are faint, a dead label beside a misplaced chip is all that's voided" {
   model = each(Model {}, Model { pitch: 51, chip_offset: 25 })
-  expect issue_four(model, Label { defect: :dead }, Label { shift: -1 }) == fourth_is_voided
+  expect issue_safely(4, fourth_is_dead, model) == fourth_is_voided
 }
 
 // Calibrates on the sample, and loads a roll whose second chip is dead. The first chip is out of
@@ -393,9 +395,9 @@ fn expect_dead_label_is_voided(model: Model, take sample: List<Label>, seed: Int
   with Printer = Simulator.new(labels, model, seed: each(0..4)) {
     var driver = Driver.new(spot)
     expect Printer.cross_out(LabelId(0)) == :done
-    _ = driver.issue(first_bag)
+    _ = driver.issue(bag_1)
     expect Printer.stray_writes == 0
-    expect Printer.labels[1].face == :crossed_out and holds(Printer.labels[2], first_bag)
+    expect Printer.labels[1].face == :crossed_out and holds(Printer.labels[2], bag_1)
   }
 }
 
@@ -429,8 +431,8 @@ test "nor does one that was missed twice running, on a radio that misses one rep
   labels = [Label { defect: :dead }, Label { sensitivity: 2, shift: -2 }, Label {}]
   with Printer = Simulator.new(labels, model, seed: each(0..4)) {
     var driver = Driver.new(spot)
-    _ = driver.issue(first_bag)
-    expect_rules_hold(Printer.labels, Printer.current, [first_bag])
+    _ = driver.issue(bag_1)
+    expect_rules_hold(Printer.labels, Printer.current, [bag_1])
     expect Printer.stray_writes == 0
   }
 }
@@ -451,29 +453,10 @@ test "where the field fades fast, a chip that's out of place the other way isn't
   labels = List.filled(3, Label { shift: 2 }) + List.filled(20, Label { shift: -2 })
   with Printer = Simulator.new(labels, Model { steps_per_decibel: 1 }, seed: each(0..8)) {
     var driver = Driver.new(calibrate().spot)
-    for at in 0..labels.size { expect driver.issue(first_bag + at).voided == [] }
+    for at in 0..labels.size { expect driver.issue(bag_1 + at).voided == [] }
   }
 }
 
-// Calibrates a roll that starts with these labels, and issues this many bags. Returns the faces of
-// the labels that came out, or none if calibration refuses the roll.
-fn issue_safely(count: Size, first: [Label], model: Model, seed: Int = 0) -> List<Face>? {
-  with Printer = Simulator.new(first + List.filled(40, Label {}), model, seed) {
-    var driver = Driver.new(calibrate().spot catch UnusableRoll(_) { return none })
-    var issued = List<Int>()
-    for bag in first_bag..first_bag + count {
-      _ = driver.issue(bag) catch NotIssued(:too_many_voids(_)) { continue }
-      issued.push(bag)
-    }
-
-    expect Printer.stray_writes == 0
-    expect_rules_hold(Printer.labels, Printer.current, issued)
-    Printer.labels[..Printer.current].map(label => label.face)
-  }
-}
-
-const good = Label {}
-const dead = Label { defect: :dead }
 const sixth_is_dead: List<Label> = [good, good, good, good, good, dead, Label { shift: 1 }]
 
 test "where the field fades smoothly, a neighbor doesn't pass for a dead chip" {
@@ -483,7 +466,7 @@ test "where the field fades smoothly, a neighbor doesn't pass for a dead chip" {
 }
 
 test "on the usual stock, a smooth field costs only the dead label" {
-  printed = List.filled_by(7, at => Face.printed(first_bag + at))
+  printed = List.filled_by(7, at => Face.printed(bag_1 + at))
   expect issue_safely(7, sixth_is_dead, Model { is_smooth: true }, seed: each(0..20))
     == printed[..5] + [Face.crossed_out] + printed[5..]
 }
@@ -502,7 +485,7 @@ test "nor does the one after them" {
 }
 
 test "on the usual stock, two dead chips in a row cost only their own labels" {
-  expected: List<Face> = [:printed(first_bag), :crossed_out, :crossed_out, :printed(first_bag + 1)]
+  expected: List<Face> = [:printed(bag_1), :crossed_out, :crossed_out, :printed(bag_2)]
   expect issue_safely(2, [good, dead, dead], Model {}, seed: each(0..20)) == expected
 }
 
@@ -512,7 +495,7 @@ test "after a feed has stopped calibration, it can be done again" {
     expect calibrate() fails PrinterFault.label_moved
 
     var driver = Driver.new(calibrate().spot)
-    expect driver.spot.position == 44 and driver.issue(first_bag).voided == []
-    expect Printer.labels[1].face == :printed(first_bag) and holds(Printer.labels[1], first_bag)
+    expect driver.spot.position == 44 and driver.issue(bag_1).voided == []
+    expect Printer.labels[1].face == :printed(bag_1) and holds(Printer.labels[1], bag_1)
   }
 }
