@@ -4,12 +4,13 @@
 import random
 import ../bagtag { Issued, NotIssued }
 import ../memory { Memory }
-import ../printer { ChipId, LabelId, Power, Printer }
-import ../record { Address, BagNumber }
+import ../printer { LabelId, Printer }
+import ../record { BagNumber }
 import ../simulated_memory { SimulatedMemory }
 import ../simulator { Label, Simulator, chip_in }
 import ./drivers { AnyDriver, any_driver }
 import ./fixtures { bag_1, bag_2, jams, roll_starting }
+import ./link { Link }
 
 with Printer = roll_starting([]), Memory = SimulatedMemory.new(8)
 
@@ -127,40 +128,19 @@ fn Desk.look(edit self, bag: BagNumber) { @destroyed.extend(@labels_for(bag)) }
 
 // Its label is destroyed even if it's confirmed, since the bag may be forgotten at any time.
 fn Desk.issue(edit self, bag: BagNumber, step: Step) {
-  var link = Link { loses_print: step == :issue_late, loses_write: step == :lose_write }
+  var link = Link.spoiling([])
+  if step == :issue_late { link.spoil([(:print, :command_lost)]) }
+  if step == :lose_write { link.spoil([(:write, :command_lost)]) }
   with Printer = edit link {
     _ = @driver.issue(bag) catch _ {}
   }
 
-  if link.lost_print is some(label) {
+  if step == :issue_late and link.last_printed is some(label) {
     @held_up = HeldUp { label, bag, moves: Printer.move_to.calls.size }
   }
 
   expect @labels_for(bag).size <= 1
   if @driver.status(bag) is not none { @look(bag) }
-}
-
-type Link { loses_print: Bool, loses_write: Bool, lost_print: LabelId? = none }
-
-Link is Printer {
-  forward setup, move_to, listen, read, cross_out
-
-  fn write(
-    self,
-    label: LabelId,
-    chip: ChipId,
-    power: Power,
-    address: Address,
-    word: u16,
-  ) -> Printer.write {
-    if @loses_write { :malformed } else { Printer.write(label, chip, power, address, word) }
-  }
-
-  fn print(edit self, label: LabelId, bag: BagNumber) -> Printer.print {
-    if not @loses_print { return Printer.print(label, bag) }
-    @lost_print = label
-    :malformed
-  }
 }
 
 fn Desk.take_step(edit self, step: Step, bag: BagNumber, other: BagNumber) {

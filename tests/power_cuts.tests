@@ -2,99 +2,27 @@
 
 import random
 import ../bagtag { Issued, NotIssued, Status }
-import ../calibration { Spot, calibrate }
-import ../memory { Block, Memory, MemoryFault, block_size }
-import ../printer { ChipId, LabelId, Power, Printer, Steps }
-import ../record { Address, BagNumber, encode }
+import ../calibration { calibrate }
+import ../memory { Memory, MemoryFault }
+import ../printer { Printer }
+import ../record { BagNumber, encode }
 import ../saving { RecordFull, SavingDriver }
 import ../simulated_memory { Leftover, SimulatedMemory, WriteFailure }
-import ../simulator { Defect, Face, Label, Model, Simulator, chip_in }
+import ../simulator { Defect, Label, Model, Simulator, chip_in }
 import ./fixtures { bag_1, bag_2, bag_3, marks, usual_spot }
-
-// Passes commands on to the printer and writes on to the memory, until the power is cut during one
-// of them. That one is never answered, and `leaves` says whether it's carried out.
-type Mains { left: Int, leaves: Leftover = :new_bytes }
-
-fn Mains.is_cut(self) -> Bool { @left < 0 }
-
-// Returns what becomes of the next command.
-fn Mains.send(edit self) -> Leftover {
-  @left -= 1
-  if @left >= 0 { :new_bytes } else if @left == -1 { @leaves } else { :old_bytes }
-}
-
-Mains is Printer {
-  // This isn't counted. A cut during it is the same as one that stops the next command.
-  fn setup(self) -> Printer.setup {
-    if @is_cut() { :malformed } else { Printer.setup() }
-  }
-
-  fn move_to(edit self, position: Steps) -> Printer.move_to {
-    if @send() == :old_bytes { return :malformed }
-    answer = Printer.move_to(position)
-    if @is_cut() { :malformed } else { answer }
-  }
-
-  fn listen(edit self, power: Power) -> Printer.listen {
-    _ = @send()
-    if @is_cut() { :malformed } else { Printer.listen(power) }
-  }
-
-  fn read(edit self, chip: ChipId, power: Power) -> Printer.read {
-    _ = @send()
-    if @is_cut() { :malformed } else { Printer.read(chip, power) }
-  }
-
-  fn write(
-    edit self,
-    label: LabelId,
-    chip: ChipId,
-    power: Power,
-    address: Address,
-    word: u16,
-  ) -> Printer.write {
-    fate = @send()
-    if fate == :old_bytes { return :malformed }
-    answer =
-      Printer.write(label, chip, power, address, if fate == :scrambled { ~word } else { word })
-    if @is_cut() { :malformed } else { answer }
-  }
-
-  fn print(edit self, label: LabelId, bag: BagNumber) -> Printer.print {
-    if @send() == :old_bytes { return :malformed }
-    answer = Printer.print(label, bag)
-    if @is_cut() { :malformed } else { answer }
-  }
-
-  fn cross_out(edit self, label: LabelId) -> Printer.cross_out {
-    if @send() == :old_bytes { return :malformed }
-    answer = Printer.cross_out(label)
-    if @is_cut() { :malformed } else { answer }
-  }
-}
-
-Mains is Memory {
-  forward block_count, read_block
-
-  fn write_block(edit self, block: Size, bytes: Block) -> Memory.write_block {
-    fate = @send()
-    if fate == :old_bytes { return :malformed }
-    answer = Memory.write_block(block, if fate == :scrambled { [7; block_size] } else { bytes })
-    if @is_cut() { :malformed } else { answer }
-  }
-}
+import ./link { Link, Mishap, Operation }
 
 with Printer = Simulator.new(List.filled(12, Label {})), Memory = SimulatedMemory.new()
 
-fn issue_until_cut(edit driver: SavingDriver, bag: BagNumber, commands: Int) {
-  with Printer, Memory = Mains { left: commands } {
+fn issue_until_cut(edit driver: SavingDriver, bag: BagNumber, take mains: Link) {
+  with Printer, Memory = take mains {
     _ = driver.issue(bag) catch _ {}
   }
 }
 
 test "a bag whose chip was being written comes back with no status" {
   var driver = SavingDriver.start(usual_spot)
-  issue_until_cut(edit driver, bag_1, commands: 3)
+  issue_until_cut(edit driver, bag_1, Link.cut_during(:write))
   expect Printer.labels[0].writes == 1 and Printer.labels[0].words == [0, 0, 0x0773, 0]
 
   driver = SavingDriver.open()
@@ -105,7 +33,7 @@ test "a bag whose chip was being written comes back with no status" {
 
 test "a bag whose print wasn't answered comes back in doubt, and is settled as usual" {
   var driver = SavingDriver.start(usual_spot)
-  issue_until_cut(edit driver, bag_1, commands: 11)
+  issue_until_cut(edit driver, bag_1, Link.cut_during(:print))
   expect marks(Printer.labels) == [:printed(bag_1)]
 
   driver = SavingDriver.open()
@@ -121,7 +49,7 @@ test "a bag whose print wasn't answered comes back in doubt, and is settled as u
 
 // Issues three bags and forgets the second. Returns how many of those calls succeeded, and how many
 // were begun.
-fn issue_three_and_forget_one(edit driver: SavingDriver, edit mains: Mains) -> (Int, Int) {
+fn issue_three_and_forget_one(edit driver: SavingDriver, edit mains: Link) -> (Int, Int) {
   for at, bag in [bag_1, bag_2, bag_3, bag_2] {
     if mains.is_cut() { return (at, at) }
     with Printer, Memory = edit mains {
@@ -138,7 +66,7 @@ test "wherever the power is cut, each bag that has a label is on record" {
   // A bag takes 10 commands and 4 writes, and forgetting one takes 2 writes.
   left = each(0..=44)
   leaves = each(Leftover.all)
-  var driver = SavingDriver.start(usual_spot), mains = Mains { left, leaves }
+  var driver = SavingDriver.start(usual_spot), mains = Link.cut_after(left, leaves)
   (succeeded, begun) = issue_three_and_forget_one(edit driver, edit mains)
   expect (succeeded == 4) == (left == 44)
 
@@ -213,7 +141,7 @@ test "no bag is lost or gets two labels, however cuts, faults and bad labels are
         Memory.fail_writes(WriteFailure.all[rng.below(3)], after: rng.below(4), count: count)
       }
 
-      var mains = Mains { left: rng.below(40), leaves: Leftover.all[rng.below(3)] }
+      var mains = Link.cut_after(rng.below(40), leaves: Leftover.all[rng.below(3)])
       (before, first_label) = (driver.list(), Printer.current)
       outcome = with Printer, Memory = edit mains { ask(edit driver, bag, is_forgetting) }
       Memory.restore()
@@ -285,7 +213,7 @@ test "a call that forgets several bags tells the truth, however cuts and faults 
     for _ in 0..40 {
       // This leaves bags issued and in doubt, and some in the memory that the driver doesn't have.
       for _ in 0..2 {
-        issue_until_cut(edit driver, few_bags[rng.below(4)], rng.below(20))
+        issue_until_cut(edit driver, few_bags[rng.below(4)], Link.cut_after(rng.below(20)))
       }
 
       named = List.filled_by(rng.below(6), _ => few_bags[rng.below(4)])
@@ -295,7 +223,7 @@ test "a call that forgets several bags tells the truth, however cuts and faults 
       }
 
       before = driver.list()
-      mains = Mains { left: rng.below(16), leaves: Leftover.all[rng.below(3)] }
+      mains = Link.cut_after(rng.below(16), leaves: Leftover.all[rng.below(3)])
       kept = with Printer, Memory = take mains { driver.forget_many(named) }
       Memory.restore()
 
@@ -327,56 +255,27 @@ test "a call that forgets several bags tells the truth, however cuts and faults 
   }
 }
 
-type Mishap = silent_chip | lost_write | lost_print | jammed_cross | lost_cross_answer
-
-// Notes each label that the printer is told to cross out, since any of them may have been marked.
-type Shaky { mishaps: List<Mishap> = [], crossed: List<LabelId> = [], overprints: Size = 0 }
-
-Shaky is Printer {
-  forward setup, move_to, read
-
-  fn listen(self, power: Power) -> Printer.listen {
-    if @mishaps.has(:silent_chip) { :nothing } else { Printer.listen(power) }
-  }
-
-  fn write(
-    self,
-    label: LabelId,
-    chip: ChipId,
-    power: Power,
-    address: Address,
-    word: u16,
-  ) -> Printer.write {
-    if @mishaps.has(:lost_write) { return :malformed }
-    Printer.write(label, chip, power, address, word)
-  }
-
-  fn print(edit self, label: LabelId, bag: BagNumber) -> Printer.print {
-    if @crossed.has(label) { @overprints += 1 }
-    if @mishaps.has(:lost_print) { :malformed } else { Printer.print(label, bag) }
-  }
-
-  fn cross_out(edit self, label: LabelId) -> Printer.cross_out {
-    @crossed.push(label)
-    if @mishaps.has(:jammed_cross) { return :jammed }
-    answer = Printer.cross_out(label)
-    if @mishaps.has(:lost_cross_answer) { :malformed } else { answer }
-  }
-}
+const shaky_mishaps: List<(Operation, Mishap)> = [
+  (:listen, :silent),
+  (:write, :command_lost),
+  (:print, :command_lost),
+  (:cross_out, :jammed),
+  (:cross_out, :answer_lost),
+]
 
 test "no crossed-out label is issued, and a restart costs a label only after a failure" (
   seed: Int,
 ) {
   with Printer = Simulator.new(List.filled(400, Label {})), Memory = SimulatedMemory.new(10, seed) {
     var rng = random.new(seed), driver = SavingDriver.start(usual_spot, max_labels: 2)
-    var printer = Shaky {}
+    var printer = Link.spoiling([])
     var has_failed = false  // Some call has, since a bag was last issued.
     for _ in 0..120 {
       (bag, is_forgetting) = (few_bags[rng.below(4)], rng.chance(0.4))
       is_calm = rng.chance(0.3)
-      printer.mishaps = Mishap.all.filter(_ => not is_calm and rng.chance(0.35))
-      var mains = Mains { left: if is_calm { 99 } else { rng.below(60) } }
-      mains.leaves = Leftover.all[rng.below(3)]
+      printer.spoil(shaky_mishaps.filter(_ => not is_calm and rng.chance(0.35)))
+      commands = if is_calm { 99 } else { rng.below(60) }
+      var mains = Link.cut_after(commands, leaves: Leftover.all[rng.below(3)])
       if not is_calm and rng.chance(0.2) {
         count: Size? = if rng.chance(0.5) { none } else { 1 }
         Memory.fail_writes(WriteFailure.all[rng.below(3)], after: rng.below(6), count: count)
@@ -388,7 +287,7 @@ test "no crossed-out label is issued, and a restart costs a label only after a f
       }
 
       Memory.restore()
-      expect printer.overprints == 0
+      expect printer.prints_over_crosses == 0
       if outcome == :succeeded and not is_forgetting {
         if is_calm {
           expect Printer.current - first_label <= if has_failed { 2 } else { 1 }

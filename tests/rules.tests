@@ -1,13 +1,13 @@
 // Runs the whole driver on bad rolls and over a bad link, and judges it only by what the simulator
 // finds on the paper and in the chips.
 
-import random
 import ../bagtag { Driver, NotIssued }
 import ../calibration { Options, Spot, UnusableRoll, calibrate }
-import ../printer { ChipId, LabelId, Power, Printer, PrinterFault, Steps }
-import ../record { Address, BagNumber }
+import ../printer { LabelId, Printer, PrinterFault }
+import ../record { BagNumber }
 import ../simulator { DeadZone, Defect, Face, Label, Model, Simulator }
 import ./fixtures { bag_1, bag_2, bag_3, bag_4, dead, faces, good, usual_spot }
+import ./link { Link }
 
 // This is written out again, so that a slip in the package's own decoder can't hide itself.
 fn holds(label: Label, bag: Int) -> Bool {
@@ -187,100 +187,12 @@ test "the rules hold on any stock, with defects, jams and torn writes" (
   }
 }
 
-type Mishap =
-  | command_lost
-  | answer_lost
-  | late     // The command is held up, and arrives during some later one.
-  | meddled  // The paper jams as it moves, or someone crosses out the label and pulls it out.
-
-type Command =
-  | write(LabelId, ChipId, Power, Address, u16)
-  | print(LabelId, BagNumber)
-  | cross_out(LabelId)
-
-// Passes commands on to the printer, and spoils some of them. `simulate` has time for only a few
-// faults on each drawn stock, where this has several in every run.
-type BadLink {
-  rng: random.Rng,
-  percent: Int,
-  extra_for_prints: Int = 0,  // Few commands are prints, so they're otherwise seldom spoiled.
-  held: List<Command> = [],
-}
-
-fn BadLink.next_mishap(edit self, extra: Int = 0) -> Mishap? {
-  if @rng.below(4) == 0 and @held.pop() is some(command) {
-    match command {
-      :write(label, chip, power, address, word) =>
-        _ = Printer.write(label, chip, power, address, word)
-      :print(label, bag) => _ = Printer.print(label, bag)
-      :cross_out(label) => _ = Printer.cross_out(label)
-    }
-  }
-
-  if @rng.below(100) < @percent + extra { @rng.choice(Mishap.all) } else { none }
-}
-
-// Returns whether the command reaches the printer now, and whether its answer comes back.
-fn BadLink.send(edit self, label: LabelId, command: Command) -> (Bool, Bool) {
-  extra = if command is :print(_, _) { @extra_for_prints } else { 0 }
-  mishap = @next_mishap(extra) else return (true, true)
-  if mishap == :late { @held.push(command) }
-  if mishap == :meddled { _ = Printer.cross_out(label) }
-  (mishap is :answer_lost | :meddled, mishap == :meddled)
-}
-
-BadLink is Printer {
-  forward setup
-
-  fn move_to(edit self, position: Steps) -> Printer.move_to {
-    mishap = @next_mishap() else return Printer.move_to(position)
-    if mishap == :answer_lost { _ = Printer.move_to(position) }
-    if mishap == :meddled { :jammed } else { :malformed }
-  }
-
-  fn listen(edit self, power: Power) -> Printer.listen {
-    if @next_mishap() is none { Printer.listen(power) } else { :malformed }
-  }
-
-  fn read(edit self, chip: ChipId, power: Power) -> Printer.read {
-    if @next_mishap() is none { Printer.read(chip, power) } else { :malformed }
-  }
-
-  fn write(
-    edit self,
-    label: LabelId,
-    chip: ChipId,
-    power: Power,
-    address: Address,
-    word: u16,
-  ) -> Printer.write {
-    (arrives, is_answered) = @send(label, :write(label, chip, power, address, word))
-    if not arrives { return :malformed }
-    answer = Printer.write(label, chip, power, address, word)
-    if is_answered { answer } else { :malformed }
-  }
-
-  fn print(edit self, label: LabelId, bag: BagNumber) -> Printer.print {
-    (arrives, is_answered) = @send(label, :print(label, bag))
-    if not arrives { return :malformed }
-    answer = Printer.print(label, bag)
-    if is_answered { answer } else { :malformed }
-  }
-
-  fn cross_out(edit self, label: LabelId) -> Printer.cross_out {
-    (arrives, is_answered) = @send(label, :cross_out(label))
-    if not arrives { return :malformed }
-    answer = Printer.cross_out(label)
-    if is_answered { answer } else { :malformed }
-  }
-}
-
 test "the rules hold on any stock over a bad link" (stock: Stock, roll: StockRoll, seed: Int) {
   with Printer = load(stock, roll, seed) {
     spot = calibrate().spot catch UnusableRoll(_) { return }
     var driver = Driver.new(spot, max_labels: 3), issued = List<Int>()
     bags = List.filled_by(24, at => Bag(at / 3))
-    with Printer = BadLink { rng: random.new(seed), percent: each(3, 10) } {
+    with Printer = Link.at_random(seed, percent: each(3, 10)) {
       check_in(edit driver, bags, edit issued)
     }
 
@@ -299,7 +211,7 @@ test "a desk that asks again whenever it sees no label never gets two" (
   with Printer = load(stock, roll, seed) {
     spot = calibrate().spot catch UnusableRoll(_) { return }
     var driver = Driver.new(spot, max_labels: 3)
-    var link = BadLink { rng: random.new(seed), percent: each(0, 3), extra_for_prints: 60 }
+    var link = Link.at_random(seed, percent: each(0, 3), extra_for_prints: 60)
     for at in 0..32 {
       bag = number_of(Bag(at / 4))
       if Printer.labels.any(label => label.face == :printed(bag)) { continue }
@@ -316,7 +228,7 @@ test "a desk that asks again whenever it sees no label never gets two" (
 test "nor does one that forgets all of its bags with no label in one call" (seed: Int) {
   with Printer = Simulator.new(List.filled(100, Label {})) {
     var driver = Driver.new(usual_spot)
-    var link = BadLink { rng: random.new(seed), percent: each(0, 3), extra_for_prints: 60 }
+    var link = Link.at_random(seed, percent: each(0, 3), extra_for_prints: 60)
     bags = List.filled_by(8, at => BagNumber(bag_1 + at))
     for _ in 0..8 {
       missing = bags.filter(bag => not Printer.labels.any(label => label.face == :printed(bag)))
