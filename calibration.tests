@@ -83,7 +83,7 @@ test "missed replies don't cut the region in two" (seed: Int) {
   expect region.end - region.start >= 20
 }
 
-test "three missed replies in a row don't either" {
+test "three missed replies in a row don't cut the region in two" {
   region = calibrate_on(roll(9), Model { missed_replies: 3 }, seed: 3_800_043_871).region
   expect region.end - region.start >= 20
 }
@@ -289,7 +289,7 @@ test "where a missed reply wouldn't change the spot, no time is spent looking fo
   }
 }
 
-test "where it would, missed replies anywhere in the sample are put right" {
+test "the check for missed replies puts them right anywhere in the sample" {
   with Printer = Simulator.new(roll(3), tight_stock(39, 19, 6, 26)) {
     sweeps = first_sample(1)
     var paper = Paper {}
@@ -417,7 +417,7 @@ test "a label that's fed out stops calibration, where it would have spoiled the 
   }
 }
 
-test "so does a feed before any move but the first, however calibration would have ended" {
+test "a feed before any move but the first stops calibration, however it would have ended" {
   dead = List.filled(3, Label { defect: :dead })
   (labels, model) = each(
     (roll(12), Model {}),

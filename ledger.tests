@@ -123,7 +123,7 @@ test "a change that's refused halfway is taken back at once" with Memory = memor
   expect Ledger.open().entries == two_bags
 }
 
-test "if it can't be taken back, it shows only once the old copy is scrambled" {
+test "a refused change that can't be taken back shows only once the old copy is scrambled" {
   with Memory = memory_with(two_bags) {
     var ledger = Ledger.open()
     Memory.fail_writes(after: 1)
@@ -248,7 +248,7 @@ test "any two changes are safe, whatever becomes of their first four writes" {
   }
 }
 
-test "so are longer runs of changes, faults and restarts" (changes: List<Change>, seed: Int) {
+test "long runs of changes, faults and restarts are safe" (changes: List<Change>, seed: Int) {
   var rng = random.new(seed)
   for _ in 0..20 {
     var fates = List.filled(4 * changes.size, Fate.done)

@@ -161,7 +161,7 @@ test "a restart costs no label after one that was crossed out with no fault" {
   }
 }
 
-test "nor after a call has succeeded, once a label that jammed has been dealt with" {
+test "a restart costs no label once one that jammed has gone, and a call has succeeded" {
   var driver = started()
   Printer.print.answer_next(:jammed)
   expect driver.issue(bag_1) fails NotIssued.in_doubt

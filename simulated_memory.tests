@@ -1,7 +1,7 @@
 const ones: Block = [1; block_size]
 const twos: Block = [2; block_size]
 
-test "it has 128 KB, and takes 5 ms for a write" with Memory = SimulatedMemory.new() {
+test "the usual memory has 128 KB, and takes 5 ms for a write" with Memory = SimulatedMemory.new() {
   expect Memory.block_count() == :ok(128 * 1024 / 32)
   expect Memory.write_block(4_095, ones) == :done
   expect Memory.read_block(4_095) == :ok(ones) and Memory.read_block(4_094) == :ok(never_written)

@@ -25,7 +25,7 @@ test "a chip with only just enough power can be missed, but not twice running" {
   }
 }
 
-test "it can be missed more times running, with as many decibels to spare" {
+test "a chip can be missed several times running, with as many decibels to spare" {
   with Printer = Simulator.new(good_labels(1), Model { marginal_misses: 100, longest_miss: 3 }) {
     _ = Printer.move_to(38)
     for power in 4..=6 { expect Printer.listen(power) == :nothing }

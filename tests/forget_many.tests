@@ -74,7 +74,7 @@ fn with_two_in_doubt(edit driver: AnyDriver) {
   }
 }
 
-test "a label that comes out after the desk has looked holds up every bag that's in doubt" {
+test "a late label holds up its own bag, and the first in doubt that's too late to cross it out" {
   var driver = any_driver()
   with_two_in_doubt(edit driver)
   expect Printer.print(LabelId(3), bag_3) == :done

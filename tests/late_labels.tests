@@ -59,7 +59,8 @@ test "a bag whose label another has crossed out is forgotten at once" {
   }
 }
 
-test "nor does trying to forget another bag count" with Printer = roll_starting([jams]) {
+test "trying to forget another bag doesn't count as looking again"
+    with Printer = roll_starting([jams]) {
   var driver = any_driver()
   expect driver.issue(bag_1) fails NotIssued.in_doubt
   hold_up_print(edit driver, bag_2)
@@ -70,7 +71,7 @@ test "nor does trying to forget another bag count" with Printer = roll_starting(
   expect forget(edit driver, bag_2) == :forgotten
 }
 
-test "nor does crossing out another bag's label, which settles only that bag" {
+test "crossing out another bag's label doesn't count as looking again" {
   var driver = any_driver()
   hold_up_print(edit driver, bag_1)
   expect Printer.print(LabelId(0), bag_1) == :done

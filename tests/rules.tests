@@ -225,7 +225,7 @@ test "a desk that asks again whenever it sees no label never gets two" (
   }
 }
 
-test "nor does one that forgets all of its bags with no label in one call" (seed: Int) {
+test "a desk that forgets all its bags with no label in one call never gets two" (seed: Int) {
   with Printer = Simulator.new(List.filled(100, Label {})) {
     var driver = Driver.new(usual_spot)
     var link = Link.at_random(seed, percent: each(0, 3), extra_for_prints: 60)
@@ -319,7 +319,7 @@ test "a neighbor that calibration missed just once doesn't pass for a dead chip"
   expect_dead_label_is_voided(model, List.filled(3, Label {}), seed: 515, shift: 2)
 }
 
-test "nor does one that was missed, and is also loudest between two columns" {
+test "a missed neighbor that's loudest between two columns doesn't pass for a dead chip" {
   dead_zone = DeadZone { from: 36, to: 40 }
   model = Model { pitch: 65, chip_offset: 33, steps_per_decibel: 6, dead_zone, marginal_misses: 50 }
   sample = [
@@ -332,7 +332,7 @@ test "nor does one that was missed, and is also loudest between two columns" {
   expect_dead_label_is_voided(model, sample, seed: 69, shift: -1)
 }
 
-test "nor does one that was missed twice running, on a radio that misses one reply in twenty" {
+test "a neighbor that calibration missed twice running doesn't pass for a dead chip" {
   dead_zone = DeadZone { from: -23, to: -19 }
   model = Model { pitch: 28, chip_offset: 11, steps_per_decibel: 4, dead_zone, missed_replies: 5 }
   spot = with Printer = Simulator.new(List.filled(10, Label { shift: 2 }), model, seed: 38_376) {
@@ -383,14 +383,14 @@ test "on the usual stock, a smooth field costs only the dead label" {
     == printed[..5] + [Face.crossed_out] + printed[5..]
 }
 
-test "after two dead chips in a row, the one before them doesn't pass for a label's own" {
+test "the chip before two dead ones doesn't pass for a label's own" {
   dead_zone = DeadZone { from: 6, to: 10 }
   model = Model { pitch: 26, chip_offset: 18, steps_per_decibel: 4, dead_zone }
   first = [good, good, Label { shift: 2 }, dead, dead, Label { shift: -2 }]
   for seed in 0..1_000 { expect issue_safely(4, first, model, seed) succeeds }
 }
 
-test "nor does the one after them" {
+test "the chip after two dead ones doesn't pass for a label's own" {
   model = Model { pitch: 20, chip_offset: 7, dead_zone: DeadZone { from: -10, to: -6 } }
   first = [Label { sensitivity: -2, shift: 2 }, dead, dead, Label { sensitivity: 2, shift: -2 }]
   for seed in 0..1_000 { expect issue_safely(4, first, model, seed) succeeds }
