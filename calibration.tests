@@ -78,6 +78,17 @@ test "a bad sample is passed over" {
   expect calibrate_on(labels + roll(3)).spot.position == 44
 }
 
+test "a roll with two dead chips in each sample is refused, unless more samples are allowed" {
+  var labels = roll(21)
+  for at in [0, 1, 3, 4, 6, 7] { labels[at].defect = :dead }
+  with Printer = Simulator.new(labels) {
+    expect calibrate() fails UnusableRoll.too_few_chips
+    expect Printer.current == 0 and Printer.position == 0
+    expect calibrate(Options { max_samples: 4 }).spot.position == 44
+    expect Printer.current == 0 and Printer.position == 0
+  }
+}
+
 test "missed replies don't cut the region in two" (seed: Int) {
   region = calibrate_on(roll(9), Model { missed_replies: 3 }, seed).region
   expect region.end - region.start >= 20

@@ -5,7 +5,8 @@ import ./printer { LabelId }
 import ./simulated_memory { SimulatedMemory, WriteFailure }
 import ./simulator { Label, Model, Simulator, chip_in }
 import ./tests/drivers { started }
-import ./tests/fixtures { bag_1, bag_2, bag_3, marks }
+import ./tests/fixtures { bag_1, bag_2, bag_3, dead, marks, roll_starting }
+import ./tests/link { Link }
 
 fn good_roll(model: Model = Model {}) -> Simulator {
   Simulator.new(List.filled(12, Label {}), model)
@@ -178,6 +179,69 @@ test "a restart costs no label once one that jammed has gone, and a call has suc
 
   driver = SavingDriver.open()
   expect driver.issue(bag_3).voided == []
+}
+
+test "a cross whose answer was lost costs a good label only if the desk restarts" {
+  with Printer = roll_starting([dead]) {
+    var driver = started()
+    with Printer = Link.spoiling([(:cross_out, :answer_lost)]) {
+      expect driver.issue(bag_1) fails PrinterFault.no_answer
+    }
+
+    expect marks(Printer.labels) == [:crossed_out]
+    if each(false, true) {
+      expect driver.issue(bag_1) == Issued { chip: chip_in(1), voided: [] }
+      expect marks(Printer.labels) == [:crossed_out, :printed(bag_1)]
+    } else {
+      driver = SavingDriver.open()
+      expect driver.issue(bag_1) == Issued { chip: chip_in(2), voided: [:interrupted] }
+      driver = SavingDriver.open()
+      expect driver.issue(bag_2) == Issued { chip: chip_in(3), voided: [] }
+      expect marks(Printer.labels) == [:crossed_out, :crossed_out, :printed(bag_1), :printed(bag_2)]
+    }
+  }
+}
+
+test "a cross that jammed stays on record when a bag is forgotten between two restarts" {
+  var driver = started()
+  _ = driver.issue(bag_1)
+  Printer.write.answer_next(:timed_out)
+  expect driver.issue(bag_2) fails PrinterFault.no_answer
+  Printer.cross_out.answer_next(:jammed)
+  expect driver.issue(bag_2) fails PrinterFault.jammed
+
+  driver = SavingDriver.open()
+  driver.forget(bag_1)
+  driver = SavingDriver.open()
+  expect driver.issue(bag_2) == Issued { chip: chip_in(2), voided: [:interrupted] }
+  expect marks(Printer.labels) == [:printed(bag_1), :crossed_out, :printed(bag_2)]
+}
+
+test "a memory that fails just after a cross was saved stops the bag, and costs one good label" {
+  with Printer = roll_starting([dead]) {
+    var driver = started()
+    Memory.fail_writes(after: 2)
+    expect driver.issue(bag_1) fails MemoryFault.refused
+    expect marks(Printer.labels) == [:crossed_out] and driver.list() == []
+
+    Memory.restore()
+    expect driver.issue(bag_1) == Issued { chip: chip_in(2), voided: [:interrupted] }
+    expect marks(Printer.labels) == [:crossed_out, :crossed_out, :printed(bag_1)]
+  }
+}
+
+test "a cross on record costs only the label that's current when the driver first looks" {
+  var driver = started()
+  for _ in 0..12 { Printer.listen.answer_next(:nothing) }
+  Printer.cross_out.answer_next(:jammed)
+  expect driver.issue(bag_1) fails PrinterFault.jammed
+
+  driver = SavingDriver.open()
+  Memory.fail_writes()
+  expect driver.issue(bag_1) fails MemoryFault.refused
+  Memory.restore()
+  expect Printer.cross_out(LabelId(0)) == :done
+  expect driver.issue(bag_1) == Issued { chip: chip_in(1), voided: [] }
 }
 
 test "a cross that can't be saved isn't made" {

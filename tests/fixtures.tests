@@ -1,6 +1,8 @@
-// The bags, labels and calibration that most tests begin with.
+// The bags, labels and calibration that most tests begin with, and ways to see what the printer
+// did.
 
 import ../calibration { Spot }
+import ../printer { Printer }
 import ../safe_map { Band }
 import ../simulator { Face, Label, Simulator }
 
@@ -28,3 +30,13 @@ pub fn faces(labels: [Label]) -> List<Face> { labels.map(label => label.face) }
 
 // The faces of just those labels that were printed or crossed out.
 pub fn marks(labels: [Label]) -> List<Face> { faces(labels).filter(face => face != :blank) }
+
+pub fn commands_sent() -> Int {
+  Printer.setup.calls.size
+    + Printer.move_to.calls.size
+    + Printer.listen.calls.size
+    + Printer.read.calls.size
+    + Printer.write.calls.size
+    + Printer.print.calls.size
+    + Printer.cross_out.calls.size
+}

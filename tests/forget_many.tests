@@ -9,19 +9,9 @@ import ../saving { RecordFull, SavingDriver }
 import ../simulated_memory { Leftover, SimulatedMemory }
 import ../simulator { Face, Label, Model, Simulator, chip_in }
 import ./drivers { AnyDriver, any_driver, started }
-import ./fixtures { bag_1, bag_2, bag_3, bag_4, good, jams, roll_starting }
+import ./fixtures { bag_1, bag_2, bag_3, bag_4, commands_sent, good, jams, roll_starting }
 
 with Printer = roll_starting([]), Memory = SimulatedMemory.new()
-
-fn commands_sent() -> Int {
-  Printer.setup.calls.size
-    + Printer.move_to.calls.size
-    + Printer.listen.calls.size
-    + Printer.read.calls.size
-    + Printer.write.calls.size
-    + Printer.print.calls.size
-    + Printer.cross_out.calls.size
-}
 
 test "numbers may be in any order, repeated or unknown, and the printer isn't needed" {
   var driver = any_driver()

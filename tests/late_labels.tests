@@ -9,7 +9,7 @@ import ../record { BagNumber }
 import ../simulated_memory { SimulatedMemory }
 import ../simulator { Label, Simulator, chip_in }
 import ./drivers { AnyDriver, any_driver }
-import ./fixtures { bag_1, bag_2, jams, roll_starting }
+import ./fixtures { bag_1, bag_2, commands_sent, jams, marks, roll_starting }
 import ./link { Link }
 
 with Printer = roll_starting([]), Memory = SimulatedMemory.new(8)
@@ -102,6 +102,64 @@ test "a change of calibration doesn't lose track of a print that's held up" {
   } else {
     expect Printer.print(LabelId(0), bag_1) == :done
     expect forget(edit driver, bag_1) == :look_again
+  }
+}
+
+// The first bag's print jams. Issuing the second crosses that label out, and its print is held up.
+fn jam_one_and_hold_up_another(edit driver: AnyDriver) {
+  expect driver.issue(bag_1) fails NotIssued.in_doubt
+  hold_up_print(edit driver, bag_2)
+  expect marks(Printer.labels) == [:crossed_out]
+}
+
+test "forgetting one bag crosses out another's held-up label, and that bag then needs no look" {
+  with Printer = roll_starting([jams]) {
+    var driver = any_driver()
+    jam_one_and_hold_up_another(edit driver)
+    expect forget(edit driver, bag_1) == :forgotten
+    expect marks(Printer.labels) == [:crossed_out, :crossed_out]
+    expect driver.list() == [(bag_2, :in_doubt)]
+
+    commands = commands_sent()
+    expect forget(edit driver, bag_2) == :forgotten
+    expect commands_sent() == commands
+  }
+}
+
+test "a bag that needed no look gets one if it's too late to cross out another's label" {
+  with Printer = roll_starting([jams]) {
+    var driver = any_driver()
+    jam_one_and_hold_up_another(edit driver)
+    expect Printer.print(LabelId(1), bag_2) == :done
+    expect forget(edit driver, bag_1) == :look_again
+    expect forget(edit driver, bag_1) == :forgotten
+  }
+}
+
+test "a look doesn't count after a restart, or once the bag has been remembered again" {
+  var driver = any_driver()
+  hold_up_print(edit driver, bag_1)
+  expect Printer.print(LabelId(0), bag_1) == :done
+  labels = Printer.labels
+  expect forget(edit driver, bag_1) == :look_again
+
+  if each(false, true) { driver.restart() } else { driver.remember(bag_1, :in_doubt) }
+  expect forget(edit driver, bag_1) == :look_again
+  expect forget(edit driver, bag_1) == :forgotten
+  expect Printer.labels == labels
+}
+
+test "after a restart, forgetting leaves a label that jammed for the next bag to cross out" {
+  with Printer = roll_starting([jams]) {
+    var driver = any_driver()
+    expect driver.issue(bag_1) fails NotIssued.in_doubt
+    driver.restart()
+    expect forget(edit driver, bag_1) == :look_again
+    expect forget(edit driver, bag_1) == :forgotten
+    expect Printer.current == 0
+
+    expect driver.issue(bag_1) == Issued { chip: chip_in(1), voided: [:not_blank] }
+    expect marks(Printer.labels) == [:crossed_out, :printed(bag_1)]
   }
 }
 
