@@ -40,26 +40,34 @@ pub type Status = issued | in_doubt
 
 pub type LabelLimit = u16 where it >= 1
 
-data Print { label: LabelId, bag: BagNumber }
+// A label that was begun and isn't known to have left the printer. If it's still there, it has to
+// be crossed out.
+type Unfinished =
+  | no_label
+  | label(LabelId)
+  | unknown_label  // A restart lost track of which, so it's taken to be the next one that's seen.
+
+// A print that the printer hasn't confirmed, and may still carry out.
+type HeldUp =
+  | no_print
+  | print(LabelId, BagNumber)
+  | unknown_print  // A bag was remembered as in doubt, so an earlier driver may have sent one.
 
 // It can't be copied, since two copies could each issue a label for the same bag.
 pub unique type Driver {
   pub spot: Spot,                       // Replace this after calibrating new stock.
   pub readonly max_labels: LabelLimit,  // The most labels that one call of `issue` may use.
   bags: Map<BagNumber, Status>,
-  unfinished: LabelId? = none,   // A label that was begun, and isn't known to have left.
-  has_lost_label: Bool = false,  // A restart lost track of one, so it may be the current label.
-  may_yet_print: Bool = false,   // The printer may still carry out a print that it didn't confirm.
-  unconfirmed: Print? = none,    // That print, if this driver sent it.
+  unfinished: Unfinished = :no_label,
+  held_up: HeldUp = :no_print,
 
-  // The bags in doubt that have no label which the desk could have missed. It was crossed out, or
-  // the desk was told to look again for that bag when it could no longer come out.
-  settled: Set<BagNumber> = Set(),
+  // A bag in doubt needs a look from the desk unless it's here. See bagtag/forgetting.stet.
+  accounted_for: Set<BagNumber> = Set(),
 }
 
 pub fn Driver.new(spot: Spot, max_labels: LabelLimit = 5) -> Driver uses nothing {
   claim every bag: BagNumber { result.status(bag) is none }
-  claim result.unconfirmed is none
+  claim result.held_up == :no_print
 
   Driver { spot, max_labels, bags: Map() }
 }
@@ -83,21 +91,26 @@ pub fn Driver.remember(edit self, bag: BagNumber, status: Status) uses nothing {
     @status(other) == if other == bag { status } else { (old self).status(other) }
   }
 
-  claim @unfinished == old @unfinished and @unconfirmed == old @unconfirmed
-  claim @may_yet_print == (old @may_yet_print or status == :in_doubt)
+  claim @unfinished == old @unfinished
+  claim if status == :in_doubt and old @held_up == :no_print {
+    @held_up == :unknown_print
+  } else {
+    @held_up == old @held_up
+  }
+
   claim every other: BagNumber {
-    @is_settled(other) == (other != bag and (old self).is_settled(other))
+    @needs_look(other) == (other == bag or (old self).needs_look(other))
   }
 
   @bags[bag] = status
-  _ = @settled.swap_remove(bag)
-  if status == :in_doubt { @may_yet_print = true }
+  _ = @accounted_for.swap_remove(bag)
+  if status == :in_doubt and @held_up == :no_print { @held_up = :unknown_print }
 }
 
 // Tells a new driver that the current label may be marked, so that it's crossed out.
-internal fn Driver.distrust_current_label(edit self) { @has_lost_label = true }
+internal fn Driver.distrust_current_label(edit self) { @unfinished = :unknown_label }
 
-internal fn Driver.has_unfinished_label(self) -> Bool { @unfinished is not none or @has_lost_label }
+internal fn Driver.has_unfinished_label(self) -> Bool { @unfinished != :no_label }
 
 internal spec fn Driver.is_same_but_for_spot(self, before: Driver) -> Bool {
   identical(self, Driver { ..before, spot: @spot })
@@ -112,7 +125,7 @@ spec fn has_calibrated_length(spot: Spot) -> Bool {
 }
 
 fn Driver.cross_out(edit self, label: LabelId) {
-  @unfinished = label
+  @unfinished = :label(label)
   match Printer.cross_out(label) {
     :done => {}
     :not_current => fail PrinterFault.label_moved
@@ -120,13 +133,12 @@ fn Driver.cross_out(edit self, label: LabelId) {
     :timed_out | :canceled | :malformed | :cut_short(_) => fail PrinterFault.no_answer
   }
 
-  if @unconfirmed is some(print) and print.label == label { @settled.add(print.bag) }
+  if @held_up is :print(printed, bag) and printed == label { @accounted_for.add(bag) }
   @finish_label()
 }
 
 // The printer has confirmed that the current label has left, so no earlier command can take effect.
 fn Driver.finish_label(edit self) {
-  @unfinished = none
-  @may_yet_print = false
-  @unconfirmed = none
+  @unfinished = :no_label
+  @held_up = :no_print
 }

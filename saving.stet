@@ -158,23 +158,23 @@ pub fn SavingDriver.forget(edit self, bag: BagNumber) fails NotIssued | PrinterF
     is_saved(:empty) and every other: BagNumber { @ledger.has_room_for(other) }
   }
 
-  // Saving changes nothing in how a print that may still come out is settled.
+  // Saving changes nothing in when a bag in doubt may be forgotten.
+  claim @driver.forgot_safely(old @driver)
   claim if fails NotIssued(_) | PrinterFault(_) { (old @driver).may_have_label(bag) }
   claim if fails NotIssued(refusal) { refusal is :in_doubt | :needs_calibration }
   claim if succeeds and (old self).status(bag) == :in_doubt {
-    (old @driver).is_cleared(bag)
-      and (not (old @driver).awaits_print() or Printer.cross_out returned :done)
+    not (old @driver).may_print_late() or Printer.cross_out returned :done
   }
 
   claim every other: BagNumber {
-    if @driver.is_settled(other) {
-      (old @driver).is_cleared(other) or other == bag and fails NotIssued.in_doubt
+    if (old @driver).needs_look_despite_crosses(other) {
+      @driver.needs_look(other) or other == bag and fails NotIssued.in_doubt
     }
   }
 
-  claim @driver.has_kept_doubts(old @driver)
-  claim @driver.awaits_print()
-    == ((old @driver).awaits_print()
+  claim @driver.has_no_new_doubts(old @driver)
+  claim @driver.may_print_late()
+    == ((old @driver).may_print_late()
       and Printer.cross_out never returned :done
       and not (fails NotIssued.in_doubt))
 
@@ -212,8 +212,7 @@ pub fn SavingDriver.forget_many(edit self, bags: [BagNumber]) -> List<(BagNumber
     is_given_back(result, bag) or SavingDriver.forget(_, bag) returned _
   }
 
-  // A bag is given back only if the memory has failed, or it may have a label. One in doubt is
-  // forgotten only if it's settled.
+  // A bag is given back only if the memory has failed, or it may have a label.
   claim every (bag, reason) in result {
     if reason is :memory(fault) {
       SavingDriver.forget failed MemoryFault(fault)
@@ -222,9 +221,9 @@ pub fn SavingDriver.forget_many(edit self, bags: [BagNumber]) -> List<(BagNumber
     }
   }
 
-  claim @driver.settles_only_by_cross_or_look(old @driver, result)
-  claim if (old @driver).awaits_print() {
-    @driver.awaits_print() or Printer.cross_out returned :done or asks_for_look(result)
+  claim @driver.forgot_safely(old @driver) and @driver.spared_no_look(old @driver, result)
+  claim if (old @driver).may_print_late() {
+    @driver.may_print_late() or Printer.cross_out returned :done or asks_for_look(result)
   }
 
   // Once the memory has failed, nothing more is tried.
@@ -270,13 +269,13 @@ pub fn SavingDriver.forget_many(edit self, bags: [BagNumber]) -> List<(BagNumber
       if kept[k - 1].1 is :memory(_) { kept[k].1 == kept[k - 1].1 }
     }
 
-    invariant if @driver.awaits_print() { (old @driver).awaits_print() }
-    invariant if (old @driver).awaits_print() {
-      @driver.awaits_print() or asks_for_look(kept) or Printer.cross_out returned :done
+    invariant if @driver.may_print_late() { (old @driver).may_print_late() }
+    invariant if (old @driver).may_print_late() {
+      @driver.may_print_late() or asks_for_look(kept) or Printer.cross_out returned :done
     }
 
-    invariant @driver.settles_only_by_cross_or_look(old @driver, kept)
-    invariant @driver.has_kept_doubts(old @driver)
+    invariant @driver.forgot_safely(old @driver) and @driver.spared_no_look(old @driver, kept)
+    invariant @driver.has_no_new_doubts(old @driver)
 
     if memory_fault is some(fault) {
       kept.push((bag, :memory(fault)))

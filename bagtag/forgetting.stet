@@ -1,4 +1,11 @@
 // Forgets bags, so that they can have new labels.
+//
+// A bag in doubt may have a label that the desk hasn't seen, so forgetting it could lead to two.
+// Rule 4 in NOTES.md allows it only when both of these hold, as `forgot_safely` says for the
+// claims.
+// 1. No print is held up, so no label can come out later.
+// 2. The bag is accounted for. Either the printer has confirmed crossing out its label, or the desk
+//    has been told to look again for that very bag, when no print was held up.
 
 part of bagtag
 
@@ -13,12 +20,13 @@ pub fn Driver.forget(edit self, bag: BagNumber) fails NotIssued | PrinterFault u
     @status(other) == if other == bag and succeeds { none } else { (old self).status(other) }
   }
 
-  // A bag in doubt is forgotten exactly when it's settled, and any label that may yet come out has
-  // been crossed out. The printer is only asked if there may be one.
-  claim if (old self).status(bag) == :in_doubt and old @may_yet_print {
+  claim @forgot_safely(old self)
+
+  // It fails only if it has to, and the printer is only asked if a print may be held up.
+  claim if (old self).status(bag) == :in_doubt and (old self).may_print_late() {
     succeeds
-      == ((old self).is_cleared(bag)
-        and old @unfinished is some(label)
+      == (not (old self).needs_look_despite_crosses(bag)
+        and old @unfinished is :label(label)
         and Printer.cross_out(label) returned :done)
   } else {
     fails == (old self).may_have_label(bag)
@@ -26,33 +34,24 @@ pub fn Driver.forget(edit self, bag: BagNumber) fails NotIssued | PrinterFault u
       and Printer.move_to never called
   }
 
-  // Nothing settles a bag but a cross on its own label, or telling the desk to look for that bag.
+  // Nothing accounts for a bag but a cross on its own label, or telling the desk to look for it.
   claim every other: BagNumber {
-    @is_settled(other)
-      == if other == bag and succeeds {
-        false
-      } else {
-        (old self).is_cleared(other) or other == bag and fails NotIssued.in_doubt
-      }
+    @needs_look(other)
+      == (other == bag and succeeds
+        or (old self).needs_look_despite_crosses(other)
+          and not (other == bag and fails NotIssued.in_doubt))
   }
 
-  claim @unconfirmed == old @unconfirmed or @unconfirmed is none and not @may_yet_print
-
-  // Until then the print is remembered, unless the printer has moved on and the desk is told so.
-  claim if old @may_yet_print {
-    @may_yet_print or Printer.cross_out returned :done or fails NotIssued.in_doubt
+  // A print stays held up until it's crossed out, or the printer has moved on and the desk is told.
+  claim if Printer.cross_out returned :done or fails NotIssued.in_doubt {
+    @held_up == :no_print
+  } else {
+    @held_up == old @held_up
   }
 
-  claim if @may_yet_print {
-    old @may_yet_print and Printer.cross_out never returned :done
-  }
-
-  claim if fails NotIssued.in_doubt {
-    not @may_yet_print
-      and (not old @may_yet_print
-        or Printer.cross_out returned :done
-        or last Printer.move_to returned :at(label)
-          and (label != old @unfinished or label != (old @unconfirmed)?.label))
+  claim if fails NotIssued.in_doubt and (old self).may_print_late() {
+    Printer.cross_out returned :done
+      or last Printer.move_to returned :at(label) and not (old self).may_print_late_on(label)
   }
 
   claim if fails NotIssued(refusal) { refusal is :in_doubt | :needs_calibration }
@@ -61,24 +60,23 @@ pub fn Driver.forget(edit self, bag: BagNumber) fails NotIssued | PrinterFault u
   // Its chip is sealed, so even a restart can't take it for a fresh one.
   claim never uses Printer except [Printer.setup, Printer.move_to, Printer.cross_out]
   claim before Printer.cross_out(label) {
-    label == old @unfinished
-      and label == (old @unconfirmed)?.label
-      and has_calibrated_length(old @spot)
+    (old self).may_print_late_on(label) and has_calibrated_length(old @spot)
   }
 
-  claim @unfinished == old @unfinished or @unfinished is none and Printer.cross_out returned :done
-  claim @has_lost_label == old @has_lost_label
+  claim @unfinished == old @unfinished
+    or @unfinished == :no_label and Printer.cross_out returned :done
+  claim if old @unfinished == :unknown_label { @unfinished == :unknown_label }
 
   if @status(bag) == :in_doubt {
-    is_withdrawn = not @may_yet_print or @withdraw_print()
-    if not is_withdrawn or not @settled.has(bag) {
-      @settled.add(bag)  // No label can come out now, so the desk's next look is final.
+    is_withdrawn = @held_up == :no_print or @withdraw_print()
+    if not is_withdrawn or not @accounted_for.has(bag) {
+      @accounted_for.add(bag)  // No label can come out now, so the desk's next look is final.
       fail NotIssued.in_doubt
     }
   }
 
   _ = @bags.swap_remove(bag)
-  _ = @settled.swap_remove(bag)
+  _ = @accounted_for.swap_remove(bag)
 }
 
 // Makes sure that no print is still held up. Returns false if it was too late to cross out its
@@ -86,22 +84,64 @@ pub fn Driver.forget(edit self, bag: BagNumber) fails NotIssued | PrinterFault u
 fn Driver.withdraw_print(edit self) -> Bool {
   @check_length()
   label = move_paper(@spot.position)
-  if @unfinished != label or @unconfirmed?.label != label {
+  is_still_there =
+    @held_up is :print(printed, _) and printed == label and @unfinished == :label(label)
+  if is_still_there {
+    @cross_out(label)
+  } else {
     // It has left, or a restart has lost track of it. Either way, a later command has been
     // answered.
-    @may_yet_print = false
-    @unconfirmed = none
-    return false
+    @held_up = :no_print
   }
 
-  @cross_out(label)
-  true
+  is_still_there
 }
 
-// Takes back a `forget` that couldn't be saved. Unlike `remember`, it leaves nothing to settle.
+// Takes back a `forget` that couldn't be saved. Unlike `remember`, it asks for no new look.
 internal fn Driver.reinstate(edit self, bag: BagNumber, status: Status) {
   @bags[bag] = status
-  if status == :in_doubt { @settled.add(bag) }
+  if status == :in_doubt { @accounted_for.add(bag) }
+}
+
+// Each bag in doubt that has been forgotten since `before` met both conditions at the top of this
+// file.
+internal spec fn Driver.forgot_safely(self, before: Driver) -> Bool {
+  every bag: BagNumber {
+    if before.status(bag) == :in_doubt and @status(bag) is none {
+      not @may_print_late() and not before.needs_look_despite_crosses(bag)
+    }
+  }
+}
+
+internal spec fn Driver.may_print_late(self) -> Bool { @held_up != :no_print }
+
+// The held-up print is for this label, and the driver hasn't begun another since.
+spec fn Driver.may_print_late_on(self, label: LabelId) -> Bool {
+  @held_up is :print(printed, _) and printed == label and @unfinished == :label(label)
+}
+
+// If the bag is in doubt, a label may have come out since the desk last looked for it.
+internal spec fn Driver.needs_look(self, bag: BagNumber) -> Bool { not @accounted_for.has(bag) }
+
+// This is asked of the driver as a call began. The bag needed a look then, and none of the crosses
+// that the printer has confirmed in the call was on its label.
+internal spec fn Driver.needs_look_despite_crosses(self, bag: BagNumber) -> Bool {
+  @needs_look(bag)
+    and not (@held_up is :print(label, number)
+      and number == bag
+      and Printer.cross_out(label) returned :done)
+}
+
+// The bag is in doubt, and a label may have come out unseen, or may yet.
+internal spec fn Driver.may_have_label(self, bag: BagNumber) -> Bool {
+  @status(bag) == :in_doubt and (@may_print_late() or @needs_look(bag))
+}
+
+// No other print has come to be held up since `before`, and no other bag may have a label.
+internal spec fn Driver.has_no_new_doubts(self, before: Driver) -> Bool {
+  (@held_up == before.held_up or @held_up == :no_print) and every bag: BagNumber {
+    if @may_have_label(bag) { before.may_have_label(bag) }
+  }
 }
 
 // Forgets each of these bags that can be forgotten, as `forget` does. Returns the rest, in order of
@@ -122,23 +162,23 @@ pub fn Driver.forget_many(edit self, bags: [BagNumber]) -> List<(BagNumber, NotF
   claim is_in_order(result) and every (bag, _) in result { bags.has(bag) }
   claim @spot == old @spot and @max_labels == old @max_labels
 
-  // Only a bag that may have a label is given back. One in doubt is forgotten only if it's settled.
+  // Only a bag that may have a label is given back.
   claim every (bag, reason) in result {
     (old self).may_have_label(bag) and reason is not :memory(_)
   }
 
-  claim @settles_only_by_cross_or_look(old self, result) and @has_kept_doubts(old self)
+  claim @forgot_safely(old self)
+    and @spared_no_look(old self, result)
+    and @has_no_new_doubts(old self)
 
   // A print that may be held up is remembered until it's crossed out, or the desk is told to look.
-  claim if old @may_yet_print {
-    @may_yet_print or Printer.cross_out returned :done or asks_for_look(result)
+  claim if (old self).may_print_late() {
+    @may_print_late() or Printer.cross_out returned :done or asks_for_look(result)
   }
 
   claim never uses Printer except [Driver.forget]
   claim before Printer.cross_out(label) {
-    label == old @unfinished
-      and label == (old @unconfirmed)?.label
-      and has_calibrated_length(old @spot)
+    (old self).may_print_late_on(label) and has_calibrated_length(old @spot)
   }
 
   claim @unfinished == old @unfinished or Printer.cross_out returned :done
@@ -160,15 +200,15 @@ pub fn Driver.forget_many(edit self, bags: [BagNumber]) -> List<(BagNumber, NotF
       (old self).may_have_label(other) and reason is not :memory(_)
     }
 
-    invariant if @may_yet_print { old @may_yet_print }
-    invariant if old @may_yet_print {
-      @may_yet_print or asks_for_look(kept) or Printer.cross_out returned :done
+    invariant if @may_print_late() { (old self).may_print_late() }
+    invariant if (old self).may_print_late() {
+      @may_print_late() or asks_for_look(kept) or Printer.cross_out returned :done
     }
 
-    invariant @settles_only_by_cross_or_look(old self, kept)
-    invariant @has_kept_doubts(old self)
+    invariant @forgot_safely(old self) and @spared_no_look(old self, kept)
+    invariant @has_no_new_doubts(old self)
     invariant @unfinished == old @unfinished
-      or @unfinished is none and Printer.cross_out returned :done
+      or @unfinished == :no_label and Printer.cross_out returned :done
 
     @forget(bag) catch e {
       reason: NotForgotten = match e {
@@ -194,41 +234,15 @@ internal fn NotForgotten.of_refusal(refusal: NotIssued) -> NotForgotten {
   }
 }
 
-internal spec fn Driver.awaits_print(self) -> Bool { @may_yet_print }
-
-internal spec fn Driver.is_settled(self, bag: BagNumber) -> Bool { @settled.has(bag) }
-
-// The bag is in doubt, and a label may have come out unseen, or may yet.
-internal spec fn Driver.may_have_label(self, bag: BagNumber) -> Bool {
-  @status(bag) == :in_doubt and (@may_yet_print or not @is_settled(bag))
-}
-
-// The bag was settled before this call, or the printer has since confirmed crossing out its label.
-internal spec fn Driver.is_cleared(self, bag: BagNumber) -> Bool {
-  @is_settled(bag)
-    or @unconfirmed is some(print)
-      and print.bag == bag
-      and Printer.cross_out(print.label) returned :done
-}
-
-// A bag in doubt is gone only if it was cleared, and not while another print could still come out.
-// One that's left is settled only if it was cleared, or has been given back for another look.
-internal spec fn Driver.settles_only_by_cross_or_look(
+// The bags that the desk has been told to look for in this answer are the only ones that have come
+// to need no look, apart from any whose label was crossed out.
+internal spec fn Driver.spared_no_look(
   self,
   before: Driver,
   kept: [(BagNumber, NotForgotten)],
 ) -> Bool {
   every bag: BagNumber {
-    (if before.status(bag) == :in_doubt and @status(bag) is none {
-      before.is_cleared(bag) and not @may_yet_print
-    }) and if @is_settled(bag) { before.is_cleared(bag) or kept.has((bag, :in_doubt)) }
-  }
-}
-
-// No bag has come to be less settled, and no other print has taken the unconfirmed one's place.
-internal spec fn Driver.has_kept_doubts(self, before: Driver) -> Bool {
-  (@unconfirmed == before.unconfirmed or @unconfirmed is none) and every bag: BagNumber {
-    if @may_have_label(bag) { before.may_have_label(bag) }
+    if before.needs_look_despite_crosses(bag) { @needs_look(bag) or kept.has((bag, :in_doubt)) }
   }
 }
 

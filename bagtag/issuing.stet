@@ -108,16 +108,17 @@ internal fn Driver.issue_with<E>(edit self, bag: BagNumber, on_stage: fn(Stage) 
   claim after Printer.write(label) returned _ {
     Printer.cross_out(label) returned :done
       or Printer.print(label) returned :done
-      or @unfinished == label
+      or @unfinished == :label(label)
   }
 
   claim before Printer.print(label) {
-    label != old @unfinished and not old @has_lost_label or Printer.cross_out returned :done
+    old @unfinished != :label(label) and old @unfinished != :unknown_label
+      or Printer.cross_out returned :done
   }
 
   // It stays remembered, however many calls fail, until it's crossed out or has left the printer.
-  claim if old @unfinished is some(label) {
-    @unfinished == label
+  claim if old @unfinished is :label(label) {
+    @unfinished == :label(label)
       or Printer.cross_out(label) returned :done
       or any Printer.move_to returned :at(current) { current != label }
   }
@@ -134,21 +135,20 @@ internal fn Driver.issue_with<E>(edit self, bag: BagNumber, on_stage: fn(Stage) 
 
   // A print that isn't confirmed is remembered until the printer has confirmed a later mark.
   claim if Printer.print called {
-    @may_yet_print == fails
+    @may_print_late() == fails
   } else {
-    @may_yet_print == (old @may_yet_print and Printer.cross_out never returned :done)
+    @may_print_late() == ((old self).may_print_late() and Printer.cross_out never returned :done)
   }
 
-  // Issuing settles a bag only by crossing out its label, and never one that it has just printed.
+  // Issuing spares a bag its look only by crossing out its label, and one that it prints needs one.
   claim every other: BagNumber {
-    if @is_settled(other) {
-      (old self).is_cleared(other) and (other != bag or Printer.print never called)
+    if (old self).needs_look_despite_crosses(other) or other == bag and Printer.print called {
+      @needs_look(other)
     }
   }
 
-  claim if @unconfirmed is some(print) {
-    Printer.print(print.label, print.bag) called
-      or Printer.print never called and print == old @unconfirmed
+  claim if @held_up is :print(label, number) {
+    Printer.print(label, number) called or Printer.print never called and @held_up == old @held_up
   }
 
   claim (fails NotIssued.in_doubt) == (@status(bag) == :in_doubt)
@@ -183,11 +183,11 @@ internal fn Driver.issue_with<E>(edit self, bag: BagNumber, on_stage: fn(Stage) 
     invariant Printer.cross_out.calls.size == used == voided.size and Printer.print never called
     invariant radio.commands_sent() <= 95 * Int(used)
     invariant after Printer.write(written) returned _ { Printer.cross_out(written) returned :done }
-    invariant @unconfirmed == old @unconfirmed or @unconfirmed is none
+    invariant @held_up == old @held_up or @held_up == :no_print
 
-    // So a cross can settle only the bag whose print was unconfirmed when the call began.
+    // So a cross can account only for the bag whose print was held up when the call began.
     invariant every other: BagNumber {
-      if @is_settled(other) { (old self).is_cleared(other) }
+      if (old self).needs_look_despite_crosses(other) { @needs_look(other) }
     }
 
     label = move_paper(@spot.position)
@@ -227,10 +227,13 @@ spec fn is_singled_out(chip: ChipId, spot: Spot) -> Bool {
 
 // Returns the label's chip, once that has been read back as the bag's number.
 fn Driver.try_label(edit self, label: LabelId, bag: BagNumber) -> ChipId {
-  if replace(edit @has_lost_label, false) { @unfinished = label }
-  if @unfinished == label { fail Flaw.interrupted }
+  if @unfinished == :label(label) or @unfinished == :unknown_label {
+    @unfinished = :label(label)
+    fail Flaw.interrupted
+  }
+
   chip = radio.find_blank_chip(@spot)
-  @unfinished = label
+  @unfinished = :label(label)
   radio.write_number(label, chip, @spot, bag)
   chip
 }
@@ -238,9 +241,8 @@ fn Driver.try_label(edit self, label: LabelId, bag: BagNumber) -> ChipId {
 // Even a print that jams or times out may leave a label that someone could put on the bag.
 fn Driver.print(edit self, label: LabelId, bag: BagNumber) {
   @bags[bag] = :in_doubt
-  _ = @settled.swap_remove(bag)
-  @may_yet_print = true
-  @unconfirmed = Print { label, bag }
+  _ = @accounted_for.swap_remove(bag)
+  @held_up = :print(label, bag)
   if Printer.print(label, bag) is not :done { fail NotIssued.in_doubt }
   @bags[bag] = :issued
   @finish_label()
