@@ -74,11 +74,17 @@ fn Link.next_mishap(edit self, operation: Operation) -> Mishap? {
   match edit @trouble {
     :always(mishaps) => mishaps.first_where(((spoiled, _)) => spoiled == operation)?.1
     :power_cut(cut) => cut.next_mishap(operation)
-    :at_random(odds) => {
-      if odds.rng.below(4) == 0 and @held.pop() is some(command) { deliver(command) }
-      odds.next_mishap(operation)
-    }
+    :at_random(odds) => odds.next_mishap(operation)
   }
+}
+
+// A command that's held up may arrive just before this one.
+fn Link.next_printer_mishap(edit self, operation: Operation) -> Mishap? {
+  if edit @trouble is :at_random(odds) {
+    if odds.rng.below(4) == 0 and @held.pop() is some(command) { deliver(command) }
+  }
+
+  @next_mishap(operation)
 }
 
 fn Cut.next_mishap(edit self, operation: Operation) -> Mishap? {
@@ -128,18 +134,18 @@ pub Link is Printer {
   }
 
   fn move_to(edit self, position: Steps) -> Printer.move_to {
-    mishap = @next_mishap(:move_to) else return Printer.move_to(position)
+    mishap = @next_printer_mishap(:move_to) else return Printer.move_to(position)
     if mishap is :answer_lost | :garbled { _ = Printer.move_to(position) }
     if mishap == :meddled { :jammed } else { :malformed }
   }
 
   fn listen(edit self, power: Power) -> Printer.listen {
-    mishap = @next_mishap(:listen) else return Printer.listen(power)
+    mishap = @next_printer_mishap(:listen) else return Printer.listen(power)
     if mishap == :silent { :nothing } else { :malformed }
   }
 
   fn read(edit self, chip: ChipId, power: Power) -> Printer.read {
-    if @next_mishap(:read) is none { Printer.read(chip, power) } else { :malformed }
+    if @next_printer_mishap(:read) is none { Printer.read(chip, power) } else { :malformed }
   }
 
   fn write(
@@ -150,7 +156,7 @@ pub Link is Printer {
     address: Address,
     word: u16,
   ) -> Printer.write {
-    mishap = @next_mishap(:write)
+    mishap = @next_printer_mishap(:write)
     sent = if mishap == :garbled { ~word } else { word }
     if not @lets_through(mishap, label, :write(label, chip, power, address, sent)) {
       return :malformed
@@ -162,7 +168,7 @@ pub Link is Printer {
   fn print(edit self, label: LabelId, bag: BagNumber) -> Printer.print {
     @last_printed = label
     if @crossed.has(label) { @prints_over_crosses += 1 }
-    mishap = @next_mishap(:print)
+    mishap = @next_printer_mishap(:print)
     if @lets_through(mishap, label, :print(label, bag)) {
       Printer.print(label, bag)
     } else {
@@ -172,7 +178,7 @@ pub Link is Printer {
 
   fn cross_out(edit self, label: LabelId) -> Printer.cross_out {
     @crossed.push(label)
-    mishap = @next_mishap(:cross_out)
+    mishap = @next_printer_mishap(:cross_out)
     if mishap == :jammed { return :jammed }
     if @lets_through(mishap, label, :cross_out(label)) {
       Printer.cross_out(label)
