@@ -10,7 +10,7 @@ pub module
 
 must only panic explicitly
 
-part bagtag/issuing, bagtag/forgetting
+part bagtag/issuing, bagtag/forgetting, bagtag/forgetting_many
 
 import ./calibration { Spot }
 import ./memory { MemoryFault }

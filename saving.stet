@@ -11,8 +11,7 @@ pub module
 must only panic explicitly
 
 import ./bagtag {
-  Driver, Issued, LabelLimit, NotForgotten, NotIssued, Status, asks_for_look, in_order_once,
-  is_given_back, is_in_order,
+  Driver, Forgets, Issued, LabelLimit, NotForgotten, NotIssued, Status, forget_each, is_given_back,
 }
 import ./calibration { Spot }
 import ./ledger { Ledger, is_saved }
@@ -173,6 +172,7 @@ pub fn SavingDriver.forget(edit self, bag: BagNumber) fails NotIssued | PrinterF
   }
 
   claim @driver.has_no_new_doubts(old @driver)
+  claim @driver.still_knows_unfinished(old @driver)
   claim @driver.may_print_late()
     == ((old @driver).may_print_late()
       and Printer.cross_out never returned :done
@@ -188,22 +188,11 @@ pub fn SavingDriver.forget(edit self, bag: BagNumber) fails NotIssued | PrinterF
   }
 }
 
-// Each bag is saved by itself, so a cut may leave only some forgotten. Once the memory has failed,
-// all the remaining numbers are given back. That includes any with no status, since a write that
-// went unanswered could bring one back.
+// Each bag is saved by itself, so a cut may leave only some forgotten. Unlike a `Driver`, this one
+// stops if the memory fails, and gives back all the remaining numbers with that reason.
 pub fn SavingDriver.forget_many(edit self, bags: [BagNumber]) -> List<(BagNumber, NotForgotten)>
     uses Printer, Memory {
-  claim every bag: BagNumber {
-    @status(bag)
-      == if bags.has(bag) and not is_given_back(result, bag) {
-        none
-      } else {
-        (old self).status(bag)
-      }
-  }
-
-  claim is_in_order(result) and every (bag, _) in result { bags.has(bag) }
-  claim @spot() == (old self).spot()
+  claim @driver.forgot_all_but(result, bags, old @driver)
 
   // Each bag that isn't given back has been through `forget`, which saves it.
   claim never uses Printer except [SavingDriver.forget]
@@ -212,88 +201,25 @@ pub fn SavingDriver.forget_many(edit self, bags: [BagNumber]) -> List<(BagNumber
     is_given_back(result, bag) or SavingDriver.forget(_, bag) returned _
   }
 
-  // A bag is given back only if the memory has failed, or it may have a label.
-  claim every (bag, reason) in result {
-    if reason is :memory(fault) {
-      SavingDriver.forget failed MemoryFault(fault)
-    } else {
-      (old @driver).may_have_label(bag)
-    }
+  // The proof of that needs this, since `forget_each` can't name either driver's `forget`.
+  claim every bag: BagNumber {
+    bagtag.try_to_forget<SavingDriver>(_, bag) never returned none
+      or SavingDriver.forget(_, bag) returned _
   }
 
-  claim @driver.forgot_safely(old @driver) and @driver.spared_no_look(old @driver, result)
-  claim if (old @driver).may_print_late() {
-    @driver.may_print_late() or Printer.cross_out returned :done or asks_for_look(result)
+  // The memory is blamed only if it has failed, and nothing more is tried after that.
+  claim every (_, reason) in result {
+    if reason is :memory(fault) { SavingDriver.forget failed MemoryFault(fault) }
   }
 
-  // Once the memory has failed, nothing more is tried.
   claim before SavingDriver.forget { SavingDriver.forget never failed MemoryFault(_) }
-  claim every at in 1..result.size {
-    if result[at - 1].1 is :memory(_) { result[at].1 == result[at - 1].1 }
-  }
 
-  var kept = List<(BagNumber, NotForgotten)>()
-  var memory_fault: MemoryFault? = none
-  numbers = in_order_once(bags)
-  for at, bag in numbers {
-    invariant every other: BagNumber {
-      @status(other)
-        == if numbers[..at].has(other) and not is_given_back(kept, other) {
-          none
-        } else {
-          (old self).status(other)
-        }
-    }
+  forget_each(edit self, bags)
+}
 
-    invariant is_in_order(kept) and every (other, _) in kept { numbers[..at].has(other) }
-    invariant @spot() == (old self).spot()
-    invariant every other in numbers[..at] {
-      is_given_back(kept, other) or SavingDriver.forget(_, other) returned _
-    }
-
-    invariant every (other, reason) in kept {
-      if reason is :memory(fault) {
-        memory_fault == fault
-      } else {
-        (old @driver).may_have_label(other)
-      }
-    }
-
-    invariant if memory_fault is some(fault) {
-      SavingDriver.forget failed MemoryFault(fault)
-    } else {
-      SavingDriver.forget never failed MemoryFault(_)
-    }
-
-    invariant every k in 1..kept.size {
-      if kept[k - 1].1 is :memory(_) { kept[k].1 == kept[k - 1].1 }
-    }
-
-    invariant if @driver.may_print_late() { (old @driver).may_print_late() }
-    invariant if (old @driver).may_print_late() {
-      @driver.may_print_late() or asks_for_look(kept) or Printer.cross_out returned :done
-    }
-
-    invariant @driver.forgot_safely(old @driver) and @driver.spared_no_look(old @driver, kept)
-    invariant @driver.has_no_new_doubts(old @driver)
-
-    if memory_fault is some(fault) {
-      kept.push((bag, :memory(fault)))
-    } else {
-      @forget(bag) catch e {
-        reason: NotForgotten = match e {
-          NotIssued(refusal) => NotForgotten.of_refusal(refusal)
-          PrinterFault(fault) => :printer(fault)
-          MemoryFault(fault) => :memory(fault)
-        }
-
-        if reason is :memory(fault) { memory_fault = fault }
-        kept.push((bag, reason))
-      }
-    }
-  }
-
-  kept
+SavingDriver is Forgets {
+  fn forget_one(edit self, bag: BagNumber) uses Printer, Memory { @forget(bag) }
+  spec fn plain(self) -> Driver { @driver }
 }
 
 pub fn SavingDriver.remember(edit self, bag: BagNumber, status: Status)

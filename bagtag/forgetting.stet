@@ -63,8 +63,7 @@ pub fn Driver.forget(edit self, bag: BagNumber) fails NotIssued | PrinterFault u
     (old self).may_print_late_on(label) and has_calibrated_length(old @spot)
   }
 
-  claim @unfinished == old @unfinished
-    or @unfinished == :no_label and Printer.cross_out returned :done
+  claim @still_knows_unfinished(old self)
   claim if old @unfinished == :unknown_label { @unfinished == :unknown_label }
 
   if @status(bag) == :in_doubt {
@@ -144,127 +143,7 @@ internal spec fn Driver.has_no_new_doubts(self, before: Driver) -> Bool {
   }
 }
 
-// Forgets each of these bags that can be forgotten, as `forget` does. Returns the rest, in order of
-// number, and they keep their statuses.
-//
-// Look at the printer again for each one that's given back as `in_doubt`.
-pub fn Driver.forget_many(edit self, bags: [BagNumber]) -> List<(BagNumber, NotForgotten)>
-    uses Printer {
-  claim every bag: BagNumber {
-    @status(bag)
-      == if bags.has(bag) and not is_given_back(result, bag) {
-        none
-      } else {
-        (old self).status(bag)
-      }
-  }
-
-  claim is_in_order(result) and every (bag, _) in result { bags.has(bag) }
-  claim @spot == old @spot and @max_labels == old @max_labels
-
-  // Only a bag that may have a label is given back.
-  claim every (bag, reason) in result {
-    (old self).may_have_label(bag) and reason is not :memory(_)
-  }
-
-  claim @forgot_safely(old self)
-    and @spared_no_look(old self, result)
-    and @has_no_new_doubts(old self)
-
-  // A print that may be held up is remembered until it's crossed out, or the desk is told to look.
-  claim if (old self).may_print_late() {
-    @may_print_late() or Printer.cross_out returned :done or asks_for_look(result)
-  }
-
-  claim never uses Printer except [Driver.forget]
-  claim before Printer.cross_out(label) {
-    (old self).may_print_late_on(label) and has_calibrated_length(old @spot)
-  }
-
-  claim @unfinished == old @unfinished or Printer.cross_out returned :done
-
-  var kept = List<(BagNumber, NotForgotten)>()
-  numbers = in_order_once(bags)
-  for at, bag in numbers {
-    invariant every other: BagNumber {
-      @status(other)
-        == if numbers[..at].has(other) and not is_given_back(kept, other) {
-          none
-        } else {
-          (old self).status(other)
-        }
-    }
-
-    invariant is_in_order(kept) and every (other, _) in kept { numbers[..at].has(other) }
-    invariant every (other, reason) in kept {
-      (old self).may_have_label(other) and reason is not :memory(_)
-    }
-
-    invariant if @may_print_late() { (old self).may_print_late() }
-    invariant if (old self).may_print_late() {
-      @may_print_late() or asks_for_look(kept) or Printer.cross_out returned :done
-    }
-
-    invariant @forgot_safely(old self) and @spared_no_look(old self, kept)
-    invariant @has_no_new_doubts(old self)
-    invariant @unfinished == old @unfinished
-      or @unfinished == :no_label and Printer.cross_out returned :done
-
-    @forget(bag) catch e {
-      reason: NotForgotten = match e {
-        NotIssued(refusal) => NotForgotten.of_refusal(refusal)
-        PrinterFault(fault) => :printer(fault)
-      }
-
-      kept.push((bag, reason))
-    }
-  }
-
-  kept
-}
-
-internal fn NotForgotten.of_refusal(refusal: NotIssued) -> NotForgotten {
-  proved require refusal is :in_doubt | :needs_calibration
-  claim never panics
-
-  match refusal {
-    :in_doubt => :in_doubt
-    :needs_calibration => :needs_calibration
-    :already_issued | :too_many_voids(_) => panic("only issuing fails for these reasons")
-  }
-}
-
-// The bags that the desk has been told to look for in this answer are the only ones that have come
-// to need no look, apart from any whose label was crossed out.
-internal spec fn Driver.spared_no_look(
-  self,
-  before: Driver,
-  kept: [(BagNumber, NotForgotten)],
-) -> Bool {
-  every bag: BagNumber {
-    if before.needs_look_despite_crosses(bag) { @needs_look(bag) or kept.has((bag, :in_doubt)) }
-  }
-}
-
-internal spec fn is_given_back(kept: [(BagNumber, NotForgotten)], bag: BagNumber) -> Bool {
-  any (other, _) in kept { other == bag }
-}
-
-internal spec fn asks_for_look(kept: [(BagNumber, NotForgotten)]) -> Bool {
-  any (_, reason) in kept { reason == :in_doubt }
-}
-
-internal spec fn is_in_order(kept: [(BagNumber, NotForgotten)]) -> Bool {
-  every at in 1..kept.size { kept[at - 1].0 < kept[at].0 }
-}
-
-internal fn in_order_once(bags: [BagNumber]) -> List<BagNumber> {
-  claim every bag: BagNumber { result.has(bag) == bags.has(bag) }
-  claim every a in 0..result.size {
-    every b in 0..a { result[b] < result[a] }
-  }
-
-  var numbers = bags.sorted()
-  numbers.dedup()
-  numbers
+// A label that was unfinished `before` still is, unless it has been crossed out.
+internal spec fn Driver.still_knows_unfinished(self, before: Driver) -> Bool {
+  @unfinished == before.unfinished or @unfinished == :no_label and Printer.cross_out returned :done
 }
