@@ -4,6 +4,9 @@
 // the record has been started. A slot is two blocks that hold the same entry, so either one can be
 // scrambled. A change goes to the first block and then to the second, and only counts once it has
 // reached the second. So a reader believes the second block, unless that's scrambled.
+//
+// The calibration's entry also holds the cross, which says that the printer's current label may be
+// marked. So a cross takes no bag's room. `track_cross` in saving.stet decides when it's on record.
 
 must only panic explicitly
 
@@ -125,26 +128,31 @@ pub fn Ledger.set_spot(edit self, spot: Spot) fails MemoryFault {
   claim @cross() == (old self).cross() and @has_same_bags(old self)
   claim if succeeds { is_saved(:calibration(spot, @cross())) }
 
-  @save(0, :calibration(spot, @cross()))
+  @save(0, @calibration_with(spot: spot))
 }
 
-// Call this before the printer is told to cross out a label.
+// Puts the cross on record, and succeeds only once the memory has confirmed that.
 pub fn Ledger.begin_cross(edit self) fails MemoryFault {
   claim @has_spot((old self).spot()) and @has_same_bags(old self)
   claim @cross() == if succeeds { Cross.maybe_crossed } else { (old self).cross() }
   claim if succeeds { is_saved(:calibration(@spot(), :maybe_crossed)) }
 
-  @save(0, :calibration(@spot(), :maybe_crossed))
+  @save(0, @calibration_with(cross: :maybe_crossed))
 }
 
-// Call this once any such label has left the printer. Like `confirm`, it can't fail.
+// Takes any cross off the record. Its label has left, so like `confirm`, this can't fail.
 pub fn Ledger.end_cross(edit self) {
   claim @has_spot((old self).spot()) and @has_same_bags(old self)
   claim @cross() == :no_cross
   claim if (old self).cross() == :no_cross { Memory.write_block never called }
 
   if @cross() == :no_cross { return }
-  @save_when_possible(0, :calibration(@spot(), :no_cross))
+  @save_when_possible(0, @calibration_with(cross: :no_cross))
+}
+
+// Returns slot 0's entry with one part changed, and the other as it is.
+fn Ledger.calibration_with(self, spot: Spot? = none, cross: Cross? = none) -> Entry {
+  :calibration(spot else @spot(), cross else @cross())
 }
 
 pub spec fn Ledger.has_same_bags(self, before: Ledger) -> Bool {

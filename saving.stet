@@ -96,8 +96,7 @@ pub fn SavingDriver.set_spot(edit self, spot: Spot) fails MemoryFault uses Memor
 }
 
 // Nothing is saved while the chip is being written, since a label that's left partly written shows
-// that in its chip. A cross may not, so it's saved first. The bag is saved as in doubt before it's
-// printed, and as issued afterward.
+// that in its chip. The bag is saved as in doubt before it's printed, and as issued afterward.
 pub fn SavingDriver.issue(edit self, bag: BagNumber) -> Issued
     fails NotIssued | PrinterFault | RecordFull | MemoryFault uses Printer, Memory {
   claim never uses Printer except [Driver.issue_with]
@@ -130,13 +129,15 @@ pub fn SavingDriver.issue(edit self, bag: BagNumber) -> Issued
 
   issued = @driver.issue_with(bag, stage => match stage {
     :before_labels => @ledger.prepare_for(bag)
-    :before_cross_out => @ledger.begin_cross()
-    :after_cross_out => @ledger.end_cross()
+    :before_cross_out => track_cross(edit @ledger, :about_to_cross)
+    :after_cross_out => track_cross(edit @ledger, :cross_confirmed)
     :before_print => {
-      // In case an earlier call's cross went unconfirmed, and its label has left.
-      @ledger.end_cross()
+      track_cross(edit @ledger, :about_to_print)
 
-      prove @ledger.has_room_for(bag)  // So this can't panic.
+      // `RecordFull` tells the desk that no label was touched, so it mustn't come from here, where
+      // a chip has been written. The step shows that it can't. But the proof of the claim above
+      // doesn't carry that through `issue_with`'s loop, and needs the failure to be caught.
+      prove @ledger.has_room_for(bag)
       @ledger.put(bag, :in_doubt) catch RecordFull(_) { panic("a cross takes no bag's room") }
     }
   })
@@ -181,7 +182,7 @@ pub fn SavingDriver.forget(edit self, bag: BagNumber) fails NotIssued | PrinterF
   // The bag stays in the memory until the driver has made sure that its label can't yet come out.
   before = @driver.status(bag)
   @driver.forget(bag)
-  if not @driver.has_unfinished_label() { @ledger.end_cross() }
+  track_cross(edit @ledger, :forgetting(@driver.has_unfinished_label()))
   @ledger.remove(bag) catch e {
     if before is some(status) { @driver.reinstate(bag, status) }
     fail e
@@ -236,4 +237,30 @@ pub fn SavingDriver.remember(edit self, bag: BagNumber, status: Status)
 
   @ledger.put(bag, status)
   @driver.remember(bag, status)
+}
+
+// The points in a call at which the saved cross may change.
+type CrossEvent =
+  | about_to_cross
+  | cross_confirmed
+  | about_to_print
+  | forgetting(Bool)  // Whether the driver still has an unfinished label.
+
+// A label that jams under its cross may have a blank chip, so only the record can warn a restart
+// about it, and `open` then distrusts the current label. Nothing else puts a cross on record or
+// takes it off, apart from starting a new record.
+fn track_cross(edit ledger: Ledger, event: CrossEvent) {
+  match event {
+    // It goes on before the printer is told, so that no label is marked unless that's saved.
+    :about_to_cross => ledger.begin_cross()
+
+    // It comes off once its label is known to have left, which is usually at once.
+    :cross_confirmed => ledger.end_cross()
+
+    // If it wasn't confirmed, the driver won't print on its label. So this is a later one.
+    :about_to_print => ledger.end_cross()
+
+    // Forgetting may have crossed out that label, and then the driver has none that's unfinished.
+    :forgetting(has_unfinished_label) => if not has_unfinished_label { ledger.end_cross() }
+  }
 }
