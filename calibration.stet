@@ -81,10 +81,10 @@ pub fn calibrate(options: Options = Options {}) -> Calibration fails PrinterFaul
 
   // The result is chosen from three labels in a row, each of which was measured along its length.
   claim if succeeds { last choose_checked_spot returned result }
-  claim before choose_spot(_, _, _, given) { given == options }
-  claim before choose_spot(sweeps, setup, stride) {
-    last sweep_sample(_, setup, stride) returned measured
-      and (sweeps == measured or recheck_sample(measured) returned sweeps)
+  claim before choose_spot(_, given) { given == options }
+  claim before choose_spot(sample) {
+    last sweep_sample returned measured
+      and (sample == measured or recheck_sample(measured) returned sample)
   }
 
   // A roll is only judged if it kept its place from the first move to the last.
@@ -122,15 +122,15 @@ fn try_samples(setup: Setup, options: Options, edit paper: Paper) -> Calibration
 
   stride = Int(setup.pitch).ceil_div(options.positions)
   var problem = UnusableRoll.too_few_chips
-  for sample in 0..options.max_samples {
-    sweeps = sweep_sample(sample, setup, stride, edit paper)
+  for number in 0..options.max_samples {
+    sample = sweep_sample(number, setup, stride, edit paper)
 
     // So the check for missed replies stays within the printer's power too.
-    prove every columns in sweeps {
+    prove every columns in sample.sweeps {
       every column in columns { column.is_within(setup.max_power) }
     }
 
-    return choose_checked_spot(sweeps, setup, stride, options, edit paper) catch UnusableRoll(e) {
+    return choose_checked_spot(sample, options, edit paper) catch UnusableRoll(e) {
       problem = e
       continue
     }
@@ -142,105 +142,93 @@ fn try_samples(setup: Setup, options: Options, edit paper: Paper) -> Calibration
 // Each missed reply makes a chip seem to need a decibel more than it does, and may leave no other
 // sign. Looking for them takes time, so that's only done if allowing for them would change the
 // spot.
-fn choose_checked_spot(
-  sweeps: [List<Column>],
-  setup: Setup,
-  stride: Steps,
-  options: Options,
-  edit paper: Paper,
-) -> Calibration {
-  proved require stride >= 1
-  proved require every columns in sweeps { columns.size == Int(setup.pitch).ceil_div(stride) }
-
+fn choose_checked_spot(sample: Sample, options: Options, edit paper: Paper) -> Calibration {
   // The spot allows for seven missed replies in a row, unless the sample was checked for them.
   claim if succeeds { choose_spot returned result }
   claim if succeeds {
-    last recheck_sample(sweeps) returned checked and choose_spot(checked) returned result
-      or choose_spot(sweeps, setup, stride, options, 7) returns cautious
-        and cautious.spot == result.spot
+    last recheck_sample(sample) returned checked and choose_spot(checked) returned result
+      or choose_spot(sample, options, 7) returns cautious and cautious.spot == result.spot
   }
 
-  as_heard = choose_spot(sweeps, setup, stride, options, misses: 0)
+  as_heard = choose_spot(sample, options, misses: 0)
   misses = tries_in_silence - 1
-  cautious: Calibration? = choose_spot(sweeps, setup, stride, options, misses) catch _ { none }
+  cautious: Calibration? = choose_spot(sample, options, misses) catch _ { none }
   if cautious?.spot == as_heard.spot { return as_heard }
-  choose_spot(recheck_sample(sweeps, edit paper), setup, stride, options, misses: 0)
+  choose_spot(recheck_sample(sample, edit paper), options, misses: 0)
 }
 
 // Draws the sample's map, and takes the middle of its widest region that no neighbor can pass in.
 fn choose_spot(
-  sweeps: [List<Column>],
-  setup: Setup,
-  stride: Steps,
+  sample: Sample,
   options: Options,
   misses: Int,  // How many of a neighbor's replies in a row may have been missed.
 ) -> Calibration {
-  proved require stride >= 1 and 0 <= misses < tries_in_silence
-  proved require every columns in sweeps { columns.size == Int(setup.pitch).ceil_div(stride) }
+  proved require 0 <= misses < tries_in_silence
 
   claim if succeeds {
     safe_map.widest_region(result.map, options.power_margin) == result.region
-      and result.spot.position == result.region.middle_column() * stride
+      and result.spot.position == result.region.middle_column() * sample.stride
       and result.spot.powers == result.region.band
-      and result.spot.pitch == setup.pitch
-      and result.stride == stride
+      and result.spot.pitch == sample.setup.pitch
+      and result.stride == sample.stride
   }
 
   // The map has every cell that's safe and no other, except for whole columns where a neighbor
   // could pass.
   claim if succeeds {
-    find_owners(sweeps, options.strength_tolerance) returns owners
+    find_owners(sample, options.strength_tolerance) returns owners
       and every at, powers in result.map {
         (every power in 0..=63 {
-          has_power(powers, power) == is_safe_cell(at, power, sweeps, owners)
+          has_power(powers, power) == is_safe_cell(at, power, sample, owners)
         }) or powers is none and min_strength_at(at) returned none
       }
   }
 
   // The least strength is the one for the spot's own column, with both allowances.
   claim if succeeds {
-    find_owners(sweeps, options.strength_tolerance) returns owners
-      and min_strength_at(
-        result.region.middle_column(),
-        sweeps,
-        owners,
-        setup.pitch,
-        stride,
-        (if stride > 1 { 1 } else { 0 }) + misses,
-        options,
-      ) == result.spot.min_strength
+    find_owners(sample, options.strength_tolerance) returns owners
+      and min_strength_at(result.region.middle_column(), sample, owners, Leeway {
+        allowance: (if sample.stride > 1 { 1 } else { 0 }) + misses,
+        max_shift: options.max_shift,
+        strength_tolerance: options.strength_tolerance,
+      }) == result.spot.min_strength
   }
 
   // The sample has no safe region only if a neighbor could pass in each column that has the margin.
   claim if fails UnusableRoll.no_safe_region {
-    last find_owners returned owners and every at in 0..Int(setup.pitch).ceil_div(stride) {
-      if shared_powers(at, sweeps, owners) is some(band)
-          and band.high - band.low >= 2 * options.power_margin {
-        min_strength_at(at) returned none
+    last find_owners returned owners
+      and every at in 0..Int(sample.setup.pitch).ceil_div(sample.stride) {
+        if shared_powers(at, sample, owners) is some(band)
+            and band.high - band.low >= 2 * options.power_margin {
+          min_strength_at(at) returned none
+        }
       }
-    }
   }
 
-  owners = find_owners(sweeps, options.strength_tolerance)
+  (setup, stride) = (sample.setup, sample.stride)
+  owners = find_owners(sample, options.strength_tolerance)
   var map =
-    List.filled_by(Int(setup.pitch).ceil_div(stride), at => shared_powers(at, sweeps, owners))
+    List.filled_by(Int(setup.pitch).ceil_div(stride), at => shared_powers(at, sample, owners))
 
   // A chip may wake a decibel sooner between two columns, and another for each missed reply.
-  allowance = (if stride > 1 { 1 } else { 0 }) + misses
+  leeway = Leeway {
+    allowance: (if stride > 1 { 1 } else { 0 }) + misses,
+    max_shift: options.max_shift,
+    strength_tolerance: options.strength_tolerance,
+  }
 
   // A position where a neighbor could pass for the label's own chip comes off the map, and the
   // widest region that's left is tried.
   loop {
     decreases map.count(band => band is not none)
     invariant every at, powers in map {
-      powers == shared_powers(at, sweeps, owners)
+      powers == shared_powers(at, sample, owners)
         or powers is none and min_strength_at(at) returned none
     }
 
     region = safe_map.widest_region(map, options.power_margin) else fail UnusableRoll.no_safe_region
     middle = region.middle_column()
-    if min_strength_at(middle, sweeps, owners, setup.pitch, stride, allowance, options)
-        is some(min_strength) {
+    if min_strength_at(middle, sample, owners, leeway) is some(min_strength) {
       spot = Spot {
         pitch: setup.pitch,
         position: middle * stride,
@@ -256,14 +244,14 @@ fn choose_spot(
 }
 
 // Returns the powers that are safe in this column on every label of the sample.
-fn shared_powers(at: Size, sweeps: [List<Column>], owners: [ChipId?]) -> Band? {
-  proved require owners.size == sweeps.size and every columns in sweeps { at < columns.size }
+fn shared_powers(at: Size, sample: Sample, owners: [ChipId?]) -> Band? {
+  proved require owners.size == sample.sweeps.size and sample.has_column(at)
   claim every power in 0..=63 {
-    has_power(result, power) == is_safe_cell(at, power, sweeps, owners)
+    has_power(result, power) == is_safe_cell(at, power, sample, owners)
   }
 
   var powers: Band? = Band { low: 0, high: 63 }
-  for label, columns in sweeps {
+  for label, columns in sample.sweeps {
     powers = overlap(powers, columns[at].safe_powers(owners[label]))
   }
 
@@ -271,8 +259,8 @@ fn shared_powers(at: Size, sweeps: [List<Column>], owners: [ChipId?]) -> Band? {
 }
 
 // On each label of the sample, its own chip answered alone here, or it has none and nothing did.
-spec fn is_safe_cell(at: Int, power: Int, sweeps: [List<Column>], owners: [ChipId?]) -> Bool {
-  every label, columns in sweeps {
+spec fn is_safe_cell(at: Int, power: Int, sample: Sample, owners: [ChipId?]) -> Bool {
+  every label, columns in sample.sweeps {
     label < owners.size
       and 0 <= at < columns.size
       and if owners[label] is some(chip) {

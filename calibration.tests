@@ -8,7 +8,7 @@ fn calibrate_on(labels: [Label], model: Model = Model {}, seed: Int = 0) -> Cali
   with Printer = Simulator.new(copy labels, model, seed) { calibrate() }
 }
 
-fn first_sample(stride: Steps) -> List<List<Column>> {
+fn first_sample(stride: Steps) -> Sample {
   var paper = Paper {}
   sweep_sample(0, ask_setup(), stride, edit paper)
 }
@@ -211,14 +211,17 @@ test "no neighbor reaches the least strength, wherever the columns and the dead 
 
 // The spot itself seldom comes close to a limit, so this tries every column that could be chosen.
 fn expect_columns_exclude_neighbors(model: Model, stride: Steps) {
-  sweeps = with Printer = Simulator.new(roll(3), model) { first_sample(stride) }
-  owners = find_owners(sweeps, 6) catch _ { return }
-  options = Options { strength_tolerance: 255 }
-  allowance = if stride > 1 { 1 } else { 0 }
-  for at in 0..sweeps[0].size {
-    if shared_powers(at, sweeps, owners) is none { continue }
-    least =
-      min_strength_at(at, sweeps, owners, model.pitch, stride, allowance, options) else continue
+  sample = with Printer = Simulator.new(roll(3), model) { first_sample(stride) }
+  owners = find_owners(sample, 6) catch _ { return }
+  leeway = Leeway {
+    allowance: if stride > 1 { 1 } else { 0 },
+    max_shift: 2,
+    strength_tolerance: 255,
+  }
+
+  for at in 0..sample.sweeps[0].size {
+    if shared_powers(at, sample, owners) is none { continue }
+    least = min_strength_at(at, sample, owners, leeway) else continue
     expect loudest_heard_beside(at * stride, model) < least
   }
 }
@@ -302,18 +305,18 @@ test "where a missed reply wouldn't change the spot, no time is spent looking fo
 
 test "the check for missed replies puts them right anywhere in the sample" {
   with Printer = Simulator.new(roll(3), tight_stock(39, 19, 6, 26)) {
-    sweeps = first_sample(1)
+    sample = first_sample(1)
     var paper = Paper {}
-    expect recheck_sample(sweeps, edit paper) == sweeps
+    expect recheck_sample(sample, edit paper) == sample
 
     // These make it look as if the first chip to wake, or the second, had been missed.
-    var misheard = copy sweeps
+    var misheard = copy sample.sweeps
     edit column = misheard[each(0..3)][each(10, 19)]
     lone = column.lone else panic("the label's own chip wakes first here")
     low = lone.powers.low + each(0, 1, 2)
     column.silent = Band { low: 0, high: low - 1 }
     column.lone = Lone { ..lone, powers: Band { low, high: lone.powers.high + each(0, 1, 7) } }
-    expect recheck_sample(misheard, edit paper) == sweeps
+    expect recheck_sample(Sample.new(misheard, sample.setup, 1), edit paper) == sample
   }
 }
 
@@ -347,15 +350,17 @@ test "of several bad samples, the last one's reason is given" {
 
 test "stock with no decibel to spare gets the same spot when a reply has been missed" {
   with Printer = Simulator.new(roll(3), tight_stock(39, 19, 6, 26)) {
-    (setup, options) = (ask_setup(), Options { max_shift: 3 })
-    var sweeps = first_sample(1), paper = Paper {}
-    spot = choose_checked_spot(sweeps, setup, 1, options, edit paper).spot
+    (sample, options) = (first_sample(1), Options { max_shift: 3 })
+    var paper = Paper {}
+    spot = choose_checked_spot(sample, options, edit paper).spot
     expect spot.position == 10
 
     // The chip wakes at power 4 here, so this is how a miss would look.
+    var sweeps = copy sample.sweeps
     sweeps[1][19].silent = Band { low: 0, high: 4 }
-    expect choose_spot(sweeps, setup, 1, options, misses: 1) fails UnusableRoll.no_safe_region
-    expect choose_checked_spot(sweeps, setup, 1, options, edit paper).spot == spot
+    misheard = Sample.new(sweeps, sample.setup, 1)
+    expect choose_spot(misheard, options, misses: 1) fails UnusableRoll.no_safe_region
+    expect choose_checked_spot(misheard, options, edit paper).spot == spot
   }
 }
 
@@ -363,12 +368,12 @@ test "chips that are out of place are still their labels' own" {
   shifts: [i8; 3] = [-4, 4, 4]
   model = Model { pitch: 64, chip_offset: 32, steps_per_decibel: 1, dead_zone: none }
   with Printer = Simulator.new(shifts.map(shift => Label { shift }), model) {
-    sweeps = first_sample(1)
-    expect find_owners(sweeps, 6) == [some(chip_in(0)), chip_in(1), chip_in(2)]
+    sample = first_sample(1)
+    expect find_owners(sample, 6) == [some(chip_in(0)), chip_in(1), chip_in(2)]
 
     // Another chip's being loud in the right place says nothing for this one.
-    expect is_loud_near(sweeps[1], 36, chip_in(1), -26)
-    expect not is_loud_near(sweeps[1], 36, chip_in(2), -26)
+    expect is_loud_near(sample.sweeps[1], 36, chip_in(1), -26)
+    expect not is_loud_near(sample.sweeps[1], 36, chip_in(2), -26)
   }
 }
 
@@ -376,11 +381,11 @@ test "the tightest limit on a neighbor is used, whichever chip gives it" {
   // A chip that's 6 steps early is 2 dB nearer than the others are, when it's the next label's.
   labels = [Label {}, Label { shift: -6 }, Label {}]
   with Printer = Simulator.new(labels, Model { pitch: 60, chip_offset: 30, dead_zone: none }) {
-    sweeps = first_sample(1)
+    sample = first_sample(1)
     all: List<ChipId?> = [chip_in(0), chip_in(1), chip_in(2)]
     only_middle: List<ChipId?> = [none, chip_in(1), none]
-    tightest = loudest_neighbor(30, sweeps, all, -60, 1, 2) else panic("the sample shows a limit")
-    expect loudest_neighbor(30, sweeps, only_middle, -60, 1, 2) is some(most) and most > tightest
+    tightest = loudest_neighbor(30, sample, all, -60, 2) else panic("the sample shows a limit")
+    expect loudest_neighbor(30, sample, only_middle, -60, 2) is some(most) and most > tightest
   }
 }
 
@@ -409,10 +414,11 @@ test "whichever chip is taken for a label's own, only the right one is certain" 
   // The sample is the middle three labels.
   with Printer = Simulator.new(labels, Model { ..stock, is_smooth: each(false, true) }) {
     _ = Printer.cross_out(LabelId(0))
-    sweeps = first_sample(1)
+    sample = first_sample(1)
+    leeway = Leeway { allowance: 0, max_shift: 2, strength_tolerance: 6 }
     for choice in 0..5 * 5 * 5 {
       taken: List<ChipId?> = [chip_in(choice % 5), chip_in(choice / 5 % 5), chip_in(choice / 25)]
-      for label, owner in certain_owners(sweeps, taken, pitch, 0, 2) {
+      for label, owner in certain_owners(sample, taken, leeway) {
         expect owner is none or owner == chip_in(label + 1)
       }
     }

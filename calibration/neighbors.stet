@@ -12,82 +12,83 @@ const fade_per_decibel = 2
 // The most steps that a dead zone may cover.
 const max_dead_zone = 5
 
+// How far a chip may be from what the sample showed of it, or of others.
+data Leeway {
+  allowance: Power,  // How many decibels sooner it may wake than it seemed to.
+  max_shift: u8,
+  strength_tolerance: u8,
+}
+
 // Returns a strength that a label's own chip reaches in this safe column, and no neighbor can.
 // Returns none if they're too close to tell apart.
 //
 // It isn't enough that the sample's neighbors were quiet here. A dead zone may have hidden them,
 // which a chip that's slightly out of place would miss.
-fn min_strength_at(
-  at: Size,
-  sweeps: [List<Column>],
-  owners: [ChipId?],
-  pitch: u16,
-  stride: Steps,
-  allowance: Power,  // How many decibels sooner a neighbor may wake than it seemed to.
-  options: Options,
-) -> Int? {
-  proved require owners.size == sweeps.size and every columns in sweeps { at < columns.size }
+fn min_strength_at(at: Size, sample: Sample, owners: [ChipId?], leeway: Leeway) -> Int? {
+  proved require owners.size == sample.sweeps.size and sample.has_column(at)
 
-  spec sure = certain_owners(sweeps, owners, pitch, allowance, options.max_shift)
+  spec both_ways = [i32(sample.setup.pitch), -i32(sample.setup.pitch)]
+  spec sure = certain_owners(sample, owners, leeway)
 
   // Neither neighbor can reach it, and each of the sample's own chips did.
   claim if result is some(least) {
-    every offset in [i32(pitch), -i32(pitch)] {
-      loudest_neighbor(at, sweeps, sure, offset, stride, options.max_shift) is some(most)
-        and most + 2 * allowance < least
+    every offset in both_ways {
+      loudest_neighbor(at, sample, sure, offset, leeway.max_shift) is some(most)
+        and most + 2 * leeway.allowance < least
     }
   }
 
   claim if result is some(least) {
-    every strength in own_strengths(at, sweeps, owners) {
-      least <= strength - min(options.strength_tolerance, 2)
+    every strength in own_strengths(at, sample, owners) {
+      least <= strength - min(leeway.strength_tolerance, 2)
     }
   }
 
   // So would a chip that's out of place, unless a neighbor could be as loud as that.
   claim if result is some(least) {
-    (every strength in nearby_strengths(at, sweeps, owners, stride, options.max_shift) {
-      least < strength
-    })
-      or any offset in [i32(pitch), -i32(pitch)] {
-        loudest_neighbor(at, sweeps, sure, offset, stride, options.max_shift) is some(most)
-          and least == most + 2 * allowance + 1
+    (every strength in nearby_strengths(at, sample, owners, leeway.max_shift) { least < strength })
+      or any offset in both_ways {
+        loudest_neighbor(at, sample, sure, offset, leeway.max_shift) is some(most)
+          and least == most + 2 * leeway.allowance + 1
       }
   }
 
   // It's never so low that a reply from much further away would pass.
   claim if result is some(least) {
-    (any strength in own_strengths(at, sweeps, owners) {
-      least >= strength - options.strength_tolerance
+    (any strength in own_strengths(at, sample, owners) {
+      least >= strength - leeway.strength_tolerance
     })
-      or any strength in nearby_strengths(at, sweeps, owners, stride, options.max_shift) {
+      or any strength in nearby_strengths(at, sample, owners, leeway.max_shift) {
         least >= strength - 1
       }
   }
 
   // There's a result whenever the sample's own chips are over 2 dB louder than both those limits.
   claim if result is none {
-    any offset in [i32(pitch), -i32(pitch)] {
-      if loudest_neighbor(at, sweeps, sure, offset, stride, options.max_shift) is some(most) {
-        any strength in own_strengths(at, sweeps, owners) { strength <= most + 2 * allowance + 2 }
+    any offset in both_ways {
+      if loudest_neighbor(at, sample, sure, offset, leeway.max_shift) is some(most) {
+        any strength in own_strengths(at, sample, owners) {
+          strength <= most + 2 * leeway.allowance + 2
+        }
       }
     }
   }
 
   // With the paper a pitch either way, a label's chip is the neighbor of the one being written. A
   // chip that was wrongly taken for the label's own would be further off, and give too low a limit.
-  certain = certain_owners(sweeps, owners, pitch, allowance, options.max_shift)
-  next = try loudest_neighbor(at, sweeps, certain, -i32(pitch), stride, options.max_shift)
-  previous = try loudest_neighbor(at, sweeps, certain, pitch, stride, options.max_shift)
-  neighbor = max(next, previous) + fade_per_decibel * allowance
+  pitch = sample.setup.pitch
+  certain = certain_owners(sample, owners, leeway)
+  next = try loudest_neighbor(at, sample, certain, -i32(pitch), leeway.max_shift)
+  previous = try loudest_neighbor(at, sample, certain, pitch, leeway.max_shift)
+  neighbor = max(next, previous) + fade_per_decibel * leeway.allowance
 
-  own = own_strengths(at, sweeps, owners)
+  own = own_strengths(at, sample, owners)
   faintest = Int(own.min() else panic("each label's own chip answers in a safe cell"))
   if neighbor >= faintest - 2 * meter_error { return none }
 
   // Where the field fades fast, a chip that's out of place is fainter than the tolerance allows.
-  var least = faintest - options.strength_tolerance
-  if nearby_strengths(at, sweeps, owners, stride, options.max_shift).min() is some(misplaced) {
+  var least = faintest - leeway.strength_tolerance
+  if nearby_strengths(at, sample, owners, leeway.max_shift).min() is some(misplaced) {
     least = min(least, Int(misplaced) - meter_error)
   }
 
@@ -95,23 +96,23 @@ fn min_strength_at(
 }
 
 // Returns the strength of each label's own chip in this safe column.
-fn own_strengths(at: Size, sweeps: [List<Column>], owners: [ChipId?]) -> List<Strength> {
-  proved require owners.size == sweeps.size and every columns in sweeps { at < columns.size }
+fn own_strengths(at: Size, sample: Sample, owners: [ChipId?]) -> List<Strength> {
+  proved require owners.size == sample.sweeps.size and sample.has_column(at)
   claim every label, owner in owners {
-    if owner is not none and sweeps[label][at].lone is some(lone) {
+    if owner is not none and sample.sweeps[label][at].lone is some(lone) {
       result.has(lone.reply.strength)
     }
   }
 
   claim every strength in result {
     any label, owner in owners {
-      owner is not none and sweeps[label][at].lone?.reply.strength == strength
+      owner is not none and sample.sweeps[label][at].lone?.reply.strength == strength
     }
   }
 
   var strengths = List<Strength>()
   for label, owner in owners {
-    if owner is not none and sweeps[label][at].lone is some(lone) {
+    if owner is not none and sample.sweeps[label][at].lone is some(lone) {
       strengths.push(lone.reply.strength)
     }
   }
@@ -121,18 +122,12 @@ fn own_strengths(at: Size, sweeps: [List<Column>], owners: [ChipId?]) -> List<St
 
 // Returns the strengths of each label's own chip in the columns that span twice `max_shift` steps
 // either side of this one. A later label's chip may sound like any of them.
-fn nearby_strengths(
-  at: Size,
-  sweeps: [List<Column>],
-  owners: [ChipId?],
-  stride: Steps,
-  max_shift: u8,
-) -> List<Strength> {
-  proved require owners.size == sweeps.size and every columns in sweeps { at < columns.size }
+fn nearby_strengths(at: Size, sample: Sample, owners: [ChipId?], max_shift: u8) -> List<Strength> {
+  proved require owners.size == sample.sweeps.size and sample.has_column(at)
   claim every strength in result {
-    any label, columns in sweeps {
+    any label, columns in sample.sweeps {
       any column in columns {
-        (column.position - columns[at].position).abs() < 2 * max_shift + stride
+        (column.position - columns[at].position).abs() < 2 * max_shift + sample.stride
           and column.lone is some(lone)
           and lone.reply.chip == owners[label]
           and lone.reply.strength == strength
@@ -141,9 +136,12 @@ fn nearby_strengths(
   }
 
   var strengths = List<Strength>()
-  for label, columns in sweeps {
+  for label, columns in sample.sweeps {
     for column in columns {
-      if (column.position - columns[at].position).abs() >= 2 * Int(max_shift) + stride { continue }
+      if (column.position - columns[at].position).abs() >= 2 * Int(max_shift) + sample.stride {
+        continue
+      }
+
       reply = column.lone?.reply else continue
       if reply.chip == owners[label] { strengths.push(reply.strength) }
     }
@@ -157,15 +155,14 @@ fn nearby_strengths(
 // wakes, so any chip's limit holds for them all.
 fn loudest_neighbor(
   at: Size,
-  sweeps: [List<Column>],
+  sample: Sample,
   owners: [ChipId?],
   offset: i32,
-  stride: Steps,
   max_shift: u8,
 ) -> i16? {
-  proved require owners.size == sweeps.size and every columns in sweeps { at < columns.size }
+  proved require owners.size == sample.sweeps.size and sample.has_column(at)
   claim if result is some(most) {
-    is_neighbor_limit(most, at, sweeps, owners, offset, max_shift)
+    is_neighbor_limit(most, at, sample, owners, offset, max_shift)
   }
 
   // The sample's chip and a later label's may be out of place in opposite directions.
@@ -173,14 +170,13 @@ fn loudest_neighbor(
 
   // The column at either end of that range may be in a dead zone, and the one before it far off. So
   // unless they're close together, the range has to take in a column past any dead zone.
-  if stride > 2 { reach += stride - 1 + max_dead_zone }
+  if sample.stride > 2 { reach += sample.stride - 1 + max_dead_zone }
 
-  sample = sweeps.flat_map(columns => columns)
   var limit: i16? = none
   for label, owner in owners {
     chip = owner else continue
-    middle = sweeps[label][at].position + offset
-    most = loudest(chip, middle - reach, middle + reach, sample) else continue
+    middle = sample.sweeps[label][at].position + offset
+    most = loudest(chip, middle - reach, middle + reach, sample.columns) else continue
     limit = min(limit else most, most)
   }
 
@@ -192,21 +188,21 @@ fn loudest_neighbor(
 spec fn is_neighbor_limit(
   most: Int,
   at: Int,
-  sweeps: [List<Column>],
+  sample: Sample,
   owners: [ChipId?],
   offset: Int,
   max_shift: Int,
 ) -> Bool {
   any label, owner in owners {
     owner is some(chip)
-      and label < sweeps.size
-      and 0 <= at < sweeps[label].size
+      and label < sample.sweeps.size
+      and 0 <= at < sample.sweeps[label].size
       and is_limit_between(
         most,
         chip,
-        sweeps[label][at].position + offset - 2 * max_shift,
-        sweeps[label][at].position + offset + 2 * max_shift,
-        sweeps.flat_map(columns => columns),
+        sample.sweeps[label][at].position + offset - 2 * max_shift,
+        sample.sweeps[label][at].position + offset + 2 * max_shift,
+        sample.sweeps.flat_map(columns => columns),
       )
   }
 }
@@ -215,9 +211,9 @@ spec fn is_neighbor_limit(
 // sleeps through some power between these positions. So it takes more than that to wake there, if
 // only by a fraction. For each decibel more than where it was heard, it's 2 dB fainter, and each of
 // the two measurements may be 1 dB out. A reading is a whole number that's below that bound.
-spec fn is_limit_between(most: Int, chip: ChipId, from: Int, to: Int, sample: [Column]) -> Bool {
+spec fn is_limit_between(most: Int, chip: ChipId, from: Int, to: Int, columns: [Column]) -> Bool {
   any power in 0..=63 {
-    sleeps_between(chip, power, from, to, sample) and any column in sample {
+    sleeps_between(chip, power, from, to, columns) and any column in columns {
       column.lone is some(lone)
         and lone.reply.chip == chip
         and (lone.reply.strength + 1) - 2 * (power - lone.powers.low) + 1 <= most + 1
@@ -226,11 +222,11 @@ spec fn is_limit_between(most: Int, chip: ChipId, from: Int, to: Int, sample: [C
 }
 
 // A run of columns spans these positions, and the chip slept through this power in each of them.
-spec fn sleeps_between(chip: ChipId, power: Int, from: Int, to: Int, sample: [Column]) -> Bool {
-  any first in 0..sample.size {
-    sample[first].position <= from and any last in 0..sample.size {
-      sample[last].position >= to
-        and every at in first..=last { sleeps_in(chip, power, sample[at]) }
+spec fn sleeps_between(chip: ChipId, power: Int, from: Int, to: Int, columns: [Column]) -> Bool {
+  any first in 0..columns.size {
+    columns[first].position <= from and any last in 0..columns.size {
+      columns[last].position >= to
+        and every at in first..=last { sleeps_in(chip, power, columns[at]) }
     }
   }
 }
@@ -243,21 +239,21 @@ spec fn sleeps_in(chip: ChipId, power: Int, column: Column) -> Bool {
 // Returns a strength that this chip's reply can't exceed between two positions, or none if the
 // sample doesn't show that. A neighbor is drowned out by the label's own chip, so this is worked
 // out from how much power it sleeps through.
-fn loudest(chip: ChipId, from: Int, to: Int, sample: [Column]) -> i16? {
-  claim if result is some(most) { is_limit_between(most, chip, from, to, sample) }
+fn loudest(chip: ChipId, from: Int, to: Int, columns: [Column]) -> i16? {
+  claim if result is some(most) { is_limit_between(most, chip, from, to, columns) }
 
-  first = try sample.find_last_where(column => column.position <= from)
-  last = try sample.find_where(column => column.position >= to)
+  first = try columns.find_last_where(column => column.position <= from)
+  last = try columns.find_where(column => column.position >= to)
   var asleep: Power = 63
   for at in first..last + 1 {
-    invariant every done in first..at { sleeps_in(chip, asleep, sample[done]) }
+    invariant every done in first..at { sleeps_in(chip, asleep, columns[done]) }
 
-    asleep = min(asleep, try sample[at].most_power_asleep(chip))
+    asleep = min(asleep, try columns[at].most_power_asleep(chip))
   }
 
-  prove sleeps_between(chip, asleep, from, to, sample)
+  prove sleeps_between(chip, asleep, from, to, columns)
 
-  baseline = try sample.filter_map(column => column.baseline(chip)).min()
+  baseline = try columns.filter_map(column => column.baseline(chip)).min()
 
   // The chip may need only a fraction of a decibel more than it slept through. The meter may have
   // read the baseline low, and may read a neighbor high, but any reading is below this.

@@ -10,25 +10,25 @@ data Peak { reply: Reply, column: Size }
 
 // Returns each label's own chip, or none if that's dead. It's the one that passes right by the
 // antenna, so it's about as loud as the sample's loudest, and at about the same place in its label.
-fn find_owners(sweeps: [List<Column>], tolerance: Int) -> List<ChipId?> {
+fn find_owners(sample: Sample, tolerance: Int) -> List<ChipId?> {
   require 0 <= tolerance <= 255
-  claim if succeeds { result.size == sweeps.size }
+  claim if succeeds { result.size == sample.sweeps.size }
 
   // At least two labels have a chip of their own, which was the loudest to answer along that label.
   claim if succeeds { result.count(owner => owner is not none) >= 2 }
   claim if succeeds {
     every label, owner in result {
       if owner is some(chip) {
-        peak_of(sweeps[label]) is some(peak) and peak.reply.chip == chip
+        peak_of(sample.sweeps[label]) is some(peak) and peak.reply.chip == chip
       }
     }
   }
 
-  peaks = sweeps.map(columns => peak_of(columns))
+  peaks = sample.sweeps.map(columns => peak_of(columns))
   found = peaks.filter_map(peak => peak)
   top = found.max_by(peak => peak.reply.strength) else fail UnusableRoll.too_few_chips
   var owners = List<ChipId?>()
-  for label, columns in sweeps {
+  for label, columns in sample.sweeps {
     if peaks[label] is some(peak)
         and is_loud_near(columns, top.column, peak.reply.chip, top.reply.strength - tolerance) {
       if is_loud_at_an_end(columns, peak.reply.strength - tolerance) {
@@ -85,25 +85,21 @@ fn is_loud_at_an_end(columns: [Column], strength: Int) -> Bool {
 
 // Returns the owners, without any that could be a neighbor's chip. Loudness alone can't rule that
 // out, since a dead zone may hide a neighbor just where it comes closest.
-fn certain_owners(
-  sweeps: [List<Column>],
-  owners: [ChipId?],
-  pitch: u16,
-  allowance: Power,  // How many decibels sooner a chip may wake than it seemed to.
-  max_shift: u8,
-) -> List<ChipId?> {
-  proved require owners.size == sweeps.size
+fn certain_owners(sample: Sample, owners: [ChipId?], leeway: Leeway) -> List<ChipId?> {
+  proved require owners.size == sample.sweeps.size
   claim result.size == owners.size
     and every label, owner in result { owner is none or owner == owners[label] }
 
+  (pitch, allowance, max_shift) = (sample.setup.pitch, leeway.allowance, leeway.max_shift)
+
   // A neighbor's chip is at least this far past the label's end.
   clearance = Int(pitch) * min_chip_percent / 100 - max_shift
-  sample = sweeps.flat_map(columns => columns)
   passing: List<ChipId?> = List.filled_by(owners.size, label => {
     chip = try owners[label]
-    start = (try sweeps[label].first()).position
-    around =
-      sample.filter(column => start - clearance <= column.position <= start + pitch + clearance)
+    start = (try sample.sweeps[label].first()).position
+    around = sample.columns.filter(
+      column => start - clearance <= column.position <= start + pitch + clearance
+    )
     if passes_antenna(chip, around, allowance, _ => true) { chip } else { none }
   })
 
@@ -111,9 +107,9 @@ fn certain_owners(
   reach = pitch - 2 * Int(max_shift)
   List.filled_by(owners.size, label => {
     if passing[label] is not none { return passing[label] }
-    peak = try peak_of(sweeps[label])
+    peak = try peak_of(sample.sweeps[label])
     is_certain = peak.reply.chip == owners[label]
-      and is_louder_than_neighbors(peak, sweeps, passing, reach, allowance)
+      and is_louder_than_neighbors(peak, sample, passing, reach, allowance)
     if is_certain { owners[label] } else { none }
   })
 }
@@ -122,18 +118,17 @@ fn certain_owners(
 // column, within the least distance from one chip to the next.
 fn is_louder_than_neighbors(
   peak: Peak,
-  sweeps: [List<Column>],
+  sample: Sample,
   known: [ChipId?],
   reach: Int,
   allowance: Power,
 ) -> Bool {
-  proved require known.size == sweeps.size
+  proved require known.size == sample.sweeps.size
 
-  sample = sweeps.flat_map(columns => columns)
   for label, owner in known {
     chip = owner else continue
-    middle = sweeps[label].get(peak.column)?.position else continue
-    around = sample.filter(column => (column.position - middle).abs() <= reach)
+    middle = sample.sweeps[label].get(peak.column)?.position else continue
+    around = sample.columns.filter(column => (column.position - middle).abs() <= reach)
     if passes_antenna(chip, around, allowance, column => column.is_weaker(chip, peak.reply)) {
       return true
     }

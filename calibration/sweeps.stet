@@ -23,6 +23,29 @@ spec fn Paper.has_kept_track(self, before: Paper, has_moved: Bool) -> Bool {
     and has_moved == any Printer.move_to returned :at(label) { label != @label }
 }
 
+// Three labels in a row, as they were measured.
+type Sample {
+  setup: Setup,
+  stride: Steps,
+  sweeps: List<List<Column>>,  // The columns along each label.
+  columns: List<Column>,  // The same columns in one row, since a chip is heard beyond its label.
+}
+  claim @stride >= 1
+    and every along in @sweeps { along.size == Int(@setup.pitch).ceil_div(@stride) }
+  claim @columns == @sweeps.flat_map(columns => columns)
+
+fn Sample.new(take sweeps: List<List<Column>>, setup: Setup, stride: Steps) -> Sample {
+  proved require stride >= 1
+  proved require every columns in sweeps { columns.size == Int(setup.pitch).ceil_div(stride) }
+
+  columns = sweeps.flat_map(along => along)
+  Sample { setup, stride, sweeps, columns }
+}
+
+spec fn Sample.has_column(self, at: Size) -> Bool {
+  every columns in @sweeps { at < columns.size }
+}
+
 // What was heard at one position, from the lowest power up. `silent` has the powers at which
 // nothing answered, and `lone` is the first chip to wake, unless several woke at once.
 data Column { position: Steps, silent: Band?, lone: Lone? }
@@ -64,22 +87,23 @@ spec fn has_power(powers: Band?, power: Int) -> Bool {
 }
 
 // Measures each label of one sample. The first sample is number 0.
-fn sweep_sample(sample: u8, setup: Setup, stride: Steps, edit paper: Paper) -> List<List<Column>> {
+fn sweep_sample(number: u8, setup: Setup, stride: Steps, edit paper: Paper) -> Sample {
   require stride >= 1
   claim paper.has_kept_track(old paper, fails PrinterFault.label_moved)
+  claim if succeeds { result.setup == setup and result.stride == stride }
   claim if succeeds {
-    result.size == 3 and every label, columns in result {
-      is_sweep(columns, (3 * sample + label) * setup.pitch, setup, stride)
+    result.sweeps.size == 3 and every label, columns in result.sweeps {
+      is_sweep(columns, (3 * number + label) * setup.pitch, setup, stride)
     }
   }
 
-  first = Int(sample) * sample_size
+  first = Int(number) * sample_size
   var sweeps = List<List<Column>>()
   for label in first..first + sample_size {
     sweeps.push(sweep(label * setup.pitch, setup, stride, edit paper))
   }
 
-  sweeps
+  Sample.new(sweeps, setup, stride)
 }
 
 // These columns were measured a stride apart, along the whole of the label that begins at `start`.
@@ -157,23 +181,27 @@ fn listen_again(power: Power) -> Heard {
 // Listens again at the highest powers that seemed to leave a chip asleep, and returns the sample
 // as it would have been with no reply missed. It starts from the far end, since the paper has to be
 // wound back anyway.
-fn recheck_sample(sweeps: [List<Column>], edit paper: Paper) -> List<List<Column>> {
+fn recheck_sample(sample: Sample, edit paper: Paper) -> Sample {
   claim paper.has_kept_track(old paper, fails PrinterFault.label_moved)
   claim if succeeds {
-    result.size == sweeps.size and every label, columns in result {
-      columns.size == sweeps[label].size
-        and every at, column in columns { recheck(sweeps[label][at]) returned column }
+    result.setup == sample.setup and result.stride == sample.stride
+  }
+
+  claim if succeeds {
+    result.sweeps.size == sample.sweeps.size and every label, columns in result.sweeps {
+      columns.size == sample.sweeps[label].size
+        and every at, column in columns { recheck(sample.sweeps[label][at]) returned column }
     }
   }
 
-  var checked = copy sweeps
-  for label in reverse 0..sweeps.size {
-    for at in reverse 0..sweeps[label].size {
-      checked[label][at] = recheck(sweeps[label][at], edit paper)
+  var checked = copy sample.sweeps
+  for label in reverse 0..sample.sweeps.size {
+    for at in reverse 0..sample.sweeps[label].size {
+      checked[label][at] = recheck(sample.sweeps[label][at], edit paper)
     }
   }
 
-  checked
+  Sample.new(checked, sample.setup, sample.stride)
 }
 
 fn recheck(column: Column, edit paper: Paper) -> Column {
