@@ -5,7 +5,7 @@ pub module
 
 must only panic explicitly
 
-part calibration/sweeps, calibration/owners, calibration/neighbors
+part calibration/sweeps, calibration/owners, calibration/certain, calibration/neighbors
 
 import ./printer {
   ChipId, Heard, LabelId, Power, Printer, PrinterFault, Reply, Setup, Steps, Strength, ask_setup,

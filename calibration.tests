@@ -382,8 +382,8 @@ test "the tightest limit on a neighbor is used, whichever chip gives it" {
   labels = [Label {}, Label { shift: -6 }, Label {}]
   with Printer = Simulator.new(labels, Model { pitch: 60, chip_offset: 30, dead_zone: none }) {
     sample = first_sample(1)
-    all: List<ChipId?> = [chip_in(0), chip_in(1), chip_in(2)]
-    only_middle: List<ChipId?> = [none, chip_in(1), none]
+    all = List.filled_by(3, label => CertainChip { label, chip: chip_in(label) })
+    only_middle = all[1..2]
     tightest = loudest_neighbor(30, sample, all, -60, 2) else panic("the sample shows a limit")
     expect loudest_neighbor(30, sample, only_middle, -60, 2) is some(most) and most > tightest
   }
@@ -418,8 +418,8 @@ test "whichever chip is taken for a label's own, only the right one is certain" 
     leeway = Leeway { allowance: 0, max_shift: 2, strength_tolerance: 6 }
     for choice in 0..5 * 5 * 5 {
       taken: List<ChipId?> = [chip_in(choice % 5), chip_in(choice / 5 % 5), chip_in(choice / 25)]
-      for label, owner in certain_owners(sample, taken, leeway) {
-        expect owner is none or owner == chip_in(label + 1)
+      for certain in certain_chips(sample, taken, leeway) {
+        expect certain.chip == chip_in(certain.label + 1)
       }
     }
   }

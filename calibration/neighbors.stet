@@ -28,12 +28,12 @@ fn min_strength_at(at: Size, sample: Sample, owners: [ChipId?], leeway: Leeway) 
   proved require owners.size == sample.sweeps.size and sample.has_column(at)
 
   spec both_ways = [i32(sample.setup.pitch), -i32(sample.setup.pitch)]
-  spec sure = certain_owners(sample, owners, leeway)
+  spec witnesses = certain_chips(sample, owners, leeway)
 
   // Neither neighbor can reach it, and each of the sample's own chips did.
   claim if result is some(least) {
     every offset in both_ways {
-      loudest_neighbor(at, sample, sure, offset, leeway.max_shift) is some(most)
+      loudest_neighbor(at, sample, witnesses, offset, leeway.max_shift) is some(most)
         and most + 2 * leeway.allowance < least
     }
   }
@@ -48,7 +48,7 @@ fn min_strength_at(at: Size, sample: Sample, owners: [ChipId?], leeway: Leeway) 
   claim if result is some(least) {
     (every strength in nearby_strengths(at, sample, owners, leeway.max_shift) { least < strength })
       or any offset in both_ways {
-        loudest_neighbor(at, sample, sure, offset, leeway.max_shift) is some(most)
+        loudest_neighbor(at, sample, witnesses, offset, leeway.max_shift) is some(most)
           and least == most + 2 * leeway.allowance + 1
       }
   }
@@ -66,7 +66,7 @@ fn min_strength_at(at: Size, sample: Sample, owners: [ChipId?], leeway: Leeway) 
   // There's a result whenever the sample's own chips are over 2 dB louder than both those limits.
   claim if result is none {
     any offset in both_ways {
-      if loudest_neighbor(at, sample, sure, offset, leeway.max_shift) is some(most) {
+      if loudest_neighbor(at, sample, witnesses, offset, leeway.max_shift) is some(most) {
         any strength in own_strengths(at, sample, owners) {
           strength <= most + 2 * leeway.allowance + 2
         }
@@ -74,10 +74,9 @@ fn min_strength_at(at: Size, sample: Sample, owners: [ChipId?], leeway: Leeway) 
     }
   }
 
-  // With the paper a pitch either way, a label's chip is the neighbor of the one being written. A
-  // chip that was wrongly taken for the label's own would be further off, and give too low a limit.
+  // With the paper a pitch either way, a label's chip is the neighbor of the one being written.
   pitch = sample.setup.pitch
-  certain = certain_owners(sample, owners, leeway)
+  certain = certain_chips(sample, owners, leeway)
   next = try loudest_neighbor(at, sample, certain, -i32(pitch), leeway.max_shift)
   previous = try loudest_neighbor(at, sample, certain, pitch, leeway.max_shift)
   neighbor = max(next, previous) + fade_per_decibel * leeway.allowance
@@ -156,13 +155,13 @@ fn nearby_strengths(at: Size, sample: Sample, owners: [ChipId?], max_shift: u8) 
 fn loudest_neighbor(
   at: Size,
   sample: Sample,
-  owners: [ChipId?],
+  certain: [CertainChip],
   offset: i32,
   max_shift: u8,
 ) -> i16? {
-  proved require owners.size == sample.sweeps.size and sample.has_column(at)
+  proved require sample.has_column(at) and every own in certain { own.label < sample.sweeps.size }
   claim if result is some(most) {
-    is_neighbor_limit(most, at, sample, owners, offset, max_shift)
+    is_neighbor_limit(most, at, sample, certain, offset, max_shift)
   }
 
   // The sample's chip and a later label's may be out of place in opposite directions.
@@ -173,8 +172,7 @@ fn loudest_neighbor(
   if sample.stride > 2 { reach += sample.stride - 1 + max_dead_zone }
 
   var limit: i16? = none
-  for label, owner in owners {
-    chip = owner else continue
+  for CertainChip { label, chip } in certain {
     middle = sample.sweeps[label][at].position + offset
     most = loudest(chip, middle - reach, middle + reach, sample.columns) else continue
     limit = min(limit else most, most)
@@ -183,25 +181,24 @@ fn loudest_neighbor(
   limit
 }
 
-// Some label's own chip is no louder than `most` when the paper is `offset` steps on from this
+// One of these chips is no louder than `most` when the paper is `offset` steps on from this
 // column, give or take twice `max_shift`.
 spec fn is_neighbor_limit(
   most: Int,
   at: Int,
   sample: Sample,
-  owners: [ChipId?],
+  certain: [CertainChip],
   offset: Int,
   max_shift: Int,
 ) -> Bool {
-  any label, owner in owners {
-    owner is some(chip)
-      and label < sample.sweeps.size
-      and 0 <= at < sample.sweeps[label].size
+  any own in certain {
+    own.label < sample.sweeps.size
+      and 0 <= at < sample.sweeps[own.label].size
       and is_limit_between(
         most,
-        chip,
-        sample.sweeps[label][at].position + offset - 2 * max_shift,
-        sample.sweeps[label][at].position + offset + 2 * max_shift,
+        own.chip,
+        sample.sweeps[own.label][at].position + offset - 2 * max_shift,
+        sample.sweeps[own.label][at].position + offset + 2 * max_shift,
         sample.sweeps.flat_map(columns => columns),
       )
   }
