@@ -24,12 +24,13 @@
 - If no sample gives a spot, the last one's reason is reported.
 - A chip shows how loud a neighbor could be only if it fades toward both ends of its label, over more steps than a dead zone could cover, or if one that does shows that no neighbor is as loud. A sample with no such chip for one side is refused as having no safe region.
 - Stock whose chips lie right at the labels' ends is refused, since nothing says which label owns one.
+- A bag that's issued or in doubt is refused as that, whatever else is wrong. A change of label length is reported next, and a full record last.
 - A weak chip gets more power, up to the top of the safe region. If a neighbor answers too, the power is lowered until only one chip does.
 - A printer that doesn't answer stops the call. That wastes one label if writing had begun, and otherwise none.
-- A crossed-out label keeps its seal if its chip has died, or after a printer fault, a memory fault, a power cut or an unconfirmed print.
+- A label's seal isn't cleared before its cross if its chip has died, or after a printer fault, a memory fault, a power cut or an unconfirmed print.
 - A bag is saved as in doubt once its chip is written, just before the printer is told to print. So a cut between those two brings it back in doubt, though nothing was printed.
 - A memory that fails during a bag may waste that one label. Until the memory works again, or the desk restarts, no other label is touched.
-- If a cross wasn't confirmed, a restart may cost a good label until the next bag has been issued, even if other calls have succeeded since.
+- If a cross wasn't confirmed, a restart may cost a good label until the next bag has been issued, even if other calls have succeeded since, or the calibration has changed.
 - After a save has failed, every call that saves first repairs what that one left, and fails if it can't. That includes forgetting a bag that has no status, but not `forget_many` with no numbers.
 - Opening succeeds even if the memory refuses its repairs. The next call that saves makes them.
 - Forgetting any bag in doubt first deals with a print that may be held up, even another bag's. If it's too late to cross that out, the call fails as in doubt, even for a bag that needed no look. It may also cross the label out and then fail to save.
